@@ -1,0 +1,156 @@
+// The scores as they were loaded: essays, each with the readings of two different markers.
+import unicode
+import ./rows { Problem, Refusal, Row }
+import ./score { Points, Score }
+
+// A position in `Sheet.markers`.
+pub type Marker = Size
+
+// What markers are compared on.
+pub type Measure = total | criterion(Size)
+
+// One marker's scores for one essay, from this line of the file.
+pub data Reading { marker: Marker, line: Size, scores: List<Score> }
+
+pub data Essay { id: Text, first: Reading, second: Reading }
+
+// No other module can change a Sheet, so the original scores stay as they were read.
+pub type Sheet {
+  pub readonly criteria: List<Text>,
+  pub readonly markers: List<Text>,
+  pub readonly essays: List<Essay>,
+}
+
+pub fn Reading.points(self, measure: Measure) -> Points {
+  match measure {
+    :total => @scores.sum(each => Points(each.points))
+    :criterion(at) => @scores[at].points
+  }
+}
+
+// The score as it was written in the file, or the exact total.
+pub fn Reading.original(self, measure: Measure) -> Text {
+  claim if measure is :criterion(at) { result == @scores[at].written }
+
+  match measure {
+    :total => score.exact_text(@points(:total))
+    :criterion(at) => @scores[at].written
+  }
+}
+
+// The total, and then each criterion.
+pub fn Sheet.measures(self) -> List<Measure> {
+  List.filled_by(@criteria.size + 1, at => if at == 0 { Measure.total } else { :criterion(at - 1) })
+}
+
+pub fn Sheet.title(self, measure: Measure) -> Str {
+  match measure {
+    :total => "Total"
+    :criterion(at) => @criteria[at]
+  }
+}
+
+// A column with one of these headings would count every score twice.
+const total_headings = ["total", "sum", "yhteensä", "yht", "yht.", "summa", "totalt"]
+
+fn parse_criteria(header: Row) -> List<Text> {
+  last = header.cells.find_last_where(cell => not cell.is_empty()) else panic("no row is blank")
+  if last < 2 {
+    fail rows.refusal(header.line, "expected headings for the essay, the marker and each criterion")
+  }
+
+  criteria = copy header.cells[2..last + 1]
+  var seen = Set<Text>()
+  for name in criteria {
+    key = unicode.name_key(name)
+    if key.is_empty() { fail rows.refusal(header.line, "a criterion has no heading") }
+    if not seen.add(key) {
+      fail rows.refusal(header.line, "two columns are headed {name}")
+    }
+
+    if criteria.size > 1 and total_headings.has(key) {
+      fail rows.refusal(header.line, "remove the column {name}, since totals are added up for you")
+    }
+  }
+
+  criteria
+}
+
+// Returns the row's scores, and fails with the first thing that's wrong with them.
+fn parse_scores(row: Row, criteria: [Text]) -> List<Score> {
+  line = row.line
+  width = criteria.size + 2
+  if row.cells.size < width or row.cells[width..].any(cell => not cell.is_empty()) {
+    fail Problem { line, message: "expected {width} cells, but found {row.cells.size}" }
+  }
+
+  var scores = List<Score>()
+  for at, name in criteria {
+    cell = row.cells[at + 2]
+    if cell.is_empty() {
+      fail Problem { line, message: "the score for {name} is missing" }
+    }
+
+    scores.push(score.parse(cell) else fail Problem {
+      line,
+      message: "the score for {name} is {cell}, but should be a number such as 4 or 4.25",
+    })
+  }
+
+  scores
+}
+
+fn pair_up(id: Str, take readings: List<Reading>) -> Essay {
+  line = readings[0].line
+  [first, second] = readings else {
+    count = readings.size.with_noun("reading", "readings")
+    fail Problem { line, message: "essay {id} has {count}, but needs two" }
+  }
+
+  if first.marker == second.marker {
+    fail Problem { line, message: "essay {id} has the same marker again on line {second.line}" }
+  }
+
+  Essay { id, first, second }
+}
+
+// Reads a file with a row for each reading: the essay, the marker, and a score for each criterion.
+pub fn parse(bytes: [u8]) -> Sheet {
+  all_rows = rows.parse(bytes)
+  if all_rows.size < 2 { fail rows.refusal(1, "there are no scores") }
+  criteria = parse_criteria(all_rows[0])
+
+  var markers = List<Text>(), marker_by_key = Map<Text, Marker>()
+  var readings_by_essay = Map<Text, List<Reading>>(), problems = List<Problem>()
+  for row in all_rows[1..] {
+    if row.cells.size < 2 or row.cells[0].is_empty() or row.cells[1].is_empty() {
+      problems.push(Problem { line: row.line, message: "the essay or the marker is missing" })
+      continue
+    }
+
+    // A row with a bad score still counts as a reading, so that its essay isn't reported as well.
+    scores = parse_scores(row, criteria) catch problem {
+      problems.push(problem)
+      List<Score>()
+    }
+
+    marker: Marker = marker_by_key.get_or_insert(unicode.name_key(row.cells[1]), markers.size)
+    if marker == markers.size { markers.push(row.cells[1]) }
+    readings_by_essay.get_or_insert(row.cells[0], [])
+      .push(Reading { marker, line: row.line, scores })
+  }
+
+  var essays = List<Essay>()
+  for id, readings in readings_by_essay {
+    essays.push(pair_up(id, readings) catch problem {
+      problems.push(problem)
+      continue
+    })
+  }
+
+  if not problems.is_empty() {
+    fail Refusal { problems: problems.sorted_by(each => each.line) }
+  }
+
+  Sheet { criteria, markers, essays }
+}
