@@ -38,6 +38,19 @@ pub fn Reading.original(self, measure: Measure) -> Text {
   }
 }
 
+pub fn Essay.reading_by(self, marker: Marker) -> read Reading {
+  require @first.marker == marker or @second.marker == marker
+
+  if @first.marker == marker { @first } else { @second }
+}
+
+// The reading by this marker's colleague.
+pub fn Essay.other_than(self, marker: Marker) -> read Reading {
+  require @first.marker == marker or @second.marker == marker
+
+  if @first.marker == marker { @second } else { @first }
+}
+
 // The total, and then each criterion.
 pub fn Sheet.measures(self) -> List<Measure> {
   List.filled_by(@criteria.size + 1, at => if at == 0 { Measure.total } else { :criterion(at - 1) })
