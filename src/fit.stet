@@ -1,0 +1,176 @@
+// Estimates how each marker in a connected group leans, by least squares.
+//
+// A score is taken to be the essay's worth, plus its marker's lean, plus noise. The essay's worth
+// cancels out of the difference between its two scores, and only those differences are used here.
+// That's why a marker can't come out strict for having had weak essays.
+import math
+import ./score { Points }
+
+// The two readers of an essay, as positions in their group.
+pub type Pair = (Size, Size)
+
+// A number of essays, which needn't be whole.
+pub type Support = Decimal(1)
+
+pub data Estimate {
+  // Negative is strict, and positive is generous.
+  lean: Points,
+  // Half of the 95% confidence interval. It's none if no two essays can be checked against each
+  // other.
+  margin: Points?,
+  // How many essays it rests on where the chains are thinnest. At 4, one essay has a quarter of the
+  // say.
+  support: Support,
+}
+
+// Who read essays with whom, which is the same for every criterion.
+pub type Network {
+  pairs: List<Pair>,
+  distinct_pairs: List<Pair>,
+  essay_counts: List<Int>,
+  // Each marker's share of all the readings.
+  shares: List<F64>,
+  // The inverse of the normal equations' matrix.
+  inverse: List<List<F64>>,
+}
+
+// The result for one criterion, or for the total.
+pub type Fit {
+  leans: List<F64>,
+  // The margin that one essay of each marker's would have by itself.
+  spreads: List<F64>?,
+}
+
+// Gauss-Jordan elimination. The matrix has to be positive definite, so that no pivot is zero.
+fn invert(take matrix: List<List<F64>>) -> List<List<F64>> {
+  for at in 0..matrix.size {
+    scale = 1.0 / replace(edit matrix[at][at], 1.0)
+    pivot_row = matrix[at].map(cell => cell * scale)
+    for edit row in matrix {
+      factor = replace(edit row[at], 0.0)
+      for column, cell in pivot_row { row[column] -= factor * cell }
+    }
+
+    matrix[at] = pivot_row
+  }
+
+  matrix
+}
+
+// The pairs have to connect all the markers.
+pub fn Network.new(marker_count: Size, take pairs: List<Pair>) -> Network {
+  require pairs.size > 0
+
+  // Adding the same amount to every lean would fit equally well. Starting from ones, and not from
+  // zeros, picks the answer whose leans add up to zero.
+  var matrix = List.filled(marker_count, List.filled(marker_count, 1.0))
+  var essay_counts = List.filled(marker_count, 0)
+  for (a, b) in pairs {
+    for (marker, colleague) in [(a, b), (b, a)] {
+      matrix[marker][marker] += 1.0
+      matrix[marker][colleague] -= 1.0
+      essay_counts[marker] += 1
+    }
+  }
+
+  shares = essay_counts.map(count => F64(count) / F64(2 * pairs.size))
+  distinct_pairs = Set.of(pairs).keys()
+  Network { pairs, distinct_pairs, essay_counts, shares, inverse: invert(matrix) }
+}
+
+// Student's t for a two-sided 95% interval.
+fn critical_value(degrees_of_freedom: Int) -> F64 {
+  require degrees_of_freedom > 0
+
+  first_ten = [12.706, 4.303, 3.182, 2.776, 2.571, 2.447, 2.365, 2.306, 2.262, 2.228]
+  if degrees_of_freedom <= 10 { return first_ten[degrees_of_freedom - 1] }
+
+  // From there on, Fisher's expansion is as exact as the table.
+  n = F64(degrees_of_freedom)
+  1.959964 + 2.372272 / n + 2.822499 / n.powi(2) + 2.555850 / n.powi(3)
+}
+
+fn Network.spreads(self, gaps: [F64], leans: [F64]) -> List<F64>? {
+  degrees_of_freedom = @pairs.size - (leans.size - 1)
+  if degrees_of_freedom == 0 { return none }
+
+  var all_squares = 0.0, own_squares = List.filled(leans.size, 0.0)
+  for at, (a, b) in @pairs {
+    square = (gaps[at] - (leans[a] - leans[b])).powi(2)
+    all_squares += square
+    own_squares[a] += square
+    own_squares[b] += square
+  }
+
+  // A marker's own scatter counts if it's more than the group's. Otherwise one mistyped score
+  // could earn a verdict for someone with few essays.
+  pooled = all_squares / F64(degrees_of_freedom)
+  List.filled_by(leans.size, marker => {
+    count = @essay_counts[marker]
+    own = if count > 1 { own_squares[marker] / F64(count - 1) } else { pooled }
+    critical_value(degrees_of_freedom) * max(own, pooled).sqrt()
+  })
+}
+
+// `differences` has the first reader's points less the second's, for each pair.
+pub fn Network.fit(self, differences: [Points]) -> Fit {
+  require differences.size == @pairs.size
+
+  gaps = differences.map(points => F64(points))
+  var surplus = List.filled(@shares.size, 0.0)
+  for at, (a, b) in @pairs {
+    surplus[a] += gaps[at]
+    surplus[b] -= gaps[at]
+  }
+
+  // Zero is the average reading, so that someone who read one essay hardly moves it.
+  solution = @inverse.map(row => math.dot(row, surplus))
+  center = math.dot(solution, @shares)
+  leans = solution.map(lean => lean - center)
+  Fit { leans, spreads: @spreads(gaps, leans) }
+}
+
+fn rounded(points: F64) -> Points {
+  Points.from_float(points, :half_even) else panic("scores are in range, so estimates are finite")
+}
+
+// An essay's weight in an estimate is the difference between its two readers' `influence`.
+fn Network.support(self, influence: [F64]) -> Support {
+  var heaviest = 0.0
+  for (a, b) in @distinct_pairs {
+    heaviest = max(heaviest, (influence[a] - influence[b]).abs())
+  }
+
+  Support.from_float(1.0 / heaviest, :half_even) else panic("some essay has a weight")
+}
+
+// Returns each marker's lean from the group's average reading.
+pub fn Network.against_group(self, fit: Fit) -> List<Estimate> {
+  on_center = @inverse.map(row => math.dot(row, @shares))
+  List.filled_by(@shares.size, marker => {
+    influence = List.filled_by(@shares.size, at => @inverse[marker][at] - on_center[at])
+
+    // This is in units of one essay's variance.
+    variance = influence[marker] - math.dot(influence, @shares)
+    Estimate {
+      lean: rounded(fit.leans[marker]),
+      margin: fit.spreads.map(spreads => rounded(spreads[marker] * variance.sqrt())),
+
+      // The marker's own part of the average is no evidence, so this leaves it out.
+      support: @support(influence.map(each => each / (1.0 - @shares[marker]))),
+    }
+  })
+}
+
+// Returns how much more `a` gives than `b` does.
+pub fn Network.between(self, fit: Fit, a: Size, b: Size) -> Estimate {
+  require a != b
+
+  influence = List.filled_by(@shares.size, at => @inverse[a][at] - @inverse[b][at])
+  variance = influence[a] - influence[b]
+  Estimate {
+    lean: rounded(fit.leans[a] - fit.leans[b]),
+    margin: fit.spreads.map(spreads => rounded(max(spreads[a], spreads[b]) * variance.sqrt())),
+    support: @support(influence),
+  }
+}

@@ -1,0 +1,82 @@
+import random
+
+fn fitted(marker_count: Size, essays: [(Size, Size, Int)]) -> (Network, Fit) {
+  network = Network.new(marker_count, essays.map(((a, b, _)) => (a, b)))
+  fit = network.fit(essays.map(((_, _, gap)) => Points(gap)))
+  (network, fit)
+}
+
+test "two markers get the paired t interval" {
+  // The mean is -3, and the margin is 2.776 * sqrt(2.5 / 5).
+  (network, fit) = fitted(2, [(0, 1, -1), (0, 1, -2), (1, 0, 3), (0, 1, -4), (1, 0, 5)])
+  expect network.between(fit, 0, 1) == Estimate { lean: -3, margin: 1.96, support: 5 }
+  expect network.against_group(fit)[1] == Estimate { lean: 1.5, margin: 0.98, support: 5 }
+}
+
+test "differences add up along a chain, and its support is its weakest link's" {
+  (network, fit) = fitted(3, [(0, 1, 1), (0, 1, 3), (1, 2, 4), (1, 2, 5), (1, 2, 6)])
+
+  // The margin is 3.182 * sqrt(2) * sqrt(1/2 + 1/3), by the first marker's own scatter.
+  expect network.between(fit, 0, 2) == Estimate { lean: 7, margin: 4.11, support: 2 }
+}
+
+test "there's no margin if nothing can be checked" {
+  (network, fit) = fitted(3, [(0, 1, 1), (1, 2, 4)])
+  expect network.against_group(fit).all(estimate => estimate.margin is none)
+}
+
+test "critical values match the printed table" {
+  (degrees, printed) = each((1, 12.706), (11, 2.201), (20, 2.086), (60, 2.0), (1000, 1.962))
+  expect (critical_value(degrees) - printed).abs() < 0.001
+}
+
+type Seat = Int where 0 <= it < 5
+
+test "leans agree with taking turns to average essays and markers" (drawn: List<(Seat, Seat, i8)>) {
+  var essays: List<(Size, Size, Int)> = [(0, 1, 2), (1, 2, -3), (2, 3, 0), (3, 4, 5)]
+  for (a, b, gap) in drawn {
+    if a != b { essays.push((a, b, gap)) }
+  }
+
+  // In the model, the first reader gave `gap` points and the second gave none.
+  var model = List.filled(5, 0.0)
+  for _ in 0..3000 {
+    var sums = List.filled(5, 0.0), counts = List.filled(5, 0.0)
+    for (a, b, gap) in essays {
+      worth = (F64(gap) - model[a] - model[b]) / 2.0
+      for (marker, points) in [(a, F64(gap)), (b, 0.0)] {
+        sums[marker] += points - worth
+        counts[marker] += 1.0
+      }
+    }
+
+    model = List.filled_by(5, marker => sums[marker] / counts[marker])
+  }
+
+  center = math.sum_of(essays, ((a, b, _)) => model[a] + model[b]) / F64(2 * essays.size)
+  (network, fit) = fitted(5, essays)
+  for marker, estimate in network.against_group(fit) {
+    expect (F64(estimate.lean) - (model[marker] - center)).abs() < 0.0051
+  }
+}
+
+test "margins cover the true lean about 95 times in 100" {
+  var rng = random.new(1), covered = 0
+  truth = [-2.0, -1.0, 0.0, 1.0, 2.0]
+  for _ in 0..400 {
+    var pairs = List<Pair>(), gaps = List<Points>()
+    for at in 0..60 {
+      (a, b) = (at % 5, (at + 1) % 5)
+      pairs.push((a, b))
+      gaps.push(rounded(truth[a] - truth[b] + 3.0 * rng.normal()))
+    }
+
+    network = Network.new(5, pairs)
+    for marker, estimate in network.against_group(network.fit(gaps)) {
+      miss = (F64(estimate.lean) - truth[marker]).abs()
+      if estimate.margin is some(margin) and miss <= F64(margin) { covered += 1 }
+    }
+  }
+
+  expect 1880 <= covered <= 1950  // of 2,000
+}
