@@ -1,0 +1,23 @@
+const clear = Estimate { lean: -2, margin: 1, support: 5 }
+
+test "a verdict needs the minimum of shared essays" {
+  expect judge(5, 5, clear).verdict is :strict
+  expect judge(5, 5, Estimate { ..clear, lean: 2 }).verdict is :generous
+  expect judge(4, 5, clear).verdict is :too_few
+}
+
+test "a verdict needs a chain that's thick enough" {
+  expect judge(0, 5, none).verdict is :no_chain
+  expect judge(50, 5, Estimate { ..clear, support: 4.9 }).verdict is :thin_chain
+  expect judge(50, 5, Estimate { ..clear, margin: none }).verdict is :thin_chain
+}
+
+test "a lean that only reaches its margin is unclear" {
+  expect judge(5, 5, Estimate { ..clear, margin: 2 }).verdict is :unclear
+  expect judge(5, 5, Estimate { ..clear, lean: 0, margin: 0 }).verdict is :unclear
+}
+
+test "nobody is stricter than a colleague to whose essays they gave as much" {
+  expect judge(5, 5, clear, seen: each(Points(0), Points(3))).verdict is :unclear
+  expect judge(5, 5, clear, seen: -1).verdict is :strict
+}
