@@ -1,0 +1,126 @@
+// A sheet with its estimates, and the comparisons that can be drawn from them.
+import ./chains
+import ./fit { Estimate, Fit, Network }
+import ./score { Points }
+import ./sheet { Essay, Marker, Measure, Sheet }
+import ./verdict { Finding, Minimum }
+
+// A group's results on one measure.
+data Results { average: Points, fit: Fit, estimates: List<Estimate> }
+
+// Markers whom chains connect. Each group is estimated from its own essays alone.
+data Group { network: Network, results: Map<Measure, Results> }
+
+// Where a marker is: in which group, and at which position in its Network.
+data Seat { group: Size, position: Size }
+
+pub type Study {
+  pub readonly sheet: Sheet,
+  pub readonly minimum: Minimum,
+  groups: List<Group>,
+  seats: Map<Marker, Seat>,
+}
+
+// One marker beside the rest of their group. The averages are of the original scores.
+pub data Standing {
+  marker: Marker,
+  measure: Measure,
+  group: Size,
+  gave: Points,
+  // What the other readers of the same essays gave.
+  others_gave: Points,
+  group_gave: Points,
+  finding: Finding,
+}
+
+// How the essays that a marker received compare with the group's.
+pub type Pile = weaker | stronger
+
+// Returns the mean of `points` for the essays at these positions.
+fn average(essays: [Essay], chosen: [Size], points: fn(Essay) -> Points) -> Points {
+  require chosen.size > 0
+
+  chosen.sum(at => points(essays[at])).div(chosen.size, :half_even)
+}
+
+fn fit_group(scores: Sheet, seats: Map<Marker, Seat>, size: Size, chosen: [Size]) -> Group {
+  essays = scores.essays
+  pairs = chosen.map(
+    at => (seats[essays[at].first.marker].position, seats[essays[at].second.marker].position)
+  )
+  network = Network.new(size, pairs)
+
+  var results = Map<Measure, Results>()
+  for measure in scores.measures() {
+    points = chosen.map(at => (essays[at].first.points(measure), essays[at].second.points(measure)))
+    fitted = network.fit(points.map(((first, second)) => first - second))
+    results[measure] = Results {
+      average: points.sum(((first, second)) => first + second).div(2 * points.size, :half_even),
+      estimates: network.against_group(fitted),
+      fit: fitted,
+    }
+  }
+
+  Group { network, results }
+}
+
+pub fn Study.new(take scores: Sheet, minimum: Minimum) -> Study {
+  claim result.sheet == old scores and result.minimum == minimum
+
+  members = chains.groups(scores.essays, scores.markers.size)
+  var seats = Map<Marker, Seat>()
+  for group, markers in members {
+    for position, marker in markers { seats[marker] = Seat { group, position } }
+  }
+
+  var essays_of = List.filled(members.size, List<Size>())
+  for at, essay in scores.essays { essays_of[seats[essay.first.marker].group].push(at) }
+
+  groups =
+    List.filled_by(members.size, at => fit_group(scores, seats, members[at].size, essays_of[at]))
+  Study { sheet: scores, minimum, groups, seats }
+}
+
+pub fn Study.group_count(self) -> Size { @groups.size }
+
+pub fn Study.standing(self, marker: Marker, measure: Measure) -> Standing {
+  claim result.marker == marker and result.measure == measure
+  claim result.finding.shared == chains.count_read(@sheet.essays, marker)
+  claim if result.finding.verdict is :strict | :generous {
+    chains.count_read(@sheet.essays, marker) >= @minimum
+  }
+
+  own = chains.read_by(@sheet.essays, marker)
+  seat = @seats[marker]
+  results = @groups[seat.group].results[measure]
+  Standing {
+    marker,
+    measure,
+    group: seat.group,
+    gave: average(@sheet.essays, own, essay => essay.reading_by(marker).points(measure)),
+    others_gave: average(@sheet.essays, own, essay => essay.other_than(marker).points(measure)),
+    group_gave: results.average,
+    finding: verdict.judge(own.size, @minimum, results.estimates[seat.position]),
+  }
+}
+
+// Every marker's standing on the total, in the order of `Sheet.markers`.
+pub fn Study.standings(self) -> List<Standing> {
+  List.filled_by(@sheet.markers.size, marker => @standing(marker, :total))
+}
+
+pub fn Standing.estimate(self) -> Estimate {
+  @finding.estimate else panic("a marker is connected to their own group")
+}
+
+// The part of the marker's distance from the group's average that their lean doesn't explain.
+pub fn Standing.work(self) -> Points { @gave - @group_gave - @estimate().lean }
+
+// This is a verdict too, so it needs as many essays as one on the marker does.
+pub fn Standing.pile(self) -> Pile? {
+  claim if result is not none { @finding.verdict is :unclear | :strict | :generous }
+
+  if @finding.verdict is :no_chain | :too_few | :thin_chain { return none }
+  margin = try @estimate().margin
+  if @work() < -margin { :weaker } else if @work() > margin { :stronger } else { none }
+}

@@ -1,0 +1,74 @@
+import ./samples { Batch, Drawn, Given, batch, drawn_sheet, marker, sheet_of }
+
+fn standing_of(name: Str, batches: [Batch]) -> Standing {
+  study = Study.new(sheet_of(batches), 5)
+  study.standing(marker(study.sheet, name), :total)
+}
+
+fn verdict_on(name: Str, batches: [Batch]) -> verdict.Verdict {
+  standing_of(name, batches).finding.verdict
+}
+
+test "a strict marker with strong essays is told from a fair one with weak essays" {
+  batches = [
+    batch(10, "Unlucky", 10, "Fair", 10),
+    batch(10, "Strict", 27, "Fair", 30),
+    batch(10, "Kind", 23, "Fair", 20),
+  ]
+
+  unlucky = standing_of("Unlucky", batches)
+  expect (unlucky.gave, unlucky.others_gave, unlucky.group_gave) == (10, 10, 20)
+  expect unlucky.estimate().lean == 0 and unlucky.work() == -10
+  expect unlucky.finding.verdict is :unclear and unlucky.pile() == :weaker
+
+  strict = standing_of("Strict", batches)
+  expect strict.gave == 27 and strict.estimate().lean == -3 and strict.work() == 10
+  expect strict.finding.verdict is :strict and strict.pile() == :stronger
+  expect verdict_on("Kind", batches) is :generous
+}
+
+test "four essays give no verdict, however wide the gap, and five do" {
+  few = standing_of("A", [batch(4, "A", 0, "B", 20), batch(9, "B", 50, "C", 50)])
+  expect few.finding.verdict is :too_few and few.finding.shared == 4 and few.pile() is none
+  expect verdict_on("A", [batch(5, "A", 0, "B", 20)]) is :strict
+}
+
+test "one essay between two teams doesn't brand either team" {
+  batches = [batch(30, "A", 9, "B", 9), batch(1, "B", 0, "C", 20), batch(30, "C", 9, "D", 9)]
+  expect verdict_on(each("A", "B", "C", "D"), batches) is :thin_chain
+}
+
+test "one mistyped score doesn't brand its marker" {
+  batches = [batch(200, "B", 9, "C", 9), batch(5, "A", 9, "B", 9), batch(1, "A", 99, "B", 9)]
+  expect verdict_on("A", batches) is :unclear
+}
+
+test "each criterion is estimated by itself" {
+  var text = "essay,marker,Ideas,Style\n"
+  for id in 0..5 { text.add("{id},A,{id},4\n{id},B,{id + 2},3\n") }
+  study = Study.new(sheet.parse(text), 5)
+  leans = study.sheet.measures().map(measure => study.standing(0, measure).estimate().lean)
+  expect leans == [-0.5, -1, 0.5]
+}
+
+test "making any essays weaker changes no estimate or verdict" (
+  drawn: List<Drawn>,
+  drops: [Given; 7],
+) {
+  before = drawn_sheet(drawn)
+  var text = "essay,marker,Points\n"
+  for at, essay in before.essays {
+    drop = Points(drops[at % 7])
+    for reading in [essay.first, essay.second] {
+      text.add("{essay.id},{before.markers[reading.marker]},{reading.points(:total) - drop}\n")
+    }
+  }
+
+  expect Study.new(sheet.parse(text), 5).standings().map(each => each.finding)
+    == Study.new(before, 5).standings().map(each => each.finding)
+}
+
+test "markers that no chain reaches have no effect on a standing" (gave: Given) {
+  batches: List<Batch> = [batch(4, "A", 3, "B", 5), batch(4, "A", 4, "B", 5)]
+  expect standing_of("A", batches + [batch(9, "C", gave, "D", 20)]) == standing_of("A", batches)
+}
