@@ -1,0 +1,68 @@
+// How numbers and verdicts are put into words.
+import ./score { Points }
+import ./study { Standing, Study }
+import ./verdict { Finding, Verdict }
+
+pub fn signed(points: Points) -> Text {
+  if points > 0 { "+{points}" } else { "{points}" }
+}
+
+pub fn essays(count: Size) -> Text { count.with_noun("essay", "essays") }
+
+pub fn lean(finding: Finding) -> Text {
+  if finding.estimate is some(estimate) { signed(estimate.lean) } else { "" }
+}
+
+pub fn margin(finding: Finding) -> Text {
+  if finding.estimate?.margin is some(points) { "±{points}" } else { "" }
+}
+
+pub table label(verdict: Verdict) -> Str {
+  :no_chain   => "no chain"
+  :too_few    => "too few"
+  :thin_chain => "thin chain"
+  :unclear    => "unclear"
+  :strict     => "strict"
+  :generous   => "generous"
+}
+
+// If a marker has no clear lean, it's their essays that explain a low or a high average.
+pub fn standing_label(standing: Standing) -> Str {
+  if standing.finding.verdict is :unclear and standing.pile() is some(pile) {
+    return match pile {
+      :weaker => "weaker work"
+      :stronger => "stronger work"
+    }
+  }
+
+  label(standing.finding.verdict)
+}
+
+// Says why there's no verdict, or returns none if there were enough essays for one.
+fn why_no_verdict(finding: Finding) -> Text? {
+  match finding.verdict {
+    :no_chain => "No chain of shared essays connects them, so they aren't compared."
+    :too_few =>
+      "No verdict: it takes {finding.minimum} shared essays, and they have {finding.shared}."
+    :thin_chain => "No verdict: the chains of shared essays hang on too few at their thinnest."
+    :unclear | :strict | :generous => none
+  }
+}
+
+pub fn explain_standing(study: Study, standing: Standing) -> Text {
+  name = study.sheet.markers[standing.marker]
+  facts = "{name} gave {standing.gave} on average over {essays(standing.finding.shared)}, "
+    + "and the group gave {standing.group_gave}."
+  if why_no_verdict(standing.finding) is some(reason) { return "{facts} {reason}" }
+
+  split = "Of the difference, {lean(standing.finding)} is {name}'s lean "
+    + "and {signed(standing.work())} is the work."
+  marking = if standing.finding.verdict is :unclear {
+    "shows no clear lean"
+  } else {
+    "is {label(standing.finding.verdict)}"
+  }
+
+  work = if standing.pile() is some(pile) { ", and received {pile.name} work" } else { "" }
+  "{facts} {split} {name} {marking}{work}."
+}
