@@ -36,7 +36,7 @@ pub type Network {
 
 // The result for one criterion, or for the total.
 pub type Fit {
-  leans: List<F64>,
+  pub readonly leans: List<F64>,
   // The margin that one essay of each marker's would have by itself.
   spreads: List<F64>?,
 }
@@ -130,7 +130,7 @@ pub fn Network.fit(self, differences: [Points]) -> Fit {
   Fit { leans, spreads: @spreads(gaps, leans) }
 }
 
-fn rounded(points: F64) -> Points {
+pub fn rounded(points: F64) -> Points {
   Points.from_float(points, :half_even) else panic("scores are in range, so estimates are finite")
 }
 

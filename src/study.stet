@@ -1,12 +1,12 @@
 // A sheet with its estimates, and the comparisons that can be drawn from them.
 import ./chains
-import ./fit { Estimate, Fit, Network }
+import ./fit { Estimate, Fit, Network, rounded }
 import ./score { Points }
 import ./sheet { Essay, Marker, Measure, Sheet }
 import ./verdict { Finding, Minimum }
 
 // A group's results on one measure.
-data Results { average: Points, fit: Fit, estimates: List<Estimate> }
+data Results { average: F64, fit: Fit, estimates: List<Estimate> }
 
 // Markers whom chains connect. Each group is estimated from its own essays alone.
 data Group { network: Network, results: Map<Measure, Results> }
@@ -30,6 +30,8 @@ pub data Standing {
   // What the other readers of the same essays gave.
   others_gave: Points,
   group_gave: Points,
+  // The part of the distance from the group's average that the marker's lean doesn't explain.
+  work: Points,
   finding: Finding,
 }
 
@@ -37,10 +39,10 @@ pub data Standing {
 pub type Pile = weaker | stronger
 
 // Returns the mean of `points` for the essays at these positions.
-fn average(essays: [Essay], chosen: [Size], points: fn(Essay) -> Points) -> Points {
+fn average(essays: [Essay], chosen: [Size], points: fn(Essay) -> Points) -> F64 {
   require chosen.size > 0
 
-  chosen.sum(at => points(essays[at])).div(chosen.size, :half_even)
+  F64(chosen.sum(at => points(essays[at]))) / F64(chosen.size)
 }
 
 fn fit_group(scores: Sheet, seats: Map<Marker, Seat>, size: Size, chosen: [Size]) -> Group {
@@ -55,7 +57,7 @@ fn fit_group(scores: Sheet, seats: Map<Marker, Seat>, size: Size, chosen: [Size]
     points = chosen.map(at => (essays[at].first.points(measure), essays[at].second.points(measure)))
     fitted = network.fit(points.map(((first, second)) => first - second))
     results[measure] = Results {
-      average: points.sum(((first, second)) => first + second).div(2 * points.size, :half_even),
+      average: F64(points.sum(((first, second)) => first + second)) / F64(2 * points.size),
       estimates: network.against_group(fitted),
       fit: fitted,
     }
@@ -93,13 +95,16 @@ pub fn Study.standing(self, marker: Marker, measure: Measure) -> Standing {
   own = chains.read_by(@sheet.essays, marker)
   seat = @seats[marker]
   results = @groups[seat.group].results[measure]
+  gave = average(@sheet.essays, own, essay => essay.reading_by(marker).points(measure))
+  others_gave = average(@sheet.essays, own, essay => essay.other_than(marker).points(measure))
   Standing {
     marker,
     measure,
     group: seat.group,
-    gave: average(@sheet.essays, own, essay => essay.reading_by(marker).points(measure)),
-    others_gave: average(@sheet.essays, own, essay => essay.other_than(marker).points(measure)),
-    group_gave: results.average,
+    gave: rounded(gave),
+    others_gave: rounded(others_gave),
+    group_gave: rounded(results.average),
+    work: rounded(gave - results.average - results.fit.leans[seat.position]),
     finding: verdict.judge(own.size, @minimum, results.estimates[seat.position]),
   }
 }
@@ -113,14 +118,11 @@ pub fn Standing.estimate(self) -> Estimate {
   @finding.estimate else panic("a marker is connected to their own group")
 }
 
-// The part of the marker's distance from the group's average that their lean doesn't explain.
-pub fn Standing.work(self) -> Points { @gave - @group_gave - @estimate().lean }
-
 // This is a verdict too, so it needs as many essays as one on the marker does.
 pub fn Standing.pile(self) -> Pile? {
   claim if result is not none { @finding.verdict is :unclear | :strict | :generous }
 
   if @finding.verdict is :no_chain | :too_few | :thin_chain { return none }
   margin = try @estimate().margin
-  if @work() < -margin { :weaker } else if @work() > margin { :stronger } else { none }
+  if @work < -margin { :weaker } else if @work > margin { :stronger } else { none }
 }

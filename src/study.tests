@@ -18,11 +18,11 @@ test "a strict marker with strong essays is told from a fair one with weak essay
 
   unlucky = standing_of("Unlucky", batches)
   expect (unlucky.gave, unlucky.others_gave, unlucky.group_gave) == (10, 10, 20)
-  expect unlucky.estimate().lean == 0 and unlucky.work() == -10
+  expect unlucky.estimate().lean == 0 and unlucky.work == -10
   expect unlucky.finding.verdict is :unclear and unlucky.pile() == :weaker
 
   strict = standing_of("Strict", batches)
-  expect strict.gave == 27 and strict.estimate().lean == -3 and strict.work() == 10
+  expect strict.gave == 27 and strict.estimate().lean == -3 and strict.work == 10
   expect strict.finding.verdict is :strict and strict.pile() == :stronger
   expect verdict_on("Kind", batches) is :generous
 }
@@ -71,4 +71,9 @@ test "making any essays weaker changes no estimate or verdict" (
 test "markers that no chain reaches have no effect on a standing" (gave: Given) {
   batches: List<Batch> = [batch(4, "A", 3, "B", 5), batch(4, "A", 4, "B", 5)]
   expect standing_of("A", batches + [batch(9, "C", gave, "D", 20)]) == standing_of("A", batches)
+}
+
+test "two markers who read the same essays received the same work" (scores: [(Given, Given); 7]) {
+  standing = standing_of("A", scores.map(((a, b)) => batch(1, "A", a, "B", b)))
+  expect standing.work == 0 and standing.pile() is none
 }

@@ -34,7 +34,7 @@ fn standing_cells(standing: Standing) -> List<Run> {
     plain("{standing.finding.shared}"),
     plain("{standing.gave}"),
     plain("{standing.others_gave}"),
-    estimate(wording.signed(standing.work())),
+    estimate(wording.signed(standing.work)),
   ] + tables.finding_cells(standing.finding, wording.standing_label(standing))
 }
 

@@ -56,7 +56,7 @@ pub fn explain_standing(study: Study, standing: Standing) -> Text {
   if why_no_verdict(standing.finding) is some(reason) { return "{facts} {reason}" }
 
   split = "Of the difference, {lean(standing.finding)} is {name}'s lean "
-    + "and {signed(standing.work())} is the work."
+    + "and {signed(standing.work)} is the work."
   marking = if standing.finding.verdict is :unclear {
     "shows no clear lean"
   } else {
