@@ -8,12 +8,25 @@ import ./wording
 
 pub fn show(edit app: App) {
   ui.column(padding: (1, 0), () => {
-    ui.label("Markers", style: Style { bold: true })
-    app.select(show_page(app))
+    titles = app.above.map(level => level.title) + [app.level.title]
+    ui.label(titles.join(" › "), style: Style { bold: true })
+
+    // Each level has its own scroll position and column widths.
+    ui.component(titles.join("\n"), () => app.select(show_page(app)))
     ui.key_help()
   })
 
+  if is_any_pressed([:enter, :right], "open") { app.descend() }
+  if not app.above.is_empty() and is_any_pressed([:escape, :left, :backspace], "back") {
+    app.go_back()
+  }
+
   if ui.is_pressed(:char('q'), help: "quit") { ui.quit() }
+}
+
+// Only the first of the keys is listed in the help.
+fn is_any_pressed(keys: [tui.Key], help: Str) -> Bool {
+  ui.is_pressed(keys[0], help: help) or keys[1..].any(key => ui.is_pressed(key))
 }
 
 // Returns the selected row.
@@ -21,6 +34,7 @@ fn show_page(app: App) -> Size {
   selected = app.level.selected
   match app.level.page {
     :markers(standings) => show_markers(app.study.value, standings, selected)
+    :criteria(standings) => show_criteria(app.study.value, standings, selected)
   }
 }
 
@@ -55,6 +69,18 @@ fn show_markers(study: Study, standings: [Standing], selected: Size) -> Size {
     selected,
     standing => [plain("{standing.group + 1}"), plain(study.sheet.markers[standing.marker])]
       + standing_cells(standing),
+    standing => wording.explain_standing(study, standing),
+  )
+}
+
+fn show_criteria(study: Study, standings: [Standing], selected: Size) -> Size {
+  tables.show(
+    "Gave and Others are the average scores on the same essays. Work and Lean are estimates, "
+      + "in points from the group's average.",
+    [name_column("Criterion")] + standing_columns(),
+    standings,
+    selected,
+    standing => [plain(study.sheet.title(standing.measure))] + standing_cells(standing),
     standing => wording.explain_standing(study, standing),
   )
 }

@@ -16,3 +16,21 @@ fn screen_after(keys: Str, take app: App = example()) -> Text {
   session.send_keys(keys, uses_alt: false)
   render(edit session, edit app).text().words().list().join(" ")
 }
+
+test "markers are listed by group, with their own averages beside the estimates" {
+  screen = screen_after("")
+  expect screen.contains("1 Aino 35 32.29 35.71 +0.56 -3.40 ±0.57 strict")
+  expect screen.contains("1 Eero 34 28.00 27.94 -7.12 -0.01 ±0.72 weaker work")
+  expect screen.contains("generous 2 Linnea") and screen.contains("No chain connects the 2 groups")
+  expect screen.contains("No verdict: it takes 5 shared essays, and they have 3.")
+}
+
+test "Enter opens a marker's criteria" {
+  screen = screen_after(down + each("\r", "\x1b[C"))
+  expect screen.starts_with("Markers › Aino") and screen.contains("Total 35 32.29 35.71")
+  expect screen.contains("Language 35")
+}
+
+test "going back returns to the row that was opened" {
+  expect screen_after(down + "\r" + down + each("\x1b", "\x1b[D", "\x7f")) == screen_after(down)
+}
