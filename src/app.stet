@@ -1,7 +1,7 @@
 // Where the user is, and the rows that she sees there. This module knows nothing about the screen.
-import ./study { Standing, Study }
+import ./study { Comparison, Standing, Study }
 
-pub type Page = markers(List<Standing>) | criteria(List<Standing>)
+pub type Page = markers(List<Standing>) | criteria(List<Standing>) | colleagues(List<Comparison>)
 
 // The state is copied for each key, so whatever may be large is Frozen.
 pub data Level { title: Text, page: Frozen<Page>, selected: Size = 0 }
@@ -16,6 +16,12 @@ pub type App {
 // Groups are kept apart, with the strictest marker first in each.
 fn markers_page(study: Study) -> Page {
   :markers(study.standings().sorted_by(each => (each.group, each.estimate().lean)))
+}
+
+// Those who share the most essays come first, and those whom no chain reaches come last.
+fn colleagues_page(study: Study, standing: Standing) -> Page {
+  comparisons = study.comparisons(standing.marker, standing.measure)
+  :colleagues(comparisons.sorted_by(each => (-each.finding.shared, each.finding.estimate is none)))
 }
 
 pub fn App.new(take study: Study) -> App {
@@ -37,7 +43,11 @@ fn App.below(self) -> (Text, Page)? {
         :criteria(scores.measures().map(measure => @study.standing(marker, measure))),
       )
     }
-    :criteria(_) => none
+    :criteria(standings) => {
+      chosen = standings[selected]
+      (scores.title(chosen.measure), colleagues_page(@study.value, chosen))
+    }
+    :colleagues(_) => none
   }
 }
 

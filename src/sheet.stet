@@ -51,6 +51,11 @@ pub fn Essay.other_than(self, marker: Marker) -> read Reading {
   if @first.marker == marker { @second } else { @first }
 }
 
+// How much more this marker gave than their colleague did.
+pub fn Essay.gap(self, marker: Marker, measure: Measure) -> Points {
+  @reading_by(marker).points(measure) - @other_than(marker).points(measure)
+}
+
 // The total, and then each criterion.
 pub fn Sheet.measures(self) -> List<Measure> {
   List.filled_by(@criteria.size + 1, at => if at == 0 { Measure.total } else { :criterion(at - 1) })

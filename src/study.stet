@@ -35,6 +35,18 @@ pub data Standing {
   finding: Finding,
 }
 
+// One marker beside one colleague. The lean is how much more the marker gives.
+pub data Comparison {
+  marker: Marker,
+  colleague: Marker,
+  measure: Measure,
+  // These averages are over the essays that both read. If there are none, each is over all of that
+  // marker's own.
+  gave: Points,
+  colleague_gave: Points,
+  finding: Finding,
+}
+
 // How the essays that a marker received compare with the group's.
 pub type Pile = weaker | stronger
 
@@ -125,4 +137,82 @@ pub fn Standing.pile(self) -> Pile? {
   if @finding.verdict is :no_chain | :too_few | :thin_chain { return none }
   margin = try @estimate().margin
   if @work < -margin { :weaker } else if @work > margin { :stronger } else { none }
+}
+
+fn Study.estimate_between(self, marker: Marker, colleague: Marker, measure: Measure) -> Estimate {
+  require @seats[marker].group == @seats[colleague].group
+
+  group = @groups[@seats[marker].group]
+  group.network.between(
+    group.results[measure].fit,
+    @seats[marker].position,
+    @seats[colleague].position,
+  )
+}
+
+fn Study.compare(
+  self,
+  marker: Marker,
+  colleague: Marker,
+  measure: Measure,
+  is_connected: Bool,
+) -> Comparison {
+  claim result.marker == marker and result.colleague == colleague
+  claim result.finding.shared == chains.count_shared(@sheet.essays, marker, colleague)
+  claim result.finding.minimum == @minimum
+  claim (result.finding.estimate is not none) == is_connected
+
+  estimate: Estimate? = if is_connected {
+    @estimate_between(marker, colleague, measure)
+  } else {
+    none
+  }
+
+  shared = chains.shared_by(@sheet.essays, marker, colleague)
+  seen = shared.sum(at => @sheet.essays[at].gap(marker, measure))
+  Comparison {
+    marker,
+    colleague,
+    measure,
+    gave: @average_given(marker, measure, shared),
+    colleague_gave: @average_given(colleague, measure, shared),
+    finding: verdict.judge(shared.size, @minimum, estimate, seen),
+  }
+}
+
+fn Study.average_given(self, marker: Marker, measure: Measure, shared: [Size]) -> Points {
+  chosen = if shared.is_empty() { chains.read_by(@sheet.essays, marker) } else { copy shared }
+  rounded(average(@sheet.essays, chosen, essay => essay.reading_by(marker).points(measure)))
+}
+
+// Compares a marker with each of the others, in the order of `Sheet.markers`.
+pub fn Study.comparisons(self, marker: Marker, measure: Measure) -> List<Comparison> {
+  claim if marker < @sheet.markers.size { result.size == @sheet.markers.size - 1 }
+  claim every each in result {
+    each.marker == marker
+      and each.finding.shared == chains.count_shared(@sheet.essays, marker, each.colleague)
+  }
+
+  claim every each in result {
+    (each.finding.estimate is not none)
+      == chains.distances(@sheet.essays, marker).has(each.colleague)
+  }
+
+  claim every each in result {
+    if each.finding.verdict is :strict | :generous {
+      chains.count_shared(@sheet.essays, marker, each.colleague) >= @minimum
+    }
+  }
+
+  reached = chains.distances(@sheet.essays, marker)
+  var found = List<Comparison>()
+  for colleague in 0..@sheet.markers.size {
+    invariant found.size == if colleague > marker { colleague - 1 } else { colleague }
+
+    if colleague != marker {
+      found.push(@compare(marker, colleague, measure, reached.has(colleague)))
+    }
+  }
+
+  found
 }

@@ -77,3 +77,36 @@ test "two markers who read the same essays received the same work" (scores: [(Gi
   standing = standing_of("A", scores.map(((a, b)) => batch(1, "A", a, "B", b)))
   expect standing.work == 0 and standing.pile() is none
 }
+
+test "colleagues are compared directly, through a chain, or not at all" {
+  scores =
+    sheet_of([batch(6, "A", 3, "B", 5), batch(7, "C", 11, "B", 10), batch(8, "D", 1, "E", 9)])
+  [direct, chained, apart, _] =
+    Study.new(scores, 5).comparisons(0, :total) else panic("there are four")
+  expect (direct.finding.shared, direct.gave, direct.colleague_gave) == (6, 3, 5)
+  expect direct.finding.estimate?.lean == -2 and direct.finding.verdict is :strict
+  expect (chained.finding.shared, chained.gave, chained.colleague_gave) == (0, 3, 11)
+  expect chained.finding.estimate?.lean == -3 and chained.finding.verdict is :too_few
+  expect apart.finding.estimate is none and apart.finding.verdict is :no_chain
+}
+
+test "other chains don't overrule what two markers did on the same essays" {
+  scores =
+    sheet_of([batch(5, "A", 6, "B", 5), batch(90, "A", 1, "C", 4), batch(90, "C", 4, "B", 7)])
+  finding = Study.new(scores, 5).comparisons(0, :total)[0].finding
+  expect finding.estimate is some(estimate) and estimate.lean < -5 and finding.verdict is :unclear
+}
+
+test "a comparison is the mirror of the colleague's" (drawn: List<Drawn>) {
+  study = Study.new(drawn_sheet(drawn), 3)
+  for marker in 0..study.sheet.markers.size {
+    for ours in study.comparisons(marker, :total) {
+      theirs = study.comparisons(ours.colleague, :total)
+          .first_where(each => each.colleague == marker)
+        else panic("everyone is listed")
+      expect (ours.gave, ours.finding.shared) == (theirs.colleague_gave, theirs.finding.shared)
+      expect ours.finding.estimate?.lean == theirs.finding.estimate.map(each => -each.lean)
+      expect (ours.finding.verdict is :strict) == (theirs.finding.verdict is :generous)
+    }
+  }
+}

@@ -2,7 +2,7 @@
 import extra/term_ui as ui
 import extra/tui { Run, Style }
 import ./app { App }
-import ./study { Standing, Study }
+import ./study { Comparison, Standing, Study }
 import ./tables { estimate, name_column, number_column, plain, text_column }
 import ./wording
 
@@ -35,6 +35,7 @@ fn show_page(app: App) -> Size {
   match app.level.page {
     :markers(standings) => show_markers(app.study.value, standings, selected)
     :criteria(standings) => show_criteria(app.study.value, standings, selected)
+    :colleagues(comparisons) => show_colleagues(app.study.value, comparisons, selected)
   }
 }
 
@@ -82,5 +83,37 @@ fn show_criteria(study: Study, standings: [Standing], selected: Size) -> Size {
     selected,
     standing => [plain(study.sheet.title(standing.measure))] + standing_cells(standing),
     standing => wording.explain_standing(study, standing),
+  )
+}
+
+fn comparison_cells(study: Study, comparison: Comparison) -> List<Run> {
+  finding = comparison.finding
+  averages = [comparison.gave, comparison.colleague_gave].map(points => {
+    if finding.verdict is :no_chain {
+      plain("")
+    } else if finding.shared == 0 {
+      plain("({points})")
+    } else {
+      plain("{points}")
+    }
+  })
+
+  [plain(study.sheet.markers[comparison.colleague]), plain("{finding.shared}")]
+    + averages
+    + tables.finding_cells(finding, wording.comparison_label(finding.verdict))
+}
+
+fn show_colleagues(study: Study, comparisons: [Comparison], selected: Size) -> Size {
+  name = study.sheet.markers[comparisons[0].marker]
+  tables.show(
+    "Gave and Theirs are the averages on the essays that both read, or in brackets on each one's "
+      + "own. Lean estimates how much more {name} gives, from all the chains.",
+    [name_column("Colleague")]
+      + ["Shared", "Gave", "Theirs", "Lean", ""].map(title => number_column(title))
+      + [text_column("Verdict")],
+    comparisons,
+    selected,
+    comparison => comparison_cells(study, comparison),
+    comparison => wording.explain_comparison(study, comparison),
   )
 }

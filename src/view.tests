@@ -34,3 +34,11 @@ test "Enter opens a marker's criteria" {
 test "going back returns to the row that was opened" {
   expect screen_after(down + "\r" + down + each("\x1b", "\x1b[D", "\x7f")) == screen_after(down)
 }
+
+test "a criterion leads to the colleagues, each with the count of shared essays" {
+  screen = screen_after(down + "\r" + down.repeat(3) + "\r")
+  expect screen.starts_with("Markers › Aino › Language")
+  expect screen.contains("Kaisa 12 7.92 10.17 -1.85 ±0.45 stricter")
+  expect screen.contains("Sanna 0 (6.60) (8.90) -2.22 ±0.55 too few")
+  expect screen.contains("Stig 0 no chain")
+}

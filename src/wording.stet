@@ -1,6 +1,6 @@
 // How numbers and verdicts are put into words.
 import ./score { Points }
-import ./study { Standing, Study }
+import ./study { Comparison, Standing, Study }
 import ./verdict { Finding, Verdict }
 
 pub fn signed(points: Points) -> Text {
@@ -24,6 +24,12 @@ pub table label(verdict: Verdict) -> Str {
   :unclear    => "unclear"
   :strict     => "strict"
   :generous   => "generous"
+}
+
+pub table comparison_label(verdict: Verdict) -> Str {
+  :strict   => "stricter"
+  :generous => "more generous"
+  else      => label(verdict)
 }
 
 // If a marker has no clear lean, it's their essays that explain a low or a high average.
@@ -65,4 +71,21 @@ pub fn explain_standing(study: Study, standing: Standing) -> Text {
 
   work = if standing.pile() is some(pile) { ", and received {pile.name} work" } else { "" }
   "{facts} {split} {name} {marking}{work}."
+}
+
+pub fn explain_comparison(study: Study, comparison: Comparison) -> Text {
+  finding = comparison.finding
+  (name, colleague) =
+    (study.sheet.markers[comparison.marker], study.sheet.markers[comparison.colleague])
+  facts = "{name} and {colleague} share {essays(finding.shared)}."
+  if why_no_verdict(finding) is some(reason) { return "{facts} {reason}" }
+
+  conclusion = if finding.verdict is :unclear {
+    "Neither is clearly the stricter."
+  } else {
+    "{name} is {comparison_label(finding.verdict)} than {colleague}."
+  }
+
+  "{facts} On those, {name} gave {comparison.gave} on average and {colleague} gave "
+    + "{comparison.colleague_gave}. {conclusion}"
 }
