@@ -28,12 +28,16 @@ pub fn plain(text: Str) -> Run { Run { text } }
 
 pub fn estimate(text: Str) -> Run { Run { text, style: estimated } }
 
+pub fn verdict_cell(verdict: Verdict, label: Str) -> Run {
+  Run { text: label, style: verdict_style(verdict) }
+}
+
 // The lean, its margin and the verdict.
 pub fn finding_cells(finding: Finding, label: Str) -> List<Run> {
   [
     estimate(wording.lean(finding)),
     estimate(wording.margin(finding)),
-    Run { text: label, style: verdict_style(finding.verdict) },
+    verdict_cell(finding.verdict, label),
   ]
 }
 

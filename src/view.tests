@@ -1,5 +1,6 @@
 // A Session runs the view with no terminal.
 import ./sheet
+import ./study { Study }
 
 const example_scores: [u8] = embed "../examples/scores.csv"
 const down = "\x1b[B"
@@ -41,4 +42,36 @@ test "a criterion leads to the colleagues, each with the count of shared essays"
   expect screen.contains("Kaisa 12 7.92 10.17 -1.85 ±0.45 stricter")
   expect screen.contains("Sanna 0 (6.60) (8.90) -2.22 ±0.55 too few")
   expect screen.contains("Stig 0 no chain")
+}
+
+test "a colleague leads to the pairs of scores, and a pair to the whole essay" {
+  to_pairs = down + "\r" + down.repeat(3) + "\r\r"
+  pairs = screen_after(to_pairs)
+  expect pairs.contains("share 12 essays. Aino's estimated lean is -1.85 ±0.45 (stricter).")
+  expect pairs.contains("Gap E089 Aino 6 Kaisa 10 -4")
+
+  essay = screen_after(to_pairs + "\r")
+  expect essay.starts_with("Markers › Aino › Language › Kaisa › E089")
+  expect essay.contains("Language 6 10 -2.09 strict -0.23 unclear")
+  expect screen_after(to_pairs + "\r\r") == essay
+}
+
+test "a colleague who shares no essay leads to the scores along the chain" {
+  screen = screen_after(down + "\r" + down.repeat(3) + "\r" + down.repeat(4) + "\r")
+  expect screen.contains("It has 2 links, and the thinnest has 6 essays.")
+  expect screen.contains("E007 Aino 3 Eero 5 -2") and screen.contains("E042 Eero 6 Sanna 8 -2")
+}
+
+test "a colleague whom no chain reaches leads nowhere" {
+  to_last = "\r\r" + down.repeat(9)
+  expect screen_after(to_last).contains("so they aren't compared")
+  expect screen_after(to_last + "\r") == screen_after(to_last)
+}
+
+test "scores are shown as they were written" {
+  scores = sheet.parse("essay;marker;Ideas\nx;A;04,50\nx;B;7\n")
+  to_pairs = "\r" + down + "\r\r"
+  expect screen_after(to_pairs, App.new(Study.new(scores, 5))).contains("x A 04,50 B 7 -2.5")
+  expect screen_after(to_pairs + "\r", App.new(Study.new(scores, 5)))
+    .contains("Ideas 04,50 7 -1.25")
 }

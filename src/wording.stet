@@ -1,10 +1,17 @@
 // How numbers and verdicts are put into words.
+import ./app { Evidence }
 import ./score { Points }
+import ./sheet { Sheet }
 import ./study { Comparison, Standing, Study }
 import ./verdict { Finding, Verdict }
 
 pub fn signed(points: Points) -> Text {
   if points > 0 { "+{points}" } else { "{points}" }
+}
+
+pub fn gap(points: Points) -> Text {
+  exact = score.exact_text(points)
+  if points > 0 { "+{exact}" } else { exact }
 }
 
 pub fn essays(count: Size) -> Text { count.with_noun("essay", "essays") }
@@ -88,4 +95,27 @@ pub fn explain_comparison(study: Study, comparison: Comparison) -> Text {
 
   "{facts} On those, {name} gave {comparison.gave} on average and {colleague} gave "
     + "{comparison.colleague_gave}. {conclusion}"
+}
+
+pub fn explain_evidence(study: Study, evidence: Evidence) -> Text {
+  finding = evidence.comparison.finding
+  name = study.sheet.markers[evidence.comparison.marker]
+  colleague = study.sheet.markers[evidence.comparison.colleague]
+  estimate = "{lean(finding)} {margin(finding)}"
+  summary = "{name} and {colleague} share {essays(finding.shared)}. {name}'s estimated lean is "
+    + "{estimate.trim()} ({comparison_label(finding.verdict)})."
+  if finding.shared > 0 { return "{summary} These are their scores, widest gap first." }
+
+  thinnest = evidence.link_sizes.min() else panic("a chain has links")
+  "{summary} These are the scores along a shortest chain between them. It has "
+    + "{evidence.link_sizes.size} links, and the thinnest has {essays(thinnest)}."
+}
+
+pub fn explain_essay(scores: Sheet, at: Size) -> Text {
+  essay = scores.essays[at]
+  readings = [essay.first, essay.second].map(reading => {
+    "{reading.original(:total)} from {scores.markers[reading.marker]} (line {reading.line})"
+  })
+
+  "In total, essay {essay.id} got {readings.join(" and ")}."
 }

@@ -1,0 +1,168 @@
+// The columns and the notes of each page.
+import extra/term_ui as ui
+import extra/tui { Run }
+import ./app { App, EssayDetail, Evidence, ScorePair }
+import ./sheet { Measure, Sheet }
+import ./study { Comparison, Standing, Study }
+import ./tables { estimate, name_column, number_column, plain, text_column }
+import ./wording
+
+// Returns the selected row.
+pub fn show(app: App) -> Size {
+  selected = app.level.selected
+  match app.level.page {
+    :markers(standings) => show_markers(app.study.value, standings, selected)
+    :criteria(standings) => show_criteria(app.study.value, standings, selected)
+    :colleagues(comparisons) => show_colleagues(app.study.value, comparisons, selected)
+    :pairs(evidence) => show_pairs(app.study.value, evidence, selected)
+    :essay(detail) => show_essay(app.study.value, detail, selected)
+  }
+}
+
+fn standing_columns() -> List<ui.TableColumn> {
+  ["Shared", "Gave", "Others", "Work", "Lean", ""].map(title => number_column(title))
+    + [text_column("Verdict")]
+}
+
+fn standing_cells(standing: Standing) -> List<Run> {
+  [
+    plain("{standing.finding.shared}"),
+    plain("{standing.gave}"),
+    plain("{standing.others_gave}"),
+    estimate(wording.signed(standing.work)),
+  ] + tables.finding_cells(standing.finding, wording.standing_label(standing))
+}
+
+fn show_markers(study: Study, standings: [Standing], selected: Size) -> Size {
+  note =
+    "{wording.essays(study.sheet.essays.size)}. Gave and Others are the average totals on the same "
+      + "essays. Work and Lean are estimates, in points from the group's average."
+  warning = if study.group_count() > 1 {
+    " No chain connects the {study.group_count()} groups, so don't compare across them."
+  } else {
+    ""
+  }
+
+  tables.show(
+    note + warning,
+    [number_column("Group"), name_column("Marker")] + standing_columns(),
+    standings,
+    selected,
+    standing => [plain("{standing.group + 1}"), plain(study.sheet.markers[standing.marker])]
+      + standing_cells(standing),
+    standing => wording.explain_standing(study, standing),
+  )
+}
+
+fn show_criteria(study: Study, standings: [Standing], selected: Size) -> Size {
+  tables.show(
+    "Gave and Others are the average scores on the same essays. Work and Lean are estimates, "
+      + "in points from the group's average.",
+    [name_column("Criterion")] + standing_columns(),
+    standings,
+    selected,
+    standing => [plain(study.sheet.title(standing.measure))] + standing_cells(standing),
+    standing => wording.explain_standing(study, standing),
+  )
+}
+
+fn comparison_cells(study: Study, comparison: Comparison) -> List<Run> {
+  finding = comparison.finding
+  averages = [comparison.gave, comparison.colleague_gave].map(points => {
+    if finding.verdict is :no_chain {
+      plain("")
+    } else if finding.shared == 0 {
+      plain("({points})")
+    } else {
+      plain("{points}")
+    }
+  })
+
+  [plain(study.sheet.markers[comparison.colleague]), plain("{finding.shared}")]
+    + averages
+    + tables.finding_cells(finding, wording.comparison_label(finding.verdict))
+}
+
+fn show_colleagues(study: Study, comparisons: [Comparison], selected: Size) -> Size {
+  name = study.sheet.markers[comparisons[0].marker]
+  tables.show(
+    "Gave and Theirs are the averages on the essays that both read, or in brackets on each one's "
+      + "own. Lean estimates how much more {name} gives, from all the chains.",
+    [name_column("Colleague")]
+      + ["Shared", "Gave", "Theirs", "Lean", ""].map(title => number_column(title))
+      + [text_column("Verdict")],
+    comparisons,
+    selected,
+    comparison => comparison_cells(study, comparison),
+    comparison => wording.explain_comparison(study, comparison),
+  )
+}
+
+fn pair_cells(scores: Sheet, pair: ScorePair, measure: Measure) -> List<Run> {
+  essay = scores.essays[pair.essay]
+  (ours, theirs) = (essay.reading_by(pair.marker), essay.other_than(pair.marker))
+  [
+    plain(essay.id),
+    plain(scores.markers[ours.marker]),
+    plain(ours.original(measure)),
+    plain(scores.markers[theirs.marker]),
+    plain(theirs.original(measure)),
+    plain(wording.gap(essay.gap(pair.marker, measure))),
+  ]
+}
+
+fn show_pairs(study: Study, evidence: Evidence, selected: Size) -> Size {
+  tables.show(
+    wording.explain_evidence(study, evidence),
+    [
+      name_column("Essay"),
+      name_column("Marker"),
+      number_column("Gave"),
+      name_column("Colleague"),
+      number_column("Gave"),
+      number_column("Gap"),
+    ],
+    evidence.pairs,
+    selected,
+    pair => pair_cells(study.sheet, pair, evidence.comparison.measure),
+    pair => wording.explain_essay(study.sheet, pair.essay),
+  )
+}
+
+fn essay_cells(scores: Sheet, at: Size, ours: Standing, theirs: Standing) -> List<Run> {
+  var cells: List<Run> = [plain(scores.title(ours.measure))]
+  for reader in [ours, theirs] {
+    cells.push(plain(scores.essays[at].reading_by(reader.marker).original(reader.measure)))
+  }
+
+  for reader in [ours, theirs] {
+    cells.push(estimate(wording.lean(reader.finding)))
+    cells.push(tables.verdict_cell(reader.finding.verdict, wording.label(reader.finding.verdict)))
+  }
+
+  cells
+}
+
+fn show_essay(study: Study, detail: EssayDetail, selected: Size) -> Size {
+  (ours, theirs) = detail.readers[0]
+  (name, colleague) = (study.sheet.markers[ours.marker], study.sheet.markers[theirs.marker])
+  (heading, colleague_heading) = (tui.truncate(name, 10), tui.truncate(colleague, 10))
+  tables.show(
+    "The scores as they were given, and then each reader's estimated lean. {name}'s is from "
+      + "{wording.essays(ours.finding.shared)} shared with others, and {colleague}'s from "
+      + "{theirs.finding.shared}.",
+    [
+      name_column("Criterion"),
+      number_column(heading),
+      number_column(colleague_heading),
+      number_column("Lean"),
+      text_column("of {tui.truncate(name, 7)}"),
+      number_column("Lean"),
+      text_column("of {tui.truncate(colleague, 7)}"),
+    ],
+    detail.readers,
+    selected,
+    ((first, second)) => essay_cells(study.sheet, detail.essay, first, second),
+    _ => wording.explain_essay(study.sheet, detail.essay),
+  )
+}
