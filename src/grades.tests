@@ -1,0 +1,24 @@
+test "a grade starts exactly at its boundary, whatever the order of the rows" {
+  scale = parse("Arvosana;Alaraja\n6;25,5\n4;0\n5;18\n")
+  expect scale.boundaries.map(each => each.grade) == ["5", "6"]
+  marks: List<Mark> = [-1, 17.995, 18, 25.495, 25.5, 99]
+  expect marks.map(mark => Text(scale.grade(mark))) == ["4", "4", "5", "5", "6", "6"]
+}
+
+test "the headings and the lowest grade may be left out" {
+  scale = parse("pass,18\n")
+  expect scale.grade(17) == "none" and scale.grade(18) == "pass"
+}
+
+test "wrong rows are reported" {
+  _ = parse("A,1o\nB,20\nC,20\nB,30\nD\nE,40,5\n") catch e {
+    expect e.problems.map(each => each.line) == [1, 3, 4, 5, 6]
+    return
+  }
+
+  panic("it was accepted")
+}
+
+test "a file needs a boundary" {
+  expect parse(each("", "grade,from\n", "4,0\n")) fails Refusal { .. }
+}
