@@ -1,5 +1,8 @@
 // Where the user is, and the rows that she sees there. This module knows nothing about the screen.
+import ./borderline { Case, Nearness }
 import ./chains
+import ./grades { Scale }
+import ./score { Points }
 import ./sheet { Marker }
 import ./study { Comparison, Standing, Study }
 
@@ -12,12 +15,22 @@ pub data Evidence { comparison: Comparison, link_sizes: List<Size>, pairs: List<
 // One essay, with the standings of its two readers on each measure.
 pub data EssayDetail { essay: Size, readers: List<(Standing, Standing)> }
 
+pub data Shortlist {
+  scale: Scale,
+  nearness: Nearness,
+  standings: List<Standing>,
+  cases: List<Case>,
+  unknown_count: Size,
+}
+
 pub type Page =
   | markers(List<Standing>)
   | criteria(List<Standing>)
   | colleagues(List<Comparison>)
   | pairs(Evidence)
   | essay(EssayDetail)
+  | borderline(Shortlist)
+  | no_grades
 
 // The state is copied for each key, so whatever may be large is Frozen.
 pub data Level { title: Text, page: Frozen<Page>, selected: Size = 0 }
@@ -27,11 +40,13 @@ pub type App {
   pub readonly level: Level,
   // The levels that she came down through, from the top.
   pub readonly above: List<Level> = [],
+  // Where she was in the list that isn't shown: its `level` and its `above`.
+  other_list: (Level, List<Level>),
 }
 
 // Groups are kept apart, with the strictest marker first in each.
-fn markers_page(study: Study) -> Page {
-  :markers(study.standings().sorted_by(each => (each.group, each.estimate().lean)))
+fn markers_page(standings: [Standing]) -> Page {
+  :markers(standings.sorted_by(each => (each.group, each.estimate().lean)))
 }
 
 // Those who share the most essays come first, and those whom no chain reaches come last.
@@ -64,9 +79,26 @@ fn essay_page(study: Study, pair: ScorePair) -> Page {
   :essay(EssayDetail { essay: pair.essay, readers })
 }
 
-pub fn App.new(take study: Study) -> App {
-  level = Level { title: "Markers", page: Frozen.of(markers_page(study)) }
-  App { study: Frozen.of(study), level }
+// Essays whose grade would change come first, and then the nearest to a boundary.
+fn borderline_page(study: Study, standings: [Standing], scale: Scale, nearness: Nearness) -> Page {
+  essays = study.sheet.essays
+  cases = borderline.find(essays, standings, scale, nearness)
+    .sorted_by(case => (not case.changes_grade(), (case.mark - case.boundary.mark()).abs()))
+  unknown_count = borderline.count_unknown(essays, standings, scale, nearness)
+  :borderline(Shortlist { scale, nearness, standings: copy standings, cases, unknown_count })
+}
+
+pub fn App.new(take study: Study, scale: Scale? = none, nearness: Nearness = 1) -> App {
+  standings = study.standings()
+  level = Level { title: "Markers", page: Frozen.of(markers_page(standings)) }
+  page: Page = if scale is some(given) {
+    borderline_page(study, standings, given, nearness)
+  } else {
+    :no_grades
+  }
+
+  other = Level { title: "Borderline essays", page: Frozen.of(page) }
+  App { study: Frozen.of(study), level, other_list: (other, []) }
 }
 
 pub fn App.select(edit self, row: Size) { @level.selected = row }
@@ -95,7 +127,12 @@ fn App.below(self) -> (Text, Page)? {
       chosen = evidence.pairs[selected]
       (scores.essays[chosen.essay].id, essay_page(@study.value, chosen))
     }
-    :essay(_) => none
+    :borderline(shortlist) => {
+      at = (try shortlist.cases.get(selected)).essay
+      essay = scores.essays[at]
+      (essay.id, essay_page(@study.value, ScorePair { essay: at, marker: essay.first.marker }))
+    }
+    :essay(_) | :no_grades => none
   }
 }
 
@@ -103,7 +140,8 @@ pub fn App.can_descend(self) -> Bool {
   match @level.page {
     :markers(_) | :criteria(_) | :pairs(_) => true
     :colleagues(comparisons) => comparisons[@level.selected].finding.verdict is not :no_chain
-    :essay(_) => false
+    :borderline(shortlist) => not shortlist.cases.is_empty()
+    :essay(_) | :no_grades => false
   }
 }
 
@@ -114,4 +152,22 @@ pub fn App.descend(edit self) {
 
 pub fn App.go_back(edit self) {
   if @above.pop() is some(level) { @level = level }
+}
+
+pub fn App.is_in_markers(self) -> Bool {
+  top = @above.first() else @level
+  top.page is :markers(_)
+}
+
+pub fn App.switch_list(edit self) {
+  swap(edit @level, edit @other_list.0)
+  swap(edit @above, edit @other_list.1)
+}
+
+// Widens or narrows what counts as near a boundary. It does nothing at the end of the range.
+pub fn App.change_nearness(edit self, step: Points) {
+  :borderline(shortlist) = @level.page else return
+  nearness = Nearness.of(shortlist.nearness + step) else return
+  page = borderline_page(@study.value, shortlist.standings, shortlist.scale, nearness)
+  @level = Level { title: @level.title, page: Frozen.of(page) }
 }

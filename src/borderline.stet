@@ -1,12 +1,12 @@
 // Essays near a grade boundary that drew two strict or two generous readers.
 import ./grades { Boundary, Mark, Scale }
-import ./score { Amount, Points }
+import ./score { Points }
 import ./sheet { Essay }
 import ./study { Standing }
 import ./verdict { Verdict }
 
 // How far from a boundary a mark may be, and still be near it.
-pub type Nearness = Amount where it >= 0
+pub type Nearness = Points where 0 <= it <= 1_000_000
 
 pub data Case {
   // A position in the sheet.

@@ -1,4 +1,4 @@
-// strict-markers SCORES
+// strict-markers SCORES --grades FILE
 //
 // Loads the scores of double-marked essays, and shows them on the terminal until the user quits.
 import cli
@@ -8,6 +8,8 @@ import system
 import terminal
 import extra/term_ui as ui
 import ./app { App }
+import ./borderline { Nearness }
+import ./grades
 import ./rows
 import ./sheet
 import ./study { Study }
@@ -17,10 +19,17 @@ import ./view
 // Separates markers who are strict from those who received weaker work.
 data Options {
   scores: cli.File,         // a CSV file with the columns essay, marker and one for each criterion
+  grades: cli.File?,        // a CSV file with each grade and the lowest mark that earns it
+  near: Nearness = 1,       // count a mark as near a boundary within this many points
   min_shared: Minimum = 5,  // give no verdict on fewer than N shared essays
 }
 
-Options is cli.Cli { scores as "SCORES", min_shared as "--min-shared N" }
+Options is cli.Cli {
+  scores as "SCORES",
+  grades as "--grades FILE",
+  near as "--near POINTS",
+  min_shared as "--min-shared N"
+}
 
 // What to tell the user about a file that couldn't be loaded.
 type LoadError { lines: List<Text> }
@@ -35,7 +44,9 @@ fn load<T: Owned>(file: cli.File, parse: fn([u8]) -> T fails rows.Refusal) -> T 
 }
 
 fn load_app(options: Options) -> App {
-  App.new(Study.new(load(options.scores, sheet.parse), options.min_shared))
+  scores = load(options.scores, sheet.parse)
+  scale: grades.Scale? = if options.grades is some(file) { load(file, grades.parse) } else { none }
+  App.new(Study.new(scores, options.min_shared), scale, options.near)
 }
 
 // How long the program has to finish after a signal such as SIGTERM.

@@ -2,6 +2,7 @@
 import sockets { FakeSignals }
 import system { FakeDisk, FakeEnv, FakeLog, FakeStdin, FakeStdout }
 import unix { FakeTerminal }
+import extra/tui
 
 fn disk_with_scores() -> FakeDisk {
   var disk = FakeDisk.new()
@@ -17,6 +18,13 @@ with Env = FakeEnv { vars: Map(), arguments: ["scores.csv"] },
   Stdin = FakeStdin { input: [], stays_open: true },
   Stdout, Console = FakeStdout.new(),
   Terminal = FakeTerminal.new()
+
+// Only the cells that change are sent, so this plays the output up to where the screen is closed.
+fn last_screen() -> Text {
+  var screen = tui.Pane.new(80, 24, 0)
+  _ = screen.push(Stdout.out.cut_bytes("\x1b[?1049l").0)
+  screen.frame(0).text()
+}
 
 test "q quits, and the terminal is put back" {
   // If the q were lost, the program would rightly keep running.
@@ -72,4 +80,21 @@ test "a missing file is named" {
   run_as_written()
   Env.arguments = ["other.csv"]
   expect main() == 1 and Log.lines == ["strict-markers: other.csv: no such file or folder"]
+}
+
+test "--grades and --near reach the borderline list" {
+  run_as_written()
+  Fs.files["grades.csv"] = copy "pass,5\n".bytes
+  Env.arguments = ["scores.csv", "--grades", "grades.csv", "--near", "2.75"]
+  Stdin.after(1s, "b")
+  Stdin.after(2s, "q")
+  expect main() == 0 and last_screen().contains("within 2.75 of")
+}
+
+test "a problem in the grades names that file" {
+  run_as_written()
+  Fs.files["grades.csv"] = copy "pass,5\ngood\n".bytes
+  Env.arguments = ["scores.csv", "--grades", "grades.csv"]
+  expect main() == 1
+  expect Log.lines == ["strict-markers: grades.csv, line 2: expected a grade and its lowest mark"]
 }

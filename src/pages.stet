@@ -1,7 +1,8 @@
 // The columns and the notes of each page.
 import extra/term_ui as ui
 import extra/tui { Run }
-import ./app { App, EssayDetail, Evidence, ScorePair }
+import ./app { App, EssayDetail, Evidence, ScorePair, Shortlist }
+import ./borderline { Case }
 import ./sheet { Measure, Sheet }
 import ./study { Comparison, Standing, Study }
 import ./tables { estimate, name_column, number_column, plain, text_column }
@@ -16,6 +17,15 @@ pub fn show(app: App) -> Size {
     :colleagues(comparisons) => show_colleagues(app.study.value, comparisons, selected)
     :pairs(evidence) => show_pairs(app.study.value, evidence, selected)
     :essay(detail) => show_essay(app.study.value, detail, selected)
+    :borderline(shortlist) => show_borderline(app.study.sheet, shortlist, selected)
+    :no_grades => {
+      ui.text(
+        "To see this list, start the program with --grades FILE. That's a CSV file with a row for "
+          + "each grade: its name, and the lowest mark that earns it."
+      )
+      ui.spacer()
+      selected
+    }
   }
 }
 
@@ -164,5 +174,34 @@ fn show_essay(study: Study, detail: EssayDetail, selected: Size) -> Size {
     selected,
     ((first, second)) => essay_cells(study.sheet, detail.essay, first, second),
     _ => wording.explain_essay(study.sheet, detail.essay),
+  )
+}
+
+fn case_cells(scores: Sheet, shortlist: Shortlist, case: Case) -> List<Run> {
+  essay = scores.essays[case.essay]
+  grade = shortlist.scale.grade(case.mark)
+  [
+    plain(essay.id),
+    plain(essay.first.original(:total)),
+    plain(essay.second.original(:total)),
+    plain(wording.mark(case.mark)),
+    plain(grade),
+    plain(wording.mark(case.boundary.mark())),
+    tables.verdict_cell(case.readers, "both {wording.label(case.readers)}"),
+    estimate(wording.estimated_mark(case.estimate)),
+    estimate(if case.changes_grade() { "→ {shortlist.scale.grade(case.estimate)}" } else { "" }),
+  ]
+}
+
+fn show_borderline(scores: Sheet, shortlist: Shortlist, selected: Size) -> Size {
+  tables.show(
+    wording.explain_shortlist(shortlist),
+    [name_column("Essay")]
+      + ["First", "Second", "Mark", "Grade", "Boundary"].map(title => number_column(title))
+      + [text_column("Readers"), number_column("Estimate"), text_column("")],
+    shortlist.cases,
+    selected,
+    case => case_cells(scores, shortlist, case),
+    case => wording.explain_case(scores, shortlist, case),
   )
 }

@@ -19,6 +19,19 @@ pub fn show(edit app: App) {
     app.go_back()
   }
 
+  (key, other_list) = if app.is_in_markers() {
+    ('b', "borderline essays")
+  } else {
+    ('m', "markers")
+  }
+
+  if ui.is_pressed(:char(key), help: other_list) { app.switch_list() }
+
+  if app.level.page is :borderline(_) {
+    if ui.is_pressed(:char('+'), help: "wider") { app.change_nearness(0.5) }
+    if ui.is_pressed(:char('-'), help: "narrower") { app.change_nearness(-0.5) }
+  }
+
   if ui.is_pressed(:char('q'), help: "quit") { ui.quit() }
 }
 

@@ -1,11 +1,15 @@
 // A Session runs the view with no terminal.
+import ./grades
 import ./sheet
 import ./study { Study }
 
 const example_scores: [u8] = embed "../examples/scores.csv"
+const example_grades: [u8] = embed "../examples/grades.csv"
 const down = "\x1b[B"
 
-fn example() -> App { App.new(Study.new(sheet.parse(example_scores), 5)) }
+fn example() -> App {
+  App.new(Study.new(sheet.parse(example_scores), 5), grades.parse(example_grades))
+}
 
 fn render(edit session: ui.Session, edit app: App) -> tui.Frame {
   session.render((edit provider) => with ui.View = edit provider { show(edit app) })
@@ -74,4 +78,33 @@ test "scores are shown as they were written" {
   expect screen_after(to_pairs, App.new(Study.new(scores, 5))).contains("x A 04,50 B 7 -2.5")
   expect screen_after(to_pairs + "\r", App.new(Study.new(scores, 5)))
     .contains("Ideas 04,50 7 -1.25")
+}
+
+test "the borderline list shows the original totals beside the estimate" {
+  screen = screen_after("b")
+  expect screen.contains("13 essays drew") and screen.contains("1 more near one can't be judged")
+  expect screen.contains("E018 40 39 39.5 8 39 both generous 36.34 → 7")
+  expect screen.contains("E066 32 32 32 7 32 both strict 34.79 E005")
+  expect screen.contains("Mikko gave 40 (lean +3.40, 28 shared essays)")
+  expect screen_after("b\r").contains("Total 40 39 +3.40 generous +2.92 generous")
+}
+
+test "+ and - change what's near, which stops at zero" {
+  expect screen_after("b++").contains("within 2 of")
+  expect screen_after("b----").starts_with("Borderline essays 8 essays drew")
+}
+
+test "each list keeps its place while the other is shown" {
+  expect screen_after(down + "\rb\rm") == screen_after(down + "\r")
+  expect screen_after("b" + down + "mb") == screen_after("b" + down)
+}
+
+test "without grades, the borderline list says how to give them" {
+  app = App.new(Study.new(sheet.parse(example_scores), 5))
+  expect screen_after("b\r+", app).contains("--grades FILE")
+}
+
+test "an empty borderline list has nothing to open" {
+  app = App.new(Study.new(sheet.parse(example_scores), 500), grades.parse(example_grades))
+  expect screen_after("b\r", app).starts_with("Borderline essays 0 essays drew")
 }

@@ -1,5 +1,7 @@
 // How numbers and verdicts are put into words.
-import ./app { Evidence }
+import ./app { Evidence, Shortlist }
+import ./borderline { Case }
+import ./grades { Mark }
 import ./score { Points }
 import ./sheet { Sheet }
 import ./study { Comparison, Standing, Study }
@@ -13,6 +15,11 @@ pub fn gap(points: Points) -> Text {
   exact = score.exact_text(points)
   if points > 0 { "+{exact}" } else { exact }
 }
+
+pub fn mark(exact: Mark) -> Text { exact.text().without_trailing_zeros() }
+
+// This rounds down, so that an estimate just below a boundary never looks as if it reached it.
+pub fn estimated_mark(estimate: Mark) -> Text { Points.units(estimate.units.floor_div(10)).text() }
 
 pub fn essays(count: Size) -> Text { count.with_noun("essay", "essays") }
 
@@ -118,4 +125,26 @@ pub fn explain_essay(scores: Sheet, at: Size) -> Text {
   })
 
   "In total, essay {essay.id} got {readings.join(" and ")}."
+}
+
+pub fn explain_shortlist(shortlist: Shortlist) -> Text {
+  found = "{essays(shortlist.cases.size)} drew two strict or two generous readers, and came within "
+    + "{score.exact_text(shortlist.nearness)} of a boundary or would cross one with average readers."
+  if shortlist.unknown_count == 0 { return found }
+
+  "{found} {shortlist.unknown_count} more near one can't be judged, as a reader has too few shared "
+    + "essays."
+}
+
+pub fn explain_case(scores: Sheet, shortlist: Shortlist, case: Case) -> Text {
+  essay = scores.essays[case.essay]
+  readings = [essay.first, essay.second].map(reading => {
+    finding = shortlist.standings[reading.marker].finding
+    "{scores.markers[reading.marker]} gave {reading.original(:total)} "
+      + "(lean {lean(finding)}, {finding.shared} shared essays)"
+  })
+
+  outcome = if case.changes_grade() { "would be" } else { "would still be" }
+  "{readings.join(" and ")}. With average readers, the grade of {essay.id} {outcome} "
+    + "{shortlist.scale.grade(case.estimate)}."
 }
