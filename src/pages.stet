@@ -29,7 +29,7 @@ pub fn show(app: App) -> Size {
   }
 }
 
-fn standing_columns() -> List<ui.TableColumn> {
+fn standing_columns() -> List<tables.Column> {
   ["Shared", "Gave", "Others", "Work", "Lean", ""].map(title => number_column(title))
     + [text_column("Verdict")]
 }
@@ -156,7 +156,7 @@ fn essay_cells(scores: Sheet, at: Size, ours: Standing, theirs: Standing) -> Lis
 fn show_essay(study: Study, detail: EssayDetail, selected: Size) -> Size {
   (ours, theirs) = detail.readers[0]
   (name, colleague) = (study.sheet.markers[ours.marker], study.sheet.markers[theirs.marker])
-  (heading, colleague_heading) = (tui.truncate(name, 10), tui.truncate(colleague, 10))
+  (heading, colleague_heading) = (tables.shorten(name, 10), tables.shorten(colleague, 10))
   tables.show(
     "The scores as they were given, and then each reader's estimated lean. {name}'s is from "
       + "{wording.essays(ours.finding.shared)} shared with others, and {colleague}'s from "
@@ -166,9 +166,9 @@ fn show_essay(study: Study, detail: EssayDetail, selected: Size) -> Size {
       number_column(heading),
       number_column(colleague_heading),
       number_column("Lean"),
-      text_column("of {tui.truncate(name, 7)}"),
+      text_column("of {tables.shorten(name, 7)}"),
       number_column("Lean"),
-      text_column("of {tui.truncate(colleague, 7)}"),
+      text_column("of {tables.shorten(colleague, 7)}"),
     ],
     detail.readers,
     selected,

@@ -16,13 +16,16 @@ table verdict_style(verdict: Verdict) -> Style {
   :no_chain or :too_few or :thin_chain => muted
 }
 
-pub fn name_column(title: Str) -> ui.TableColumn { ui.TableColumn { title, width: :at_most(16) } }
+// Only a name may be shortened to make a table fit.
+pub type Content = name | text | number
 
-pub fn text_column(title: Str) -> ui.TableColumn { ui.TableColumn { title, width: :fit } }
+pub data Column { title: Text, content: Content }
 
-pub fn number_column(title: Str) -> ui.TableColumn {
-  ui.TableColumn { title, width: :fit, align: :right }
-}
+pub fn name_column(title: Str) -> Column { Column { title, content: :name } }
+
+pub fn text_column(title: Str) -> Column { Column { title, content: :text } }
+
+pub fn number_column(title: Str) -> Column { Column { title, content: :number } }
 
 pub fn plain(text: Str) -> Run { Run { text } }
 
@@ -41,29 +44,82 @@ pub fn finding_cells(finding: Finding, label: Str) -> List<Run> {
   ]
 }
 
+// Leaves out the middle, since names and essay numbers often differ only at the end.
+pub fn shorten(name: Str, width: Size) -> Text {
+  require width > 0
+
+  chars = name.char_list()
+  if chars.size <= width { return name }
+
+  var short = ""
+  for char in chars.first_items((width - 1) / 2) { short.push_char(char) }
+  short.add("…")
+  for char in chars.last_items(width / 2) { short.push_char(char) }
+  short
+}
+
+const shortest_name = 7
+
+// Returns the width of each column, or none if the table can't fit without cutting a number.
+fn fit_widths(columns: [Column], rows: [List<Run>], room: Int) -> List<Size>? {
+  var widths = columns.map(column => tui.display_width(column.title))
+  for row in rows {
+    for at, cell in row { widths[at] = max(widths[at], tui.display_width(cell.text)) }
+  }
+
+  // Each column is followed by a gap, or by the scrollbar.
+  while widths.sum() + columns.size + 1 > room {
+    var widest: Size? = none, most = shortest_name
+    for at, column in columns {
+      if column.content is :name and widths[at] > most { (widest, most) = (at, widths[at]) }
+    }
+
+    widths[try widest] -= 1
+  }
+
+  widths
+}
+
+fn show_cell(cell: Run, column: Column, width: Size, is_selected: Bool) {
+  text = if column.content is :name { shorten(cell.text, width) } else { cell.text }
+
+  // The selection is drawn in reverse, where colors would make a patchwork.
+  style = if is_selected { Style { ..cell.style, color: :usual, dim: false } } else { cell.style }
+  ui.label(text, style: style, align: column.align())
+}
+
+fn Column.align(self) -> ui.Align {
+  if @content is :number { :right } else { :left }
+}
+
 // Draws a table with a note above it, and below it what `explain` says of the selected row. Returns
 // the row that's selected now.
 pub fn show<T>(
   note: Str,
-  columns: [ui.TableColumn],
+  columns: [Column],
   rows: [T],
   selected: Size,
   cells: fn(T) -> List<Run>,
   explain: fn(T) -> Text,
 ) -> Size {
+  var chosen = selected
   ui.text(note, style: muted)
   ui.separator()
-  chosen = ui.table_list("rows", columns, rows.size, selected, (row, column) => {
-    cell = cells(rows[row])[column]
+  ui.with_size((room, height) => {
+    // The selection is always in view, so these include every row that is.
+    nearby = rows[max(selected - height, 0)..min(selected + height, rows.size)]
+    widths = fit_widths(columns, nearby.map(row => cells(row)), room)
+      else return ui.text("Widen the window to see this table.")
 
-    // The selection is drawn in reverse, where colors would make a patchwork.
-    style = if row == selected {
-      Style { ..cell.style, color: :usual, dim: false }
-    } else {
-      cell.style
-    }
+    headings = List.filled_by(columns.size, at => ui.TableColumn {
+      title: columns[at].title,
+      width: :fixed(widths[at]),
+      align: columns[at].align(),
+    })
 
-    ui.label(cell.text, style: style, align: columns[column].align)
+    chosen = ui.table_list("rows", headings, rows.size, selected, (row, at) => {
+      show_cell(cells(rows[row])[at], columns[at], widths[at], row == selected)
+    })
   })
 
   ui.separator()

@@ -7,7 +7,7 @@ import ./pages
 pub fn show(edit app: App) {
   ui.column(padding: (1, 0), () => {
     titles = app.above.map(level => level.title) + [app.level.title]
-    ui.label(titles.join(" › "), style: Style { bold: true })
+    ui.text(titles.join(" › "), style: Style { bold: true })
 
     // Each level has its own scroll position and column widths.
     ui.component(titles.join("\n"), () => app.select(pages.show(app)))

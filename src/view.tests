@@ -108,3 +108,26 @@ test "an empty borderline list has nothing to open" {
   app = App.new(Study.new(sheet.parse(example_scores), 500), grades.parse(example_grades))
   expect screen_after("b\r", app).starts_with("Borderline essays 0 essays drew")
 }
+
+test "long names are shortened in the middle, and numbers never are" {
+  text = "essay,marker,Ideas\n1,Aino-Maija Hämäläinen-Virtanen,123456\n1,B,7\n"
+  screen = screen_after("", App.new(Study.new(sheet.parse(text), 5)))
+  expect screen.contains("anen 1 123456.00 7.00 0.00 +61724.50 too few")
+    and screen.contains("1 Aino")
+}
+
+test "a window that's too narrow for the numbers shows none of them" {
+  var app = example(), session = ui.Session.new((50, 24))
+  screen = render(edit session, edit app).text()
+  expect screen.contains("Widen the window") and not screen.contains("Shared")
+}
+
+test "no keys or window size cause a panic" (choices: List<u8>, columns: u8, rows: u8) {
+  var app = example(), session = ui.Session.new((Int(columns), Int(rows) / 4))
+  _ = render(edit session, edit app)
+  for choice in choices {
+    events = session.active_events()
+    session.send_event(events[choice % events.size])
+    _ = render(edit session, edit app)
+  }
+}
