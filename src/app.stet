@@ -42,6 +42,7 @@ pub type App {
   pub readonly above: List<Level> = [],
   // Where she was in the list that isn't shown: its `level` and its `above`.
   other_list: (Level, List<Level>),
+  pub is_help_open: Bool = false,
 }
 
 // Groups are kept apart, with the strictest marker first in each.

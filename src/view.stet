@@ -3,6 +3,7 @@ import extra/term_ui as ui
 import extra/tui { Style }
 import ./app { App }
 import ./pages
+import ./wording
 
 pub fn show(edit app: App) {
   ui.column(padding: (1, 0), () => {
@@ -32,7 +33,25 @@ pub fn show(edit app: App) {
     if ui.is_pressed(:char('-'), help: "narrower") { app.change_nearness(-0.5) }
   }
 
+  if ui.is_pressed(:char('?'), help: "help") { app.is_help_open = true }
   if ui.is_pressed(:char('q'), help: "quit") { ui.quit() }
+  if app.is_help_open { show_help(edit app) }
+}
+
+fn show_help(edit app: App) {
+  ui.dialog("help", "How to read this", width: :fixed(78), () => {
+    for (term, meaning) in wording.glossary(app.study.minimum) {
+      ui.row(() => {
+        ui.label(term, style: Style { bold: true }, width: :fixed(14))
+        ui.text(meaning, width: :fill)
+      })
+    }
+
+    ui.separator()
+    ui.key_help()
+    if is_any_pressed([:escape, :enter, :char('?')], "close") { app.is_help_open = false }
+    if ui.is_pressed(:char('q'), help: "quit") { ui.quit() }
+  })
 }
 
 // Only the first of the keys is listed in the help.

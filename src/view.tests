@@ -131,3 +131,8 @@ test "no keys or window size cause a panic" (choices: List<u8>, columns: u8, row
     _ = render(edit session, edit app)
   }
 }
+
+test "? explains the words, with the minimum that's in use" {
+  expect screen_after("?").contains("too few No verdict, as there are fewer than 5 shared essays.")
+  expect screen_after(down + "?" + each("?", "\x1b", "\r")) == screen_after(down)
+}

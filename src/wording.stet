@@ -148,3 +148,31 @@ pub fn explain_case(scores: Sheet, shortlist: Shortlist, case: Case) -> Text {
   "{readings.join(" and ")}. With average readers, the grade of {essay.id} {outcome} "
     + "{shortlist.scale.grade(case.estimate)}."
 }
+
+pub fn glossary(minimum: Int) -> List<(Text, Text)> {
+  [
+    ("Shared", "The exact number of essays that both sides read."),
+    (
+      "Lean",
+      "The points that a marker adds to an essay, or takes off. Minus is strict. It comes "
+        + "from how two readers differ on the same essay, so weak essays don't affect it.",
+    ),
+    (
+      "±",
+      "The margin of error, at 95%. Even so, about one fair marker in twenty will get a verdict "
+        + "by chance.",
+    ),
+    ("Work", "How much better or worse their essays were than the group's."),
+    ("Group", "Markers whom a chain of shared essays connects."),
+    ("weaker work", "No clear lean, but weaker essays than the group's."),
+    ("unclear", "Enough essays, but no lean that they show for sure."),
+    ("too few", "No verdict, as there are fewer than {minimum} shared essays."),
+    (
+      "thin chain",
+      "No verdict, as one essay would have over 1/{minimum} of the say, or there's "
+        + "nothing to check the essays against.",
+    ),
+    ("Mark", "The mean of an essay's two totals."),
+    ("Keys", "↑ ↓ choose a row, → or Enter opens it, ← or Esc goes back."),
+  ]
+}
