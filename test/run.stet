@@ -1,23 +1,37 @@
 // Types into the built program, PROGRAM, on a terminal of its own, and checks what it draws.
-//
-// Keep this to starting, a key or two and quitting. Test whole screens with a ui.Session.
+// The file is far larger than a school's, with 100,000 essays and 200 markers.
 import exec
 import io
 import net
-import settings
 import tasks
 import extra/tui
 
 // Plays the program's output on `screen`, which is a terminal emulator, until that shows `text`.
 fn wait_for(terminal: net.Conn, edit screen: tui.Pane, text: Str) {
   while not screen.frame(0).text().contains(text) {
-    output = tasks.limit_waits(10s, () => terminal.next()) catch _ { none }
+    output = tasks.limit_waits(60s, () => terminal.next()) catch _ { none }
     _ = screen.push(output else panic("it didn't show {text}, but {screen.frame(0).text()}"))
   }
 }
 
+// T0 and T1 take a point off each criterion, T2 and T3 add one, and the others are fair.
+fn large_sheet() -> Text {
+  var text = "essay,marker,Content,Structure,Language,Style\n"
+  for essay in 0..100_000 {
+    first = essay % 200
+    second = (first + 1 + essay / 200 % 5) % 200
+    for marker in [first, second] {
+      lean = if marker < 2 { -1 } else if marker < 4 { 1 } else { 0 }
+      points = 5 + essay % 7 + lean
+      text.add("E{essay},T{marker},{points},{points},{points},{points}\n")
+    }
+  }
+
+  text
+}
+
 fn main() {
-  program = settings.program("PROGRAM") else panic("PROGRAM isn't set")
+  program = Env.get("PROGRAM") else panic("PROGRAM isn't set")
   options = exec.Start {
     input: :terminal,
     output: :terminal,
@@ -26,16 +40,29 @@ fn main() {
     input_permit: exec.any_input(),
   }
 
-  io.save("scores.csv", "essay,marker,Ideas\n1,Aino,3\n1,Eero,5\n")
-  :started(child) = exec.start("{program} scores.csv", options) else panic("it didn't start")
+  io.save("scores.csv", large_sheet())
+  io.save("grades.csv", "pass,30\n")
+  :started(child) = exec.start(
+    "env {exec.any_argument(program)} scores.csv --grades grades.csv",
+    options,
+  ) else panic("it didn't start")
   terminal = Exec.stream(child, :input) else panic("it has no terminal")
   var screen = tui.Pane.new(80, 24, 0)
-  wait_for(terminal, edit screen, "Aino gave 3.00")
-  terminal.add("\x1b[B".bytes)
-  wait_for(terminal, edit screen, "Eero gave 5.00")
+  wait_for(terminal, edit screen, "-4.00 is T0's lean")
+  for (key, expected) in [
+    ("\r", "Structure"),
+    ("\r", "T0 and T1 share 100 essays"),
+    ("\r", "widest gap first"),
+    ("\r", "essay E0 got 16 from T0 (line 2) and 16 from T1 (line 3)"),
+    ("b", "both strict"),
+  ] {
+    terminal.add(key.bytes)
+    wait_for(terminal, edit screen, expected)
+  }
+
   terminal.add("q".bytes)
 
   // Read to the end, since it can't end while the terminal's buffer is full.
-  while tasks.limit_waits(10s, () => terminal.next()) is not none {}
+  while tasks.limit_waits(60s, () => terminal.next()) is not none {}
   if not exec.wait_for_end(child) is :exited(0) { panic("it didn't end cleanly") }
 }
