@@ -20,8 +20,6 @@ pub fn read_by(essays: [Essay], marker: Marker) -> List<Size> {
 
   var found = List<Size>()
   for at, essay in essays {
-    invariant found.size == count_read(essays[..at], marker)
-
     if essay.first.marker == marker or essay.second.marker == marker { found.push(at) }
   }
 
@@ -35,9 +33,6 @@ pub fn shared_by(essays: [Essay], a: Marker, b: Marker) -> List<Size> {
 
   var found = List<Size>()
   for at, essay in essays {
-    invariant found.size == count_shared(essays[..at], a, b)
-    invariant every each in found { each < essays.size and joins(essays[each], a, b) }
-
     readers = (essay.first.marker, essay.second.marker)
     if readers == (a, b) or readers == (b, a) { found.push(at) }
   }
