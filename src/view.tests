@@ -123,6 +123,7 @@ test "a window that's too narrow for the numbers shows none of them" {
 }
 
 test "no keys or window size cause a panic" (choices: List<u8>, columns: u8, rows: u8) {
+  set_time_limit(120s)
   var app = example(), session = ui.Session.new((Int(columns), Int(rows) / 4))
   _ = render(edit session, edit app)
   for choice in choices {

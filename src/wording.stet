@@ -129,7 +129,8 @@ pub fn explain_essay(scores: Sheet, at: Size) -> Text {
 
 pub fn explain_shortlist(shortlist: Shortlist) -> Text {
   found = "{essays(shortlist.cases.size)} drew two strict or two generous readers, and came within "
-    + "{score.exact_text(shortlist.nearness)} of a boundary or would cross one with average readers."
+    + "{score.exact_text(shortlist.nearness)} of a boundary or would cross one with average "
+    + "readers."
   if shortlist.unknown_count == 0 { return found }
 
   "{found} {shortlist.unknown_count} more near one can't be judged, as a reader has too few shared "
