@@ -4,6 +4,8 @@ import system { FakeDisk, FakeEnv, FakeLog, FakeStdin, FakeStdout }
 import unix { FakeTerminal }
 import extra/tui
 
+const example_scores: [u8] = embed "../examples/scores.csv"
+
 fn disk_with_scores() -> FakeDisk {
   var disk = FakeDisk.new()
   disk.files["scores.csv"] =
@@ -73,6 +75,29 @@ test "a file's problems are listed, and the screen isn't opened" {
   expect Log.lines == [
     "strict-markers: scores.csv, line 2: the score for Ideas is missing",
     "strict-markers: scores.csv, line 4: essay 2 has 1 reading, but needs two",
+  ]
+}
+
+// Returns the example scores, with a last column that holds each row's sum.
+fn example_with_totals(heading: Str) -> Text {
+  lines = example_scores.utf8_lossy().lines().map(line => Text(line))
+  var text = "{lines[0]},{heading}\n"
+  for line in lines[1..] {
+    total = line.split(',').list()[2..].sum(cell => cell.to_int() else panic("scores are whole"))
+    text.add("{line},{total}\n")
+  }
+
+  text
+}
+
+test "a column of totals is refused, whatever its heading" {
+  run_as_written()
+  name = each("Pisteet yhteensä", "Yhteispisteet", "Kokonaispisteet", "Total points", "Total (60)")
+  Fs.files["scores.csv"] = example_with_totals(name).into_bytes()
+  Stdin.after(1s, "q")  // If the file did load, the test would otherwise never end.
+  expect main() == 1 and Stdout.out.is_empty()
+  expect Log.lines == [
+    "strict-markers: scores.csv, line 1: remove the column {name}, since totals are added up for you",
   ]
 }
 

@@ -63,6 +63,56 @@ test "a file with no headings doesn't lose its first row unnoticed" {
 
 test "a total may be the only score" { expect problems_in("e,m,Total\n1,A,3\n1,B,4\n").is_empty() }
 
+// Returns a file with the columns a, b and c, in which A and B take turns to give these scores.
+fn file_of(scores: [Str]) -> Text {
+  var text = "e,m,a,b,c\n"
+  for at, row in scores { text.add("{at / 2},{["A", "B"][at % 2]},{row}\n") }
+  text
+}
+
+fn times(count: Size, row: Str) -> List<Str> { List.filled(count, row) }
+
+fn told_to_remove(name: Str, line: Size = 1) -> List<Text> {
+  ["{line}: remove the column {name}, since totals are added up for you"]
+}
+
+test "a total may come first, and have decimals" {
+  text = "Essee;Opettaja;P;Sisältö;Kieli\n1;A;7,5;4,5;3\n1;B;8;4;4\n2;A;5;5;0\n2;B;6,25;3;3,25\n"
+  expect problems_in(text) == told_to_remove("P")
+  expect problems_in("\n,,\n" + text) == told_to_remove("P", line: 3)
+}
+
+test "a total has to be exact in nine rows out of ten" {
+  expect problems_in(file_of(times(9, "2,3,5") + times(1, "2,3,6"))) == told_to_remove("c")
+  expect parse(file_of(times(8, "2,3,5") + times(2, "2,3,6"))).criteria == ["a", "b", "c"]
+  expect problems_in(file_of(times(89, "2,3,5") + times(11, "2,3,6"))).is_empty()
+  expect problems_in(file_of(times(10, "2,3,5.01"))).is_empty()
+}
+
+test "rows of zeros don't make a column a total, and are kept" {
+  zeros = times(10, "0,0,0")
+  expect parse(file_of(times(8, "2,3,5") + times(2, "2,3,6") + zeros)).essays.size == 10
+  expect parse(file_of(zeros)).essays.size == 5
+  expect problems_in(file_of(times(2, "2,3,5") + zeros)) == told_to_remove("c")
+}
+
+test "a row whose scores only cancel out is counted" {
+  expect problems_in(file_of(times(2, "1,-1,0"))) == told_to_remove("c")
+  expect problems_in(file_of(["2,3,5", "1,1,-2"])).is_empty()
+}
+
+test "neither of two score columns is a total" {
+  expect parse("e,m,a,b\n1,A,4,4\n1,B,5,5\n").criteria == ["a", "b"]
+}
+
+test "if several columns are totals, the rightmost is named" {
+  expect problems_in("e,m,a,b,c\n1,A,4,0,4\n1,B,5,0,5\n") == told_to_remove("c")
+}
+
+test "wrong rows are reported before a column of totals" {
+  expect problems_in(file_of(times(19, "2,3,5") + ["2,,5"])) == ["21: the score for b is missing"]
+}
+
 test "a damaged file is refused, or all of its rows are kept" (at: u8, byte: u8) {
   var bytes = copy "e;m;c;d\n1;A;1;2,5\n1;B;3;4\n2;B;5;6\n2;C;7;8\n".bytes
   bytes[at % bytes.size] = byte
