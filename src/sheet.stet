@@ -20,6 +20,30 @@ pub type Sheet {
   pub readonly markers: List<Text>,
   pub readonly essays: List<Essay>,
 }
+  // No criterion is a column of totals, which would count every score twice.
+  claim every column in 0..@criteria.size { not is_total(column, @criteria.size, @essays) }
+
+// Of three or more columns, one is a total if it's the sum of the others in nine rows out of ten.
+// Rows whose scores are all 0 aren't counted.
+spec fn is_total(column: Int, width: Int, essays: [Essay]) -> Bool {
+  counted = essays.count(each => is_counted(each.first.scores))
+    + essays.count(each => is_counted(each.second.scores))
+  summed = essays.count(each => is_sum_of_others(column, each.first.scores))
+    + essays.count(each => is_sum_of_others(column, each.second.scores))
+  width >= 3 and counted > 0 and summed * 10 >= counted * 9
+}
+
+spec fn is_counted(scores: [Score]) -> Bool {
+  any each in scores { each.points != 0 }
+}
+
+spec fn is_sum_of_others(column: Int, scores: [Score]) -> Bool {
+  is_counted(scores)
+    and 0 <= column < scores.size
+    and scores[column].points.units
+      == scores[..column].sum(each => each.points.units)
+        + scores[column + 1..].sum(each => each.points.units)
+}
 
 pub fn Reading.points(self, measure: Measure) -> Points {
   match measure {

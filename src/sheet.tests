@@ -1,3 +1,5 @@
+import ./score { Amount }
+
 fn problems_in(text: Str) -> List<Text> {
   _ = parse(text) catch e { return e.problems.map(each => "{each.line}: {each.message}") }
   []
@@ -111,6 +113,65 @@ test "if several columns are totals, the rightmost is named" {
 
 test "wrong rows are reported before a column of totals" {
   expect problems_in(file_of(times(19, "2,3,5") + ["2,,5"])) == ["21: the score for b is missing"]
+}
+
+// With so few values, drawn rows often cancel out, are all zeros or add up by chance.
+type Small = Int where -2 <= it <= 3
+type Width = Int where 1 <= it <= 5
+
+// A row has the sum of its other scores in one column, unless a slip puts that off.
+data DrawnRow { scores: [Small; 5], slip: Small?, copies: Width }
+
+test "a file is refused if a column adds up the others, or else loads whole" (
+  first: DrawnRow,
+  others: List<DrawnRow>,
+  width: Width,
+  place: u8,
+) {
+  var grid = List<List<Points>>()
+  for drawn in [first] + others {
+    var row = drawn.scores[..width - 1].map(each => Points.units(each * 25))
+    row.insert(place % width, row.sum() + Points.units(drawn.slip else 0))
+    grid.grow_by(drawn.copies, row)
+  }
+
+  if grid.size % 2 == 1 { grid.push(grid[0]) }
+  names = List.filled_by(width, at => "c{at}")
+  var text = "e,m,{names.join(",")}\n"
+  for at, row in grid {
+    text.add("{at / 2},M{at % 2},{row.map(each => each.text()).join(",")}\n")
+  }
+
+  counted = grid.filter(row => row.any(each => each != 0))
+  for at in reverse 0..width {
+    exact = counted.count(row => row[at] == row[..at].sum() + row[at + 1..].sum())
+    if width >= 3 and not counted.is_empty() and exact * 10 >= counted.size * 9 {
+      expect problems_in(text) == told_to_remove(names[at])
+      return
+    }
+  }
+
+  sheet = parse(text)
+  readings = sheet.essays.flat_map(essay => [essay.first, essay.second])
+  expect sheet.criteria == names
+  expect readings.map(reading => reading.scores.map(each => Points(each.points))) == grid
+}
+
+type Criteria = List<Amount> where 2 <= it.size <= 8
+
+test "adding a column of sums never changes a total, wherever it is and whatever it's called" (
+  scores: Criteria,
+  heading: Text,
+  place: u8,
+) {
+  total = scores.sum(each => Points(each))
+  var names = List.filled_by(scores.size, at => "c{at}"), cells = scores.map(each => each.text())
+  at = place % (scores.size + 1)
+  names.insert(at, "\"{heading.replace("\"", "\"\"")}\"")
+  cells.insert(at, total.text())
+  row = cells.join(",")
+  sheet = parse("e,m,{names.join(",")}\n1,A,{row}\n1,B,{row}\n") catch _ { return }
+  expect sheet.essays[0].first.points(:total) == total
 }
 
 test "a damaged file is refused, or all of its rows are kept" (at: u8, byte: u8) {
