@@ -26,11 +26,18 @@ pub type Sheet {
 // Of three or more columns, one is a total if it's the sum of the others in nine rows out of ten.
 // Rows whose scores are all 0 aren't counted.
 spec fn is_total(column: Int, width: Int, essays: [Essay]) -> Bool {
-  counted = essays.count(each => is_counted(each.first.scores))
+  counted = rows_counted(essays)
+  width >= 3 and counted > 0 and rows_summed(column, essays) * 10 >= counted * 9
+}
+
+spec fn rows_counted(essays: [Essay]) -> Int {
+  essays.count(each => is_counted(each.first.scores))
     + essays.count(each => is_counted(each.second.scores))
-  summed = essays.count(each => is_sum_of_others(column, each.first.scores))
+}
+
+spec fn rows_summed(column: Int, essays: [Essay]) -> Int {
+  essays.count(each => is_sum_of_others(column, each.first.scores))
     + essays.count(each => is_sum_of_others(column, each.second.scores))
-  width >= 3 and counted > 0 and summed * 10 >= counted * 9
 }
 
 spec fn is_counted(scores: [Score]) -> Bool {
@@ -95,6 +102,10 @@ pub fn Sheet.title(self, measure: Measure) -> Str {
 // A column with one of these headings would count every score twice.
 const total_headings = ["total", "sum", "yhteensä", "yht", "yht.", "summa", "totalt"]
 
+fn refuse_total(header: Row, name: Str) -> Refusal {
+  rows.refusal(header.line, "remove the column {name}, since totals are added up for you")
+}
+
 fn parse_criteria(header: Row) -> List<Text> {
   last = header.cells.find_last_where(cell => not cell.is_empty()) else panic("no row is blank")
   if last < 2 {
@@ -110,9 +121,7 @@ fn parse_criteria(header: Row) -> List<Text> {
       fail rows.refusal(header.line, "two columns are headed {name}")
     }
 
-    if criteria.size > 1 and total_headings.has(key) {
-      fail rows.refusal(header.line, "remove the column {name}, since totals are added up for you")
-    }
+    if criteria.size > 1 and total_headings.has(key) { fail refuse_total(header, name) }
   }
 
   criteria
@@ -156,6 +165,49 @@ fn pair_up(id: Str, take readings: List<Reading>) -> Essay {
   Essay { id, first, second }
 }
 
+// How many rows have a score other than 0, and in how many of those each column adds up the others.
+type Tally { counted: Size, summed: List<Size> }
+
+fn Tally.add(edit self, reading: Reading) {
+  claim @counted == old @counted + if is_counted(reading.scores) { 1 } else { 0 }
+  claim @summed.size == old @summed.size
+  claim every column in 0..@summed.size {
+    @summed[column]
+      == (old @summed)[column] + if is_sum_of_others(column, reading.scores) { 1 } else { 0 }
+  }
+
+  if reading.scores.all(each => each.points == 0) { return }
+  @counted += 1
+  total = reading.points(:total)
+  for column, each in reading.scores {
+    if each.points == total - each.points { @summed[column] += 1 }
+  }
+}
+
+// Returns the rightmost column of totals, going by the scores alone.
+fn find_total(width: Size, essays: [Essay]) -> Size? {
+  claim (result is none) == every column in 0..width { not is_total(column, width, essays) }
+  claim if result is some(found) {
+    found < width
+      and is_total(found, width, essays)
+      and every column in found + 1..width { not is_total(column, width, essays) }
+  }
+
+  if width < 3 { return none }
+  var tally = Tally { counted: 0, summed: List.filled(width, 0) }
+  for at, essay in essays {
+    invariant tally.summed.size == width
+    invariant tally.counted == rows_counted(essays[..at])
+    invariant every column in 0..width { tally.summed[column] == rows_summed(column, essays[..at]) }
+
+    tally.add(essay.first)
+    tally.add(essay.second)
+  }
+
+  if tally.counted == 0 { return none }
+  tally.summed.find_last_where(count => count * 10 >= tally.counted * 9)
+}
+
 // Reads a file with a row for each reading: the essay, the marker, and a score for each criterion.
 pub fn parse(bytes: [u8]) -> Sheet {
   all_rows = rows.parse(bytes)
@@ -192,6 +244,10 @@ pub fn parse(bytes: [u8]) -> Sheet {
 
   if not problems.is_empty() {
     fail Refusal { problems: problems.sorted_by(each => each.line) }
+  }
+
+  if find_total(criteria.size, essays) is some(column) {
+    fail refuse_total(all_rows[0], criteria[column])
   }
 
   Sheet { criteria, markers, essays }

@@ -81,7 +81,7 @@ fn told_to_remove(name: Str, line: Size = 1) -> List<Text> {
 test "a total may come first, and have decimals" {
   text = "Essee;Opettaja;P;Sisältö;Kieli\n1;A;7,5;4,5;3\n1;B;8;4;4\n2;A;5;5;0\n2;B;6,25;3;3,25\n"
   expect problems_in(text) == told_to_remove("P")
-  expect problems_in("\n,,\n" + text) == told_to_remove("P", line: 3)
+  expect problems_in("\n;;\n" + text) == told_to_remove("P", line: 3)
 }
 
 test "a total has to be exact in nine rows out of ten" {
@@ -159,7 +159,7 @@ test "a file is refused if a column adds up the others, or else loads whole" (
 
 type Criteria = List<Amount> where 2 <= it.size <= 8
 
-test "adding a column of sums never changes a total, wherever it is and whatever it's called" (
+test "a column of sums is never loaded, wherever it is and whatever it's called" (
   scores: Criteria,
   heading: Text,
   place: u8,
@@ -170,8 +170,8 @@ test "adding a column of sums never changes a total, wherever it is and whatever
   names.insert(at, "\"{heading.replace("\"", "\"\"")}\"")
   cells.insert(at, total.text())
   row = cells.join(",")
-  sheet = parse("e,m,{names.join(",")}\n1,A,{row}\n1,B,{row}\n") catch _ { return }
-  expect sheet.essays[0].first.points(:total) == total
+  problems = problems_in("e,m,{names.join(",")}\n1,A,{row}\n1,B,{row}\n")
+  expect not problems.is_empty() or scores.all(each => each == 0)
 }
 
 test "a damaged file is refused, or all of its rows are kept" (at: u8, byte: u8) {
