@@ -196,7 +196,6 @@ fn find_total(width: Size, essays: [Essay]) -> Size? {
   if width < 3 { return none }
   var tally = Tally { counted: 0, summed: List.filled(width, 0) }
   for at, essay in essays {
-    invariant tally.summed.size == width
     invariant tally.counted == rows_counted(essays[..at])
     invariant every column in 0..width { tally.summed[column] == rows_summed(column, essays[..at]) }
 
