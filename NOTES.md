@@ -1,12 +1,7 @@
 # Notes
 
 ## Open questions
-The spec is a short brief, so these were decided without the owner.
-
-- **How few shared essays are too few?** Fewer than 5, unless `--min-shared` says otherwise.
-- **What does a grade boundary apply to?** The mean of the two readers' totals, unrounded. A total is the plain sum of the criteria. If the school weights criteria or rounds marks, the list of borderline essays needs to know.
-- **How near is near?** Within 1 point, unless she changes it. An essay that's further away is still listed if its readers' lean is enough to change its grade.
-- **May an essay have one reader, or a third?** No. The file is refused and those essays are named, so that nothing is left out unnoticed.
+- **Should a total be found beside a grade or an average, or beside a single criterion?** It isn't, unless its heading gives it away, since the owner's rule needs three score columns and the sum of all the others. So rule 8 holds only that far, and README.md tells the user.
 
 ## Rules that must always hold
 1. The scores that teachers gave are shown as they gave them, beside any estimate. My files are never changed.
@@ -15,9 +10,12 @@ The spec is a short brief, so these were decided without the owner.
 4. Nobody is called strict or generous on too few essays.
 5. Nobody is called strict just because they were given weaker essays.
 6. The borderline list has every essay near a boundary that drew two strict or two generous readers, and no other.
-7. No row of my file is skipped or guessed at. If one is wrong, I'm told which.
+7. No row or column of my file is dropped without my being told, and none is guessed at. If a row is wrong, I'm told which.
+8. A column that adds up my other columns is never counted as a criterion, whatever it's called.
 
 ## Other rules
+- A grade boundary applies to the unrounded mean of the two readers' totals. A total is the plain, unweighted sum of the criteria.
+- An essay that hasn't exactly two readings is named, and its file is refused.
 - Between two colleagues, the count is of the essays that both read. So a colleague who's reached only through a chain gets an estimate, but no verdict. Their pairs of scores are those along one shortest chain.
 - Nobody is called stricter than a colleague unless they also gave less on the essays that both read, and likewise for more generous.
 - "Thin chain" means no verdict, because one essay would have more than 1/N of the say in the estimate, where N is the minimum, or because no essay can be checked against another. A marker with just N essays often gets it.
@@ -27,6 +25,6 @@ The spec is a short brief, so these were decided without the owner.
 - A lowest grade that starts from 0 has no boundary. Without one, a mark below every boundary has the grade "none".
 - Markers' names match whatever their case, but essays' names have to match exactly. Spaces around a cell are dropped.
 - A score has at most two decimal places, and is within a million of zero. It may be negative. A blank one is refused, and isn't read as 0.
-- A column headed Total, Yhteensä, Summa or the like is refused beside other criteria, since it would count every score twice.
+- A column headed Total, Yhteensä, Summa or the like is refused at once, beside any other criterion. A total that's found by its numbers is reported only when no row is wrong. Both refusals name the headings' line.
 - A long name is shortened in the middle. If a table's numbers don't fit, it asks for a wider window.
 - It exits with 1 if a file or the terminal can't be used, 2 for a wrong option, and 130 after Ctrl-C.
