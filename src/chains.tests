@@ -1,5 +1,5 @@
 import graph
-import ./samples { Drawn, batch, drawn_sheet, sheet_of }
+import ./samples { School, batch, load, sheet_of }
 
 test "markers fall into the groups that chains connect" {
   scores = sheet_of([batch(1, "A", 1, "B", 1), batch(2, "C", 1, "D", 1), batch(1, "E", 1, "B", 1)])
@@ -19,8 +19,8 @@ test "of two equally short chains, the one with more essays is taken" {
   expect between(scores.essays, 0, 2) == [0, 3, 2]
 }
 
-test "groups and chains agree with a union-find" (drawn: List<Drawn>) {
-  scores = drawn_sheet(drawn)
+test "groups and chains agree with a union-find" (school: School) {
+  scores = load(school.papers()) else return
   var model = graph.UnionFind.new()
   for essay in scores.essays { _ = model.union(essay.first.marker, essay.second.marker) }
 

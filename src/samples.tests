@@ -1,4 +1,5 @@
 // Sheets for the tests of several modules.
+import ./score { Points }
 import ./sheet { Marker, Sheet }
 
 // So many essays, to which each of two markers gave these points.
@@ -25,18 +26,66 @@ pub fn marker(scores: Sheet, name: Str) -> Marker {
   scores.markers.find_where(each => each == name) else panic("there's no marker {name}")
 }
 
+// A test's own record of what's in a file, for it to compare the program's answers with.
+pub data Marking { name: Text, scores: List<Points> }
+pub data Paper { id: Text, first: Marking, second: Marking }
+
 // With so few markers, generated essays often have the same readers.
 pub type Seat = Int where 0 <= it < 6
 pub type Given = Int where 0 <= it <= 20
-pub data Drawn { a: Seat, a_gave: Given, b: Seat, b_gave: Given, copies: Seat }
+pub type Lean = Int where -3 <= it <= 3
+pub type Width = Int where 1 <= it <= 4
 
-// The sheet starts with one fixed essay, since an empty one is refused.
-pub fn drawn_sheet(drawn: [Drawn]) -> Sheet {
-  var batches: List<Batch> = [batch(1, "M0", 10, "M1", 10)]
-  for each in drawn {
-    b = if each.b == each.a { (each.a + 1) % 6 } else { each.b }
-    batches.push(batch(each.copies + 1, "M{each.a}", each.a_gave, "M{b}", each.b_gave))
+// Each reader gives an essay its worth plus their lean, and the second slips by some quarter
+// points.
+pub data Drawn { a: Seat, b: Seat, worth: [Given; 4], slips: [i8; 4], copies: Seat }
+
+// `width` is the number of criteria, and each marker has a lean on each.
+pub data School { width: Width, leans: [[Lean; 4]; 6], drawn: List<Drawn> }
+
+// There's one fixed essay at the start, since an empty sheet is refused.
+pub fn School.papers(self) -> List<Paper> {
+  var papers = List<Paper>()
+  for each in [Drawn { a: 0, b: 1, worth: [10; 4], slips: [0; 4], copies: 0 }] + @drawn {
+    (a, b) = (each.a, if each.b == each.a { (each.a + 1) % 6 } else { each.b })
+    first = List.filled_by(@width, at => Points(each.worth[at] + @leans[a][at]))
+    second = List.filled_by(
+      @width,
+      at => Points(each.worth[at] + @leans[b][at]) + Points.units(Int(each.slips[at]) * 25),
+    )
+    for _ in 0..=each.copies {
+      papers.push(Paper {
+        id: "E{papers.size}",
+        first: Marking { name: "M{a}", scores: first },
+        second: Marking { name: "M{b}", scores: second },
+      })
+    }
   }
 
-  sheet_of(batches)
+  papers
+}
+
+// Scores are spelled in several ways, so that a test can tell if one has been rewritten.
+pub fn written(points: Points) -> Text {
+  match points.units.floor_mod(3) {
+    0 => points.text().replace(".", ",")
+    1 if points > 0 => "0{points}"
+    else => points.text().without_trailing_zeros()
+  }
+}
+
+// Returns none if a criterion adds up the others by chance, since such a file has to be refused.
+pub fn load(papers: [Paper]) -> Sheet? {
+  criteria = List.filled_by(papers[0].first.scores.size, at => "C{at}")
+  var text = "essay;marker;{criteria.join(";")}\n"
+  for paper in papers {
+    for each in [paper.first, paper.second] {
+      text.add("{paper.id};{each.name};{each.scores.map(points => written(points)).join(";")}\n")
+    }
+  }
+
+  sheet.parse(text) catch e {
+    if e.problems[0].message.starts_with("remove the column") { return none }
+    panic("{e.problems[0].message}")
+  }
 }

@@ -1,4 +1,4 @@
-import ./samples { Batch, Drawn, Given, batch, drawn_sheet, marker, sheet_of }
+import ./samples { Batch, Given, School, batch, load, marker, sheet_of }
 
 fn standing_of(name: Str, batches: [Batch]) -> Standing {
   study = Study.new(sheet_of(batches), 5)
@@ -51,21 +51,31 @@ test "each criterion is estimated by itself" {
   expect leans == [-0.5, -1, 0.5]
 }
 
-test "making any essays weaker changes no estimate or verdict" (
-  drawn: List<Drawn>,
-  drops: [Given; 7],
+// What's found about one marker on each measure: against their group, and against each colleague.
+fn findings_on(study: Study, marker: Marker) -> List<Finding> {
+  study.sheet.measures().flat_map(measure => {
+    [study.standing(marker, measure).finding]
+      + study.comparisons(marker, measure).map(each => each.finding)
+  })
+}
+
+test "making any essays weaker, on any criteria, changes no estimate or verdict" (
+  school: School,
+  drops: [[Given; 4]; 7],
 ) {
-  before = drawn_sheet(drawn)
-  var text = "essay,marker,Points\n"
-  for at, essay in before.essays {
-    drop = Points(drops[at % 7])
-    for reading in [essay.first, essay.second] {
-      text.add("{essay.id},{before.markers[reading.marker]},{reading.points(:total) - drop}\n")
+  var papers = school.papers()
+  before = Study.new(load(papers) else return, 5)
+  for at, edit paper in papers {
+    for criterion in 0..school.width {
+      paper.first.scores[criterion] -= Points(drops[at % 7][criterion])
+      paper.second.scores[criterion] -= Points(drops[at % 7][criterion])
     }
   }
 
-  expect Study.new(sheet.parse(text), 5).standings().map(each => each.finding)
-    == Study.new(before, 5).standings().map(each => each.finding)
+  after = Study.new(load(papers) else return, 5)
+  for marker in 0..before.sheet.markers.size {
+    expect findings_on(after, marker) == findings_on(before, marker)
+  }
 }
 
 test "markers that no chain reaches have no effect on a standing" (gave: Given) {
@@ -97,11 +107,12 @@ test "other chains don't overrule what two markers did on the same essays" {
   expect finding.estimate is some(estimate) and estimate.lean < -5 and finding.verdict is :unclear
 }
 
-test "a comparison is the mirror of the colleague's" (drawn: List<Drawn>) {
-  study = Study.new(drawn_sheet(drawn), 3)
+test "a comparison is the mirror of the colleague's" (school: School, choice: u8) {
+  study = Study.new(load(school.papers()) else return, 3)
+  measure = study.sheet.measures()[choice % (school.width + 1)]
   for marker in 0..study.sheet.markers.size {
-    for ours in study.comparisons(marker, :total) {
-      theirs = study.comparisons(ours.colleague, :total)
+    for ours in study.comparisons(marker, measure) {
+      theirs = study.comparisons(ours.colleague, measure)
           .first_where(each => each.colleague == marker)
         else panic("everyone is listed")
       expect (ours.gave, ours.finding.shared) == (theirs.colleague_gave, theirs.finding.shared)
