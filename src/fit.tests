@@ -32,11 +32,18 @@ test "critical values match the printed table" {
 
 type Seat = Int where 0 <= it < 5
 
-test "leans agree with taking turns to average essays and markers" (drawn: List<(Seat, Seat, i8)>) {
+// Returns the drawn essays, after four that connect all five markers.
+fn connected(drawn: [(Seat, Seat, i8)]) -> List<(Size, Size, Int)> {
   var essays: List<(Size, Size, Int)> = [(0, 1, 2), (1, 2, -3), (2, 3, 0), (3, 4, 5)]
   for (a, b, gap) in drawn {
     if a != b { essays.push((a, b, gap)) }
   }
+
+  essays
+}
+
+test "leans agree with taking turns to average essays and markers" (drawn: List<(Seat, Seat, i8)>) {
+  essays = connected(drawn)
 
   // In the model, the first reader gave `gap` points and the second gave none.
   var model = List.filled(5, 0.0)
@@ -58,6 +65,53 @@ test "leans agree with taking turns to average essays and markers" (drawn: List<
   for marker, estimate in network.against_group(fit) {
     expect (F64(estimate.lean) - (model[marker] - center)).abs() < 0.0051
   }
+}
+
+// Returns how far `estimate` moves for a point on each essay, which is that essay's say in it.
+fn says(essays: [(Size, Size, Int)], estimate: fn([F64]) -> F64) -> List<F64> {
+  (network, _) = fitted(5, essays)
+  List.filled_by(essays.size, nudged => {
+    gaps = List.filled_by(essays.size, at => Points(if at == nudged { 1 } else { 0 }))
+    estimate(network.fit(gaps).leans)
+  })
+}
+
+// The 95% margin of one essay, by the larger of the group's scatter and this marker's own.
+fn spread_of(essays: [(Size, Size, Int)], leans: [F64], marker: Size) -> F64 {
+  misses = essays.map(((a, b, gap)) => (a, b, (F64(gap) - leans[a] + leans[b]).powi(2)))
+  own = misses.filter(((a, b, _)) => a == marker or b == marker)
+  var variance = math.sum_of(misses, each => each.2) / F64(essays.size - 4)
+  if own.size > 1 {
+    variance = max(variance, math.sum_of(own, each => each.2) / F64(own.size - 1))
+  }
+
+  critical_value(essays.size - 4) * variance.sqrt()
+}
+
+test "support and margin follow from each essay's say" (
+  drawn: List<(Seat, Seat, i8)>,
+  marker: Seat,
+  colleague: Seat,
+) {
+  essays = connected(drawn + [(0, 2, 1)])
+  (network, fit) = fitted(5, essays)
+  var estimate = network.against_group(fit)[marker], say = says(essays, leans => leans[marker])
+  var spread = spread_of(essays, fit.leans, marker)
+
+  // Against the group, the support is that of the distance from everyone else's readings.
+  var others = F64(essays.sum(((a, b, _)) => if a == marker or b == marker { 1 } else { 2 }))
+    / F64(2 * essays.size)
+  if colleague != marker {
+    estimate = network.between(fit, marker, colleague)
+    say = says(essays, leans => leans[marker] - leans[colleague])
+    spread = max(spread, spread_of(essays, fit.leans, colleague))
+    others = 1.0
+  }
+
+  heaviest = say.map(each => each.abs()).max() else panic("there are essays")
+  expect (F64(estimate.support) - others / heaviest).abs() < 0.0501
+  margin = estimate.margin else panic("one essay is spare")
+  expect (F64(margin) - spread * math.dot(say, say).sqrt()).abs() < 0.00501
 }
 
 test "margins cover the true lean about 95 times in 100" {

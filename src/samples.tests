@@ -1,6 +1,6 @@
 // Sheets for the tests of several modules.
 import ./score { Points }
-import ./sheet { Marker, Sheet }
+import ./sheet { Marker, Measure, Sheet }
 
 // So many essays, to which each of two markers gave these points.
 pub data Batch { count: Size, first: (Text, Int), second: (Text, Int) }
@@ -29,6 +29,17 @@ pub fn marker(scores: Sheet, name: Str) -> Marker {
 // A test's own record of what's in a file, for it to compare the program's answers with.
 pub data Marking { name: Text, scores: List<Points> }
 pub data Paper { id: Text, first: Marking, second: Marking }
+
+pub fn Marking.points(self, measure: Measure) -> Points {
+  if measure is :criterion(at) { @scores[at] } else { @scores.sum() }
+}
+
+// Returns this marker's marking and then the other reader's, for each essay that they read.
+pub fn markings_by(papers: [Paper], name: Str) -> List<(Marking, Marking)> {
+  papers
+    .flat_map(each => [(each.first, each.second), (each.second, each.first)])
+    .filter(((ours, _)) => ours.name == name)
+}
 
 // With so few markers, generated essays often have the same readers.
 pub type Seat = Int where 0 <= it < 6

@@ -1,4 +1,5 @@
-import ./samples { Batch, Given, School, batch, load, marker, sheet_of }
+import math
+import ./samples { Batch, Given, Paper, School, batch, load, marker, markings_by, sheet_of }
 
 fn standing_of(name: Str, batches: [Batch]) -> Standing {
   study = Study.new(sheet_of(batches), 5)
@@ -120,4 +121,105 @@ test "a comparison is the mirror of the colleague's" (school: School, choice: u8
       expect (ours.finding.verdict is :strict) == (theirs.finding.verdict is :generous)
     }
   }
+}
+
+// The names that a chain of essays connects to this one.
+fn circle_of(papers: [Paper], name: Str) -> List<Text> {
+  var names: List<Text> = [name], done = 0
+  while done < names.size {
+    for (_, theirs) in markings_by(papers, names[done]) { _ = names.push_unique(theirs.name) }
+    done += 1
+  }
+
+  names
+}
+
+// A slow way to the leans of one circle. Each marker in turn takes the lean that best explains how
+// they differed from their colleagues, until none moves.
+fn model_leans(papers: [Paper], names: [Text], measure: Measure) -> List<F64> {
+  gaps = names.map(name => markings_by(papers, name).map(((ours, theirs)) => {
+    colleague = names.find(theirs.name) else panic("a circle has every colleague")
+    (colleague, F64(ours.points(measure) - theirs.points(measure)))
+  }))
+
+  var leans = List.filled(names.size, 0.0), moved = 1.0
+  while moved > 1e-8 {
+    moved = 0.0
+    for at, own in gaps {
+      lean = math.sum_of(own, ((colleague, gap)) => leans[colleague] + gap) / F64(own.size)
+      moved += (lean - leans[at]).abs()
+      leans[at] = lean
+    }
+  }
+
+  counts = gaps.map(own => F64(own.size))
+  center = math.dot(leans, counts) / math.sum_of(counts, count => count)
+  leans.map(lean => lean - center)
+}
+
+fn mean_of(points: [Points]) -> F64 { F64(points.sum()) / F64(points.size) }
+
+fn is_rounded(shown: Points, exact: F64) -> Bool { (F64(shown) - exact).abs() < 0.00501 }
+
+test "a standing agrees with a slow model, on each measure" (school: School, choice: u8) {
+  papers = school.papers()
+  study = Study.new(load(papers) else return, 3)
+  ours = choice % study.sheet.markers.size
+  names = circle_of(papers, study.sheet.markers[ours])
+  own = markings_by(papers, names[0])
+  circle = names.flat_map(name => markings_by(papers, name))
+  for measure in study.sheet.measures() {
+    standing = study.standing(ours, measure)
+    gave = mean_of(own.map(each => each.0.points(measure)))
+    group_gave = mean_of(circle.map(each => each.0.points(measure)))
+    lean = model_leans(papers, names, measure)[0]
+    expect standing.finding.shared == own.size and is_rounded(standing.gave, gave)
+    expect is_rounded(standing.others_gave, mean_of(own.map(each => each.1.points(measure))))
+    expect is_rounded(standing.group_gave, group_gave)
+    expect is_rounded(standing.estimate().lean, lean)
+    expect is_rounded(standing.work, gave - group_gave - lean)
+    for other, name in study.sheet.markers {
+      expect (study.standing(other, measure).group == standing.group) == names.has(name)
+    }
+  }
+}
+
+test "a comparison agrees with a slow model, on each measure" (school: School, choice: u8) {
+  papers = school.papers()
+  study = Study.new(load(papers) else return, 3)
+  ours = choice % study.sheet.markers.size
+  names = circle_of(papers, study.sheet.markers[ours])
+  for measure in study.sheet.measures() {
+    leans = model_leans(papers, names, measure)
+    for comparison in study.comparisons(ours, measure) {
+      (name, finding) = (study.sheet.markers[comparison.colleague], comparison.finding)
+      if names.find(name) is some(at) {
+        expect finding.estimate is some(found) and is_rounded(found.lean, leans[0] - leans[at])
+      } else {
+        expect finding.estimate is none
+      }
+
+      shared = markings_by(papers, names[0]).filter(each => each.1.name == name)
+      var given = shared.map(each => each.0.points(measure))
+      var theirs = shared.map(each => each.1.points(measure))
+      expect finding.shared == shared.size
+      expect finding.verdict is not :strict or given.sum() < theirs.sum()
+      expect finding.verdict is not :generous or given.sum() > theirs.sum()
+      if shared.is_empty() {
+        given = markings_by(papers, names[0]).map(each => each.0.points(measure))
+        theirs = markings_by(papers, name).map(each => each.0.points(measure))
+      }
+
+      expect is_rounded(comparison.gave, mean_of(given))
+      expect is_rounded(comparison.colleague_gave, mean_of(theirs))
+    }
+  }
+}
+
+test "stronger or weaker work takes a difference beyond the margin" {
+  work = each(-58, -57, 0, 57, 58)
+  standing = standing_of("A", [batch(3, "A", 9, "B", 10), batch(3, "A", 10, "B", 9)])
+  expect standing.estimate().margin == 0.57
+  expected: Pile? = if work < -57 { :weaker } else if work > 57 { :stronger } else { none }
+  expect Standing { ..standing, work: Points.units(work) }.pile() == expected
 }
