@@ -1,0 +1,291 @@
+// These tests walk down through drawn sheets, and compare every row on the screen with the file.
+// study.tests checks the averages and the estimates themselves.
+import arrays
+import ./grades
+import ./samples { Drawn, Marking, Paper, School, Seat, load, marker, markings_by, written }
+import ./score { Points }
+import ./verdict { Finding }
+import ./view
+
+type Visit { app: App, session: ui.Session }
+
+// What's above a table, its rows and what's below it, each with one space between its words.
+data Screen { note: Text, rows: List<Text>, explanation: Text }
+
+fn squeezed(text: Str) -> Text { text.words().list().join(" ") }
+
+// The window is tall enough for a row for each essay.
+fn Visit.new(study: Study, scale: grades.Scale? = none) -> Visit {
+  Visit { app: App.new(study, scale), session: ui.Session.new((80, study.sheet.essays.size + 20)) }
+}
+
+fn Visit.press(edit self, keys: Str) -> Screen {
+  @session.send_keys(keys, uses_alt: false)
+  frame = @session.render((edit provider) => with ui.View = edit provider { view.show(edit @app) })
+  lines = frame.text().lines().map(line => squeezed(line))
+  [above, table, below] = lines.split_where(line => line.starts_with("──"))
+    else panic("there's no table in {frame.text()}")
+  Screen {
+    note: above.join(" "),
+    rows: table[1..].filter(row => not row.is_empty()),
+    explanation: below.join(" "),
+  }
+}
+
+// Opens the row that has this name in it.
+fn Visit.open(edit self, name: Str) -> Screen {
+  row = @press("\x1b[H").rows.find_where(each => each.words().has(name))
+    else panic("no row has {name}")
+  @press("\x1b[B".repeat(row) + "\r")
+}
+
+fn title_of(measure: Measure) -> Text {
+  if measure is :criterion(at) { "C{at}" } else { "Total" }
+}
+
+fn exact(points: Points) -> Text { points.text().without_trailing_zeros() }
+
+fn original(marking: Marking, measure: Measure) -> Text {
+  if measure is :criterion(at) { written(marking.scores[at]) } else { exact(marking.scores.sum()) }
+}
+
+fn sign(points: Points) -> Str {
+  if points > 0 { "+" } else { "" }
+}
+
+fn lean_of(finding: Finding) -> Text {
+  if finding.estimate is some(found) { "{sign(found.lean)}{found.lean}" } else { "" }
+}
+
+fn estimate_of(finding: Finding) -> Text {
+  if finding.estimate?.margin is some(margin) {
+    "{lean_of(finding)} ±{margin}"
+  } else {
+    lean_of(finding)
+  }
+}
+
+fn standing_row(standing: Standing, shared: Size) -> Text {
+  "{shared} {standing.gave} {standing.others_gave} {sign(standing.work)}{standing.work} "
+    + "{estimate_of(standing.finding)} {wording.standing_label(standing)}"
+}
+
+test "each marker's rows have their own count and averages beside the estimates" (
+  school: School,
+  choice: u8,
+) {
+  papers = school.papers()
+  study = Study.new(load(papers) else return, 3)
+  names = study.sheet.markers
+  counts = names.map(name => markings_by(papers, name).size)
+  var visit = Visit(study)
+  screen = visit.press("")
+  standings = List.filled_by(names.size, at => study.standing(at, :total))
+  expect screen.rows
+    == standings.sorted_by(each => (each.group, each.estimate().lean)).map(each => {
+      "{each.group + 1} {names[each.marker]} {standing_row(each, counts[each.marker])}"
+    })
+
+  expect screen.note.contains("don't compare") == standings.any(each => each.group > 0)
+
+  ours = choice % names.size
+  expect visit.open(names[ours]).rows == study.sheet.measures().map(measure => {
+    "{title_of(measure)} {standing_row(study.standing(ours, measure), counts[ours])}"
+  })
+}
+
+test "each colleague's row has the count and both averages beside the estimate" (
+  school: School,
+  choices: (u8, u8),
+) {
+  papers = school.papers()
+  study = Study.new(load(papers) else return, 3)
+  names = study.sheet.markers
+  (ours, measure) = (choices.0 % names.size, study.sheet.measures()[choices.1 % (school.width + 1)])
+  expected = study.comparisons(ours, measure).map(each => {
+    name = names[each.colleague]
+    shared = markings_by(papers, names[ours]).count(((_, theirs)) => theirs.name == name)
+    if each.finding.estimate is none { return "{name} 0 no chain" }
+
+    averages = if shared == 0 {
+      "({each.gave}) ({each.colleague_gave})"
+    } else {
+      "{each.gave} {each.colleague_gave}"
+    }
+
+    "{name} {shared} {averages} {estimate_of(each.finding)} "
+      + wording.comparison_label(each.finding.verdict)
+  })
+
+  var visit = Visit(study)
+  _ = visit.open(names[ours])
+  expect visit.open(title_of(measure)).rows.sorted() == expected.sorted()
+}
+
+// Returns a row for each essay that these two read.
+fn pair_rows(papers: [Paper], name: Str, colleague: Str, measure: Measure) -> List<Text> {
+  papers.flat_map(paper => {
+    markings_by([paper], name).filter(each => each.1.name == colleague).map(((ours, theirs)) => {
+      gap = ours.points(measure) - theirs.points(measure)
+      "{paper.id} {name} {original(ours, measure)} {colleague} {original(theirs, measure)} "
+        + "{sign(gap)}{exact(gap)}"
+    })
+  })
+}
+
+fn essay_rows(study: Study, ours: Marking, theirs: Marking) -> List<Text> {
+  study.sheet.measures().map(measure => {
+    leans = [ours, theirs].map(each => {
+      finding = study.standing(marker(study.sheet, each.name), measure).finding
+      "{lean_of(finding)} {wording.label(finding.verdict)}"
+    })
+
+    "{title_of(measure)} {original(ours, measure)} {original(theirs, measure)} {leans.join(" ")}"
+  })
+}
+
+test "the pairs and the essay show every score as it was written, under its own marker" (
+  school: School,
+  choices: (u8, u8),
+  is_second: Bool,
+) {
+  papers = school.papers()
+  study = Study.new(load(papers) else return, 3)
+  paper = papers[choices.0 % papers.size]
+  measure = study.sheet.measures()[choices.1 % (school.width + 1)]
+  (ours, theirs) = if is_second { (paper.second, paper.first) } else { (paper.first, paper.second) }
+
+  var visit = Visit(study)
+  for name in [ours.name, title_of(measure)] { _ = visit.open(name) }
+  pairs = visit.open(theirs.name)
+  expected = pair_rows(papers, ours.name, theirs.name, measure)
+  expect pairs.rows.sorted() == expected.sorted()
+  expect pairs.note.contains("{ours.name} and {theirs.name} share {expected.size} essay")
+
+  essay = visit.open(paper.id)
+  expect essay.rows == essay_rows(study, ours, theirs)
+  expect essay.note.contains("{ours.name}'s is from {markings_by(papers, ours.name).size} essay")
+  expect essay.note.contains("{theirs.name}'s from {markings_by(papers, theirs.name).size}.")
+  for each in [ours, theirs] {
+    expect essay.explanation.contains(" {original(each, :total)} from {each.name} ")
+  }
+}
+
+test "a colleague who's further away leads to all the scores on each link of a chain" (
+  school: School,
+  choices: (u8, u8),
+) {
+  // Whatever else is drawn, these connect M0 to M3.
+  links = [1, 2].map(at => Drawn { a: at, b: at + 1, worth: [7; 4], slips: [1; 4], copies: 1 })
+  papers = School { ..school, drawn: links + school.drawn }.papers()
+  study = Study.new(load(papers) else return, 3)
+  (name, measure) = ("M{choices.0 % 4}", study.sheet.measures()[choices.1 % (school.width + 1)])
+  for colleague in ["M0", "M1", "M2", "M3"] {
+    if colleague == name or pair_rows(papers, name, colleague, measure).size > 0 { continue }
+
+    var visit = Visit(study)
+    for each in [name, title_of(measure)] { _ = visit.open(each) }
+    screen = visit.open(colleague)
+    var reached = name, sizes = List<Size>()
+    for rows in screen.rows.chunks_by(row => Text(row.words().list()[1])) {
+      next = rows[0].words().list()[3]
+      expect rows.sorted() == pair_rows(papers, reached, next, measure).sorted()
+      reached = next
+      sizes.push(rows.size)
+    }
+
+    expect reached == colleague and screen.note.contains("share 0 essays")
+    expect screen.note.contains(
+      "It has {sizes.size} links, and the thinnest has {sizes.min() else 0} "
+    )
+  }
+}
+
+// The scale has a grade, named by its mark, every `step` points from 0 to 200.
+fn grade_at(thousandths: Int, step: Int) -> Text {
+  "G{(thousandths.floor_div(1000 * step) * step).clamp(0, 200 / step * step)}"
+}
+
+// Returns the essay's row in the borderline list, or none if it shouldn't be there.
+fn borderline_row(study: Study, paper: Paper, step: Int) -> Text? {
+  [first, second] = [paper.first, paper.second].map(
+    each => study.standing(marker(study.sheet, each.name), :total)
+  ) else panic("there are two readers")
+  readers = first.finding.verdict
+  if readers is not :strict | :generous or second.finding.verdict != readers { return none }
+
+  mark = (paper.first.scores + paper.second.scores).sum().units * 5
+  estimate = mark - (first.estimate().lean + second.estimate().lean).units * 5
+  (grade, fair_grade) = (grade_at(mark, step), grade_at(estimate, step))
+  boundaries = List.filled_by(200 / step, at => (at + 1) * step * 1000)
+  at_stake = if grade == fair_grade {
+    boundaries.filter(each => (each - mark).abs() <= 1000)
+  } else {
+    boundaries.filter(each => min(mark, estimate) < each <= max(mark, estimate))
+  }
+
+  boundary = try at_stake.min_by(each => (each - mark).abs())
+  change = if grade == fair_grade { "" } else { " → {fair_grade}" }
+  "{paper.id} {original(paper.first, :total)} {original(paper.second, :total)} "
+    + "{grades.Mark.units(mark).text().without_trailing_zeros()} {grade} {boundary / 1000} "
+    + "both {readers.name} {Points.units(estimate.floor_div(10))}{change}"
+}
+
+test "the borderline list has the right essays, with their own totals, marks and grades" (
+  school: School,
+  spacing: Seat,
+) {
+  // Few verdicts come by chance, so M0 and M1 are made strict and M2 and M3 generous.
+  var leaning = school
+  for at in 0..4 {
+    leaning.leans[at][0] = if at < 2 { -3 } else { 3 }
+    for b in 0..at {
+      leaning.drawn.push(Drawn { a: at, b, worth: [9; 4], slips: [0; 4], copies: 2 })
+    }
+  }
+
+  for edit each in leaning.drawn { each.slips = arrays.map(each.slips, slip => slip % 4) }
+  papers = leaning.papers()
+  study = Study.new(load(papers) else return, 3)
+  step = 2 + 3 * spacing
+  scale = grades.parse(List.filled_by(200 / step + 1, at => "G{at * step},{at * step}").join("\n"))
+
+  var visit = Visit(study, scale)
+  screen = visit.press("b")
+  expected = papers.filter_map(paper => borderline_row(study, paper, step))
+  expect screen.rows.sorted() == expected.sorted()
+  expect screen.note.starts_with("Borderline essays {expected.size} essay")
+
+  top = screen.rows.first() else return
+  paper = papers.first_where(each => top.starts_with("{each.id} ")) else panic("it's an essay")
+  for each in [paper.first, paper.second] {
+    finding = study.standing(marker(study.sheet, each.name), :total).finding
+    expect screen.explanation.contains(
+      "{each.name} gave {original(each, :total)} (lean {lean_of(finding)}, "
+        + "{markings_by(papers, each.name).size} shared essays)"
+    )
+  }
+
+  expect visit.open(paper.id).rows == essay_rows(study, paper.first, paper.second)
+}
+
+test "a score isn't cut when the list scrolls to wider ones" {
+  papers = List.filled_by(60, at => Paper {
+    id: "E{at}",
+    first: Marking { name: "A", scores: [Points(if at < 45 { 1 } else { 987_654 })] },
+    second: Marking { name: "B", scores: [Points(if at < 45 { 9 } else { 987_654 })] },
+  })
+
+  var visit = Visit(Study.new(load(papers) else panic("one criterion is no total"), 5))
+  visit.session = ui.Session.new((80, 24))
+  for name in ["A", "C0", "B"] { _ = visit.open(name) }
+  expected = pair_rows(papers, "A", "B", :criterion(0))
+  key = each("\x1b[B", "\x1b[6~", "\x1b[F")
+  var rows = List<Text>()
+  for _ in 0..60 {
+    rows = visit.press(key).rows.map(row => row.words().list()[..6].join(" "))
+    expect rows.all(row => expected.has(row))
+  }
+
+  expect rows.last() == expected.last()
+}
