@@ -7,6 +7,7 @@ pub type Amount = Points where -1_000_000 <= it <= 1_000_000
 
 // A score keeps the text that it was read from, so that it can be shown exactly as it was written.
 pub type Score { pub readonly written: Text, pub readonly points: Amount }
+  claim parse_amount(@written) == @points
 
 // Reads a number such as 4, 4.5 or 4,5.
 pub fn parse_amount(text: Str) -> Amount? {
@@ -16,6 +17,7 @@ pub fn parse_amount(text: Str) -> Amount? {
 }
 
 pub fn parse(text: Str) -> Score? {
+  claim (result is none) == (parse_amount(text) is none)
   claim if result is some(score) { score.written == text }
 
   Score { written: text, points: try parse_amount(text) }
