@@ -22,3 +22,8 @@ test "wrong rows are reported" {
 test "a file needs a boundary" {
   expect parse(each("", "grade,from\n", "4,0\n")) fails Refusal { .. }
 }
+
+test "a comma in the title doesn't split a mark in two" {
+  expect parse("Arvosanat, kevät\npass;18,5\n").boundaries
+    == [Boundary { grade: "pass", from: 18.5 }]
+}

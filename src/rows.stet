@@ -1,6 +1,7 @@
 // Reads a CSV file as a spreadsheet saves it, which in Finland means semicolons, and often Latin-1.
 import csv
 import unicode
+import ./score
 
 pub data Row { line: Size, cells: List<Text> }
 
@@ -25,10 +26,26 @@ fn decode(bytes: [u8]) -> Text {
   fail refusal(1, "this isn't text that can be read, so save it as CSV UTF-8")
 }
 
+// Whether the first few rows below the top one each end in a number, when split at semicolons.
+fn has_semicolons(text: Str) -> Bool {
+  var reader = csv.reader(text, ';'), count = 0
+  while count < 20 and (reader.next() catch _ { return false }) {
+    last = reader.row.find_last_where(cell => not cell.is_blank()) else continue
+    is_number = last > 0 and score.parse_amount(reader.row[last].trim()) is not none
+    if count > 0 and not is_number { return false }
+    count += 1
+  }
+
+  count > 1
+}
+
 // Returns the rows that have anything in them, with their cells trimmed.
 pub fn parse(bytes: [u8]) -> List<Row> {
   text = decode(bytes)
-  var reader = csv.reader(text, csv.guess_separator(text)), rows = List<Row>()
+
+  // Commas in the headings can mislead the guess, which would then split each decimal in two.
+  separator = if has_semicolons(text) { ';' } else { csv.guess_separator(text) }
+  var reader = csv.reader(text, separator), rows = List<Row>()
   loop {
     has_row = reader.next() catch e { fail refusal(e.line, "{e.kind.message()}") }
     if not has_row { return rows }

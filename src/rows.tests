@@ -8,6 +8,15 @@ test "semicolons are found among decimal commas" {
   expect rows[1].cells == ["1", "A", "1,5", "2,5", "3,5", "4,5"]
 }
 
+test "commas in the headings don't hide the semicolons" {
+  text = "Päivi;a, b, c, d\nPäivi;4,5" + each("", "\n", ";;\r\n;;\r\n")
+  expect parse(text).map(row => row.cells[1]) == ["a, b, c, d", "4,5"]
+}
+
+test "a semicolon in a name doesn't hide the commas" {
+  expect parse("e,m,c\n1,A,4\n1,B;2,5\n")[2].cells == ["1", "B;2", "5"]
+}
+
 test "Latin-1 is read" {
   expect parse(['P', 0xe4, 'i', 'v', 'i'])[0].cells == ["Päivi"]
 }
@@ -19,4 +28,65 @@ test "other encodings are refused" {
 
 test "a quote that isn't closed is reported with its line" {
   expect parse("a,b\n\"c,d\n") fails Refusal { problems: [Problem { line: 2, .. }] }
+}
+
+// As a spreadsheet does, this quotes only the cells that need it.
+fn saved(cells: [Text], separator: Str) -> Text {
+  cells
+    .map(cell => {
+      is_plain = [separator, "\"", "\n"].all(each => not cell.contains(each))
+      if is_plain { cell } else { "\"{cell.replace("\"", "\"\"")}\"" }
+    })
+    .join(separator)
+}
+
+const names: List<Text> = [
+  "Päivi", "Virtanen, Aino", "a, b, c, d", "Ideas; style", "\"Eki\"", "two\nlines", "7",
+]
+
+const numbers: List<Text> = ["4", "4,5", "-0.25", "18,50"]
+
+fn has_a_semicolon(rows: [Row]) -> Bool { rows.any(row => row.cells.any(cell => cell.has(';'))) }
+
+type Width = Int where 2 <= it <= 6
+data DrawnRow { choices: [u8; 6], follows_blank: Bool }
+
+test "a saved table reads back cell for cell, with its line numbers" (
+  top: (DrawnRow, DrawnRow),
+  others: List<DrawnRow>,
+  width: Width,
+  is_finnish: Bool,
+  is_from_windows: Bool,
+) {
+  separator = if is_finnish { ";" } else { "," }
+  ending = if is_from_windows { "\r\n" } else { "\n" }
+  var text = "", expected = List<Row>()
+  for at, drawn in [top.0, top.1] + others {
+    if drawn.follows_blank { text.add(separator.repeat(width - 1) + ending) }
+
+    // Below the headings, a row has one name or two, and then numbers.
+    cells = List.filled_by(width, column => {
+      pool = if at == 0 or column < min(2, width - 1) { names } else { numbers }
+      pool[drawn.choices[column] % pool.size]
+    })
+
+    expected.push(Row { line: text.count("\n") + 1, cells })
+    text.add(saved(cells, separator) + ending)
+  }
+
+  bytes = if is_from_windows {
+    text.char_list().map(char => u8(Int(char)))
+  } else {
+    copy text.bytes
+  }
+
+  // Semicolons in both the headings and the names can pass for the separator. Then no row ends in a
+  // number, so the file is refused. To try commas after that would let "pass;l8,5" load.
+  if not is_finnish and has_a_semicolon(expected[..1]) and has_a_semicolon(expected[1..]) {
+    found = parse(bytes) catch _ { return }
+    expect found == expected
+      or found[1..].all(row => score.parse_amount(row.cells[row.cells.size - 1]) is none)
+  } else {
+    expect parse(bytes) == expected
+  }
 }
