@@ -8,12 +8,29 @@ pub type Mark = Decimal(3)
 // The lowest mark that earns a grade.
 pub data Boundary { grade: Text, from: Amount }
 
-// The boundaries are in rising order, and `lowest` is the grade below them all.
+// `lowest` is the grade below all the boundaries.
 pub type Scale { pub readonly lowest: Text, pub readonly boundaries: List<Boundary> }
+  claim every at, each in @boundaries {
+    every below in 0..at { @boundaries[below].from < each.from }
+  }
+
+// The grade is that of the highest boundary that the mark reaches. The mark is in thousandths.
+pub spec fn earns(mark: Int, grade: Str, scale: Scale) -> Bool {
+  (grade == scale.lowest and every each in scale.boundaries { mark < each.from.units * 10 })
+    or any reached in scale.boundaries {
+      grade == reached.grade
+        and reached.from.units * 10 <= mark
+        and every each in scale.boundaries {
+          each.from <= reached.from or mark < each.from.units * 10
+        }
+    }
+}
 
 pub fn Boundary.mark(self) -> Mark { Mark.units(@from.units * 10) }
 
 pub fn Scale.grade(self, mark: Mark) -> Str {
+  claim earns(mark.units, result, self)
+
   if @boundaries.last_where(each => each.mark() <= mark) is some(reached) {
     reached.grade
   } else {
@@ -21,16 +38,68 @@ pub fn Scale.grade(self, mark: Mark) -> Str {
   }
 }
 
+// The row has this grade, its lowest mark and nothing else. The mark is in hundredths.
+spec fn says(row: Row, grade: Str, from: Int) -> Bool {
+  row.cells.size >= 2
+    and row.cells[0] == grade
+    and score.parse_amount(row.cells[1]) is some(amount)
+    and amount.units == from
+    and every at in 2..row.cells.size { row.cells[at].is_empty() }
+}
+
+spec fn is_headings(at: Int, row: Row) -> Bool {
+  at == 0 and every cell in row.cells {
+    every byte in cell.bytes { not ('0' <= byte <= '9') }
+  }
+}
+
+spec fn is_among(row: Row, boundaries: [Boundary]) -> Bool {
+  any each in boundaries { says(row, each.grade, each.from.units) }
+}
+
+spec fn is_from(boundary: Boundary, all: [Row]) -> Bool {
+  any row in all { says(row, boundary.grade, boundary.from.units) }
+}
+
 fn parse_boundary(row: Row) -> Boundary? {
+  claim if result is some(found) { says(row, found.grade, found.from.units) }
+
   if row.cells.size < 2 or row.cells[0].is_empty() { return none }
   if row.cells[2..].any(cell => not cell.is_empty()) { return none }
   Boundary { grade: row.cells[0], from: try score.parse_amount(row.cells[1]) }
 }
 
-// Reads a file with a row for each grade: its name, and the lowest mark that earns it.
-pub fn parse(bytes: [u8]) -> Scale {
+// Returns a boundary for each row but the headings, in the order of the file.
+fn parse_boundaries(all: [Row]) -> List<Boundary> {
+  claim if succeeds {
+    every at, row in all { is_headings(at, row) or is_among(row, result) }
+  }
+
+  claim if succeeds {
+    every each in result { is_from(each, all) }
+  }
+
+  claim if succeeds {
+    every at, each in result {
+      every earlier in 0..at { result[earlier].from != each.from }
+    }
+  }
+
   var boundaries = List<Boundary>(), problems = List<Problem>()
-  for at, row in rows.parse(bytes) {
+  for at, row in all {
+    invariant if problems.is_empty() {
+      every done in 0..at {
+        is_headings(done, all[done]) or is_among(all[done], boundaries)
+      }
+    }
+
+    invariant every each in boundaries { is_from(each, all) }
+    invariant if problems.is_empty() {
+      every later, each in boundaries {
+        every earlier in 0..later { boundaries[earlier].from != each.from }
+      }
+    }
+
     // The headings may be left out. They have no digits, so a mistyped mark isn't taken for one.
     if at == 0 and row.cells.all(cell => not cell.bytes.any(byte => byte.is_digit())) { continue }
 
@@ -50,6 +119,27 @@ pub fn parse(bytes: [u8]) -> Scale {
   }
 
   if not problems.is_empty() { fail Refusal { problems } }
+  boundaries
+}
+
+// Reads a file with a row for each grade: its name, and the lowest mark that earns it.
+pub fn parse(bytes: [u8]) -> Scale {
+  // No grade is dropped or made up, and each keeps its own mark.
+  claim if succeeds and rows.parse(bytes) returns all {
+    every at, row in all {
+      is_headings(at, row) or is_among(row, result.boundaries) or says(row, result.lowest, 0)
+    }
+  }
+
+  claim if succeeds and rows.parse(bytes) returns all {
+    every each in result.boundaries { is_from(each, all) }
+  }
+
+  claim if succeeds and rows.parse(bytes) returns all {
+    result.lowest == "none" or any row in all { says(row, result.lowest, 0) }
+  }
+
+  var boundaries = parse_boundaries(rows.parse(bytes))
   boundaries.sort_by(each => each.from)
 
   // Nobody just misses a lowest grade that starts from zero.
