@@ -1,7 +1,7 @@
 // Essays near a grade boundary that drew two strict or two generous readers.
 import ./grades { Boundary, Mark, Scale }
 import ./score { Points }
-import ./sheet { Essay }
+import ./sheet { Essay, Marker }
 import ./study { Standing }
 import ./verdict { Verdict }
 
@@ -42,21 +42,92 @@ fn is_between(boundary: Boundary, mark: Mark, estimate: Mark) -> Bool {
   (mark >= boundary.mark()) != (estimate >= boundary.mark())
 }
 
-pub fn Case.changes_grade(self) -> Bool { is_between(@boundary, @mark, @estimate) }
+pub fn Case.changes_grade(self) -> Bool {
+  claim result == is_crossed(@boundary, @mark.units, @estimate.units)
+
+  is_between(@boundary, @mark, @estimate)
+}
 
 spec fn drew_two(essay: Essay, standings: [Standing], verdict: Verdict) -> Bool {
   standings.get(essay.first.marker)?.finding.verdict == verdict
     and standings.get(essay.second.marker)?.finding.verdict == verdict
 }
 
+// The mean of the two totals, which is a whole number of thousandths.
+spec fn exact_mark(essay: Essay) -> Int {
+  (sheet.given(essay.first, :total) + sheet.given(essay.second, :total)) * 10 / 2
+}
+
+// The same, once each reader's lean has been taken from their own total.
+spec fn exact_estimate(essay: Essay, standings: [Standing]) -> Int {
+  first = sheet.given(essay.first, :total) - lean_of(essay.first.marker, standings)
+  second = sheet.given(essay.second, :total) - lean_of(essay.second.marker, standings)
+  (first + second) * 10 / 2
+}
+
+spec fn lean_of(marker: Marker, standings: [Standing]) -> Int {
+  standings.get(marker)?.finding.estimate?.lean.units else 0
+}
+
+spec fn is_within(nearness: Nearness, boundary: Boundary, mark: Int) -> Bool {
+  from = boundary.from.units * 10
+  from - nearness.units * 10 <= mark <= from + nearness.units * 10
+}
+
+spec fn is_crossed(boundary: Boundary, mark: Int, estimate: Int) -> Bool {
+  from = boundary.from.units * 10
+  mark < from <= estimate or estimate < from <= mark
+}
+
 // The mark is near a boundary, or the readers' lean has put it on the wrong side of one.
-spec fn is_at_stake(mark: Mark, estimate: Mark, scale: Scale, nearness: Nearness) -> Bool {
-  any boundary in scale.boundaries {
-    from = boundary.from.units * 10
-    from - nearness.units * 10 <= mark.units <= from + nearness.units * 10
-      or mark.units < from <= estimate.units
-      or estimate.units < from <= mark.units
-  }
+pub spec fn is_borderline(
+  essay: Essay,
+  standings: [Standing],
+  scale: Scale,
+  nearness: Nearness,
+) -> Bool {
+  (mark, estimate) = (exact_mark(essay), exact_estimate(essay, standings))
+  (drew_two(essay, standings, :strict) or drew_two(essay, standings, :generous))
+    and any boundary in scale.boundaries {
+      is_within(nearness, boundary, mark) or is_crossed(boundary, mark, estimate)
+    }
+}
+
+// The case has this essay's numbers, and a boundary that it crosses or else one that it's near.
+spec fn describes(
+  case: Case,
+  essay: Essay,
+  standings: [Standing],
+  scale: Scale,
+  nearness: Nearness,
+) -> Bool {
+  (mark, estimate) = (exact_mark(essay), exact_estimate(essay, standings))
+  drew_two(essay, standings, case.readers)
+    and case.mark.units == mark
+    and case.estimate.units == estimate
+    and scale.boundaries.has(case.boundary)
+    and if any boundary in scale.boundaries { is_crossed(boundary, mark, estimate) } {
+      is_crossed(case.boundary, mark, estimate)
+    } else {
+      is_within(nearness, case.boundary, mark)
+    }
+}
+
+// The cases are the borderline essays, each just once, in any order.
+pub spec fn lists(
+  cases: [Case],
+  essays: [Essay],
+  standings: [Standing],
+  scale: Scale,
+  nearness: Nearness,
+) -> Bool {
+  (every case in cases {
+    case.essay < essays.size and describes(case, essays[case.essay], standings, scale, nearness)
+  })
+    and every at, essay in essays {
+      cases.count(case => case.essay == at)
+        == if is_borderline(essay, standings, scale, nearness) { 1 } else { 0 }
+    }
 }
 
 fn assess(
@@ -66,11 +137,9 @@ fn assess(
   scale: Scale,
   nearness: Nearness,
 ) -> Case? {
-  claim (result is not none)
-    == ((drew_two(essay, standings, :strict) or drew_two(essay, standings, :generous))
-      and is_at_stake(mark_of(essay), estimate_of(essay, standings), scale, nearness))
+  claim (result is not none) == is_borderline(essay, standings, scale, nearness)
   claim if result is some(case) {
-    case.essay == at and drew_two(essay, standings, case.readers)
+    case.essay == at and describes(case, essay, standings, scale, nearness)
   }
 
   readers = standings[essay.first.marker].finding.verdict
@@ -93,21 +162,51 @@ pub fn find(
   scale: Scale,
   nearness: Nearness,
 ) -> List<Case> {
-  claim every case in result {
-    case.essay < essays.size
-      and assess(case.essay, essays[case.essay], standings, scale, nearness) == case
-  }
+  claim lists(result, essays, standings, scale, nearness)
 
-  claim every at, essay in essays {
-    if assess(at, essay, standings, scale, nearness) is some(case) { result.has(case) }
+  // An estimate never adds to the harm: strict readers' essays go up, and generous readers' down.
+  claim every case in result {
+    if case.readers is :strict { case.estimate > case.mark } else { case.estimate < case.mark }
   }
 
   var cases = List<Case>()
   for at, essay in essays {
+    invariant lists(cases, essays[..at], standings, scale, nearness)
+
     if assess(at, essay, standings, scale, nearness) is some(case) { cases.push(case) }
   }
 
   cases
+}
+
+// No student whose grade was changed by two like readers is missed, however small the nearness.
+pub proof fn a_changed_grade_is_borderline(
+  essay: Essay,
+  standings: [Standing],
+  scale: Scale,
+  nearness: Nearness,
+  grade: Str,
+  fair_grade: Str,
+) {
+  require drew_two(essay, standings, :strict) or drew_two(essay, standings, :generous)
+  require grades.earns(exact_mark(essay), grade, scale)
+  require grades.earns(exact_estimate(essay, standings), fair_grade, scale)
+
+  claim if grade != fair_grade { is_borderline(essay, standings, scale, nearness) }
+}
+
+spec fn has_no_verdict(marker: Marker, standings: [Standing]) -> Bool {
+  standings.get(marker) is some(standing) and standing.finding.verdict is :too_few | :thin_chain
+}
+
+pub spec fn is_unknown(
+  essay: Essay,
+  standings: [Standing],
+  scale: Scale,
+  nearness: Nearness,
+) -> Bool {
+  (has_no_verdict(essay.first.marker, standings) or has_no_verdict(essay.second.marker, standings))
+    and any boundary in scale.boundaries { is_within(nearness, boundary, exact_mark(essay)) }
 }
 
 // Counts the essays near a boundary that can't be assessed, since a reader has too few essays.
@@ -117,6 +216,8 @@ pub fn count_unknown(
   scale: Scale,
   nearness: Nearness,
 ) -> Size {
+  claim result == essays.count(essay => is_unknown(essay, standings, scale, nearness))
+
   essays.count(essay => {
     [essay.first.marker, essay.second.marker].any(
       marker => standings[marker].finding.verdict is :too_few | :thin_chain

@@ -63,7 +63,17 @@ spec fn is_sum_of_others(column: Int, scores: [Score]) -> Bool {
         + scores[column + 1..].sum(each => each.points.units)
 }
 
+// A reading's score on one criterion, or the plain sum of them all, in hundredths of a point.
+pub spec fn given(reading: Reading, measure: Measure) -> Int {
+  match measure {
+    :total => reading.scores.sum(each => each.points.units)
+    :criterion(at) => reading.scores.get(at)?.points.units else 0
+  }
+}
+
 pub fn Reading.points(self, measure: Measure) -> Points {
+  claim result.units == given(self, measure)
+
   match measure {
     :total => @scores.sum(each => Points(each.points))
     :criterion(at) => @scores[at].points

@@ -23,6 +23,8 @@ pub type Finding {
 }
   claim if @verdict is :strict | :generous { @shared >= @minimum and @shared >= 2 }
   claim (@verdict is :no_chain) == (@estimate is none)
+  claim if @verdict is :strict { @estimate is some(found) and found.lean < 0 }
+  claim if @verdict is :generous { @estimate is some(found) and found.lean > 0 }
 
 // `seen` is how much more the marker gave on the shared essays themselves, if the comparison is
 // with one colleague.
