@@ -1,5 +1,37 @@
 // Which markers share essays, directly or through a chain of colleagues.
+part proofs/chains
+
 import ./sheet { Essay, Marker }
+
+// The two readers of one essay. Chains are found from these alone, so no score can affect them.
+pub type Link = (Marker, Marker)
+
+pub spec fn links_of(essays: [Essay]) -> [Link] {
+  essays.map(essay => (essay.first.marker, essay.second.marker))
+}
+
+pub fn links(essays: [Essay]) -> List<Link> {
+  claim result == links_of(essays)
+
+  essays.map(essay => (essay.first.marker, essay.second.marker))
+}
+
+spec fn is_linked(all: [Link], a: Marker, b: Marker) -> Bool { all.has((a, b)) or all.has((b, a)) }
+
+// The markers lead from `start` to `end`, and each shares an essay with the next.
+pub spec fn is_chain(markers: [Marker], all: [Link], start: Marker, end: Marker) -> Bool {
+  markers.size > 0
+    and markers[0] == start
+    and markers[markers.size - 1] == end
+    and every at in 1..markers.size { is_linked(all, markers[at - 1], markers[at]) }
+}
+
+spec data Chain { markers: List<Marker> }
+
+pub spec fn connects(all: [Link], a: Marker, b: Marker) -> Bool {
+  opaque
+  any chain: Chain { is_chain(chain.markers, all, a, b) }
+}
 
 spec fn joins(essay: Essay, a: Marker, b: Marker) -> Bool {
   (essay.first.marker == a and essay.second.marker == b)
@@ -17,6 +49,9 @@ pub spec fn count_shared(essays: [Essay], a: Marker, b: Marker) -> Int {
 // Returns the positions of the essays that this marker read.
 pub fn read_by(essays: [Essay], marker: Marker) -> List<Size> {
   claim result.size == count_read(essays, marker)
+  claim every at in result {
+    at < essays.size and (essays[at].first.marker == marker or essays[at].second.marker == marker)
+  }
 
   var found = List<Size>()
   for at, essay in essays {
@@ -43,66 +78,115 @@ pub fn shared_by(essays: [Essay], a: Marker, b: Marker) -> List<Size> {
 // The markers that a chain leads to, each with the number of links in the shortest chain.
 pub type Distances = Map<Marker, Size>
 
-// The essay links the marker to someone who is one link nearer the start.
-spec fn leads_back(essay: Essay, marker: Marker, found: Distances) -> Bool {
-  nearer = if essay.first.marker == marker { essay.second.marker } else { essay.first.marker }
-  joins(essay, marker, nearer)
+// The link joins the marker to someone who is one link nearer the start.
+spec fn leads_back(link: Link, marker: Marker, found: Distances) -> Bool {
+  nearer = if link.0 == marker { link.1 } else { link.0 }
+  (link.0 == marker or link.1 == marker)
     and found.get(marker) is some(far)
     and found.get(nearer) is some(near)
     and near + 1 == far
 }
 
-// If one of the essay's readers is fewer than `links` from the start, the other has been found.
-spec fn is_followed(essay: Essay, found: Distances, links: Int) -> Bool {
-  (a, b) = (essay.first.marker, essay.second.marker)
-  (if found.get(a) is some(distance) and distance < links { found.has(b) })
-    and (if found.get(b) is some(distance) and distance < links { found.has(a) })
+// If one end of the link is fewer than `depth` from the start, the other has been found.
+spec fn is_followed(link: Link, found: Distances, depth: Int) -> Bool {
+  (a, b) = link
+  (if found.get(a) is some(distance) and distance < depth { found.has(b) })
+    and (if found.get(b) is some(distance) and distance < depth { found.has(a) })
 }
 
-pub fn distances(essays: [Essay], start: Marker) -> Distances {
+fn search(all: [Link], start: Marker) -> Distances {
   claim result.get(start) == 0
 
   // Everyone who's found has a chain back to the start.
   claim every marker, _ in result {
-    marker == start or any essay in essays { leads_back(essay, marker, result) }
+    marker == start or any link in all { leads_back(link, marker, result) }
   }
 
   // No chain leads to anyone else.
-  claim every essay in essays {
-    result.has(essay.first.marker) == result.has(essay.second.marker)
-  }
+  claim every link in all { result.has(link.0) == result.has(link.1) }
 
-  var found = Distances(), links: Size = 0
+  var found = Distances(), depth: Size = 0
   found[start] = 0
   loop {
-    invariant every _, distance in found { distance <= links }
-    invariant every essay in essays { is_followed(essay, found, links) }
+    invariant every _, distance in found { distance <= depth }
+    invariant every link in all { is_followed(link, found, depth) }
 
     size_before = found.size
     spec before = found
-    for at, essay in essays {
-      invariant every _, distance in found { distance <= links + 1 }
+    for at, (a, b) in all {
+      invariant every _, distance in found { distance <= depth + 1 }
       invariant found.size >= size_before
       invariant if found.size == size_before { identical(found, before) }
-      invariant every each in essays { is_followed(each, found, links) }
-      invariant every each in essays[..at] { is_followed(each, found, links + 1) }
+      invariant every each in all { is_followed(each, found, depth) }
+      invariant every each in all[..at] { is_followed(each, found, depth + 1) }
 
-      (a, b) = (essay.first.marker, essay.second.marker)
-      if found.get(a) == links and not found.has(b) { found[b] = links + 1 }
-      if found.get(b) == links and not found.has(a) { found[a] = links + 1 }
+      if found.get(a) == depth and not found.has(b) { found[b] = depth + 1 }
+      if found.get(b) == depth and not found.has(a) { found[a] = depth + 1 }
     }
 
     if found.size == size_before { return found }
-    links += 1
+    depth += 1
+  }
+}
+
+pub fn distances(all: [Link], start: Marker) -> Distances {
+  claim every marker: Marker { result.has(marker) == connects(all, start, marker) }
+  claim every marker, distance in result { (distance == 0) == (marker == start) }
+
+  found = search(all, start)
+  prove every marker: Marker { found.has(marker) == connects(all, start, marker) } by {
+    if found.has(marker) { found_is_connected(all, start, marker, found) }
+    if connects(all, start, marker) { connected_is_found(all, start, marker, found) }
+  }
+
+  found
+}
+
+// The members are all those whom chains connect to any one of them, each just once.
+pub spec fn is_group(members: [Marker], all: [Link]) -> Bool {
+  members.size > 0
+    and (every at, member in members {
+      every earlier in 0..at { members[earlier] != member }
+    })
+    and every member in members {
+      every other: Marker { members.has(other) == connects(all, member, other) }
+    }
+}
+
+pub spec fn are_apart(found: [List<Marker>]) -> Bool {
+  every at, members in found {
+    every earlier in 0..at {
+      every member in members { not found[earlier].has(member) }
+    }
   }
 }
 
 // Splits the markers into groups, so that chains connect each group and none leaves it.
-pub fn groups(essays: [Essay], marker_count: Size) -> List<List<Marker>> {
+pub fn groups(all: [Link], marker_count: Size) -> List<List<Marker>> {
+  claim every members in result { is_group(members, all) }
+  claim every marker in 0..marker_count {
+    any members in result { members.has(marker) }
+  }
+
+  claim are_apart(result)
+
   var found = List<List<Marker>>(), placed = Set<Marker>()
   for marker in 0..marker_count {
+    invariant every members in found { is_group(members, all) }
+    invariant every each: Marker {
+      placed.has(each) == any members in found { members.has(each) }
+    }
+
+    invariant every each in 0..marker { placed.has(each) }
+    invariant are_apart(found)
+
     if placed.has(marker) { continue }
-    members = distances(essays, marker).keys()
+    members = distances(all, marker).keys()
+    proof reached_is_a_group(all, marker, members)
+    prove every earlier in found {
+      every member in members { not earlier.has(member) }
+    }
+
     placed.extend(members)
     found.push(members)
   }
@@ -113,13 +197,23 @@ pub fn groups(essays: [Essay], marker_count: Size) -> List<List<Marker>> {
 // Returns the markers along a shortest chain from `start` to `end`, or none if there's no chain.
 // Where there's a choice, it takes the link with the most essays, working back from the end.
 pub fn between(essays: [Essay], start: Marker, end: Marker) -> List<Marker>? {
-  found = distances(essays, start)
+  claim (result is not none) == connects(links_of(essays), start, end)
+  claim if result is some(chain) { is_chain(chain, links_of(essays), start, end) }
+
+  found = distances(links(essays), start)
   var chain: List<Marker> = [end], marker = end
-  for links in reverse 0..try found.get(end) {
+  for depth in reverse 0..try found.get(end) {
+    invariant found.get(marker) == depth
+    invariant is_chain(chain, links_of(essays), end, marker)
+
     var shared = Map<Marker, Int>()
     for at in read_by(essays, marker) {
+      invariant every each, _ in shared {
+        found.get(each) == depth and is_linked(links_of(essays), marker, each)
+      }
+
       colleague = essays[at].other_than(marker).marker
-      if found.get(colleague) == links { shared.increment(colleague) }
+      if found.get(colleague) == depth { shared.increment(colleague) }
     }
 
     strongest = shared.entry_list().max_by(entry => entry.value) else panic("a link leads back")

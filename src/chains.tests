@@ -3,7 +3,7 @@ import ./samples { School, batch, load, sheet_of }
 
 test "markers fall into the groups that chains connect" {
   scores = sheet_of([batch(1, "A", 1, "B", 1), batch(2, "C", 1, "D", 1), batch(1, "E", 1, "B", 1)])
-  expect groups(scores.essays, 5) == [[0, 1, 4], [2, 3]]
+  expect groups(links(scores.essays), 5) == [[0, 1, 4], [2, 3]]
   expect between(scores.essays, 0, 4) == [0, 1, 4]
   expect between(scores.essays, 0, 2) is none
   expect shared_by(scores.essays, 3, 2) == [1, 2] and read_by(scores.essays, 1) == [0, 3]
@@ -24,7 +24,7 @@ test "groups and chains agree with a union-find" (school: School) {
   var model = graph.UnionFind.new()
   for essay in scores.essays { _ = model.union(essay.first.marker, essay.second.marker) }
 
-  found = groups(scores.essays, scores.markers.size)
+  found = groups(links(scores.essays), scores.markers.size)
   for a in 0..scores.markers.size {
     expect found.count(group => group.has(a)) == 1
     for b in 0..scores.markers.size {

@@ -81,7 +81,7 @@ fn fit_group(scores: Sheet, seats: Map<Marker, Seat>, size: Size, chosen: [Size]
 pub fn Study.new(take scores: Sheet, minimum: Minimum) -> Study {
   claim result.sheet == old scores and result.minimum == minimum
 
-  members = chains.groups(scores.essays, scores.markers.size)
+  members = chains.groups(chains.links(scores.essays), scores.markers.size)
   var seats = Map<Marker, Seat>()
   for group, markers in members {
     for position, marker in markers { seats[marker] = Seat { group, position } }
@@ -195,7 +195,7 @@ pub fn Study.comparisons(self, marker: Marker, measure: Measure) -> List<Compari
 
   claim every each in result {
     (each.finding.estimate is not none)
-      == chains.distances(@sheet.essays, marker).has(each.colleague)
+      == chains.connects(chains.links_of(@sheet.essays), marker, each.colleague)
   }
 
   claim every each in result {
@@ -204,7 +204,7 @@ pub fn Study.comparisons(self, marker: Marker, measure: Measure) -> List<Compari
     }
   }
 
-  reached = chains.distances(@sheet.essays, marker)
+  reached = chains.distances(chains.links(@sheet.essays), marker)
   var found = List<Comparison>()
   for colleague in 0..@sheet.markers.size {
     invariant found.size == if colleague > marker { colleague - 1 } else { colleague }
