@@ -25,7 +25,7 @@ pub data Estimate {
 
 // Who read essays with whom, which is the same for every criterion.
 pub type Network {
-  pairs: List<Pair>,
+  pub readonly pairs: List<Pair>,
   distinct_pairs: List<Pair>,
   essay_counts: List<Int>,
   // Each marker's share of all the readings.
@@ -60,6 +60,8 @@ fn invert(take matrix: List<List<F64>>) -> List<List<F64>> {
 // The pairs have to connect all the markers.
 pub fn Network.new(marker_count: Size, take pairs: List<Pair>) -> Network {
   require pairs.size > 0
+
+  claim result.pairs == old pairs
 
   // Adding the same amount to every lean would fit equally well. Starting from ones, and not from
   // zeros, picks the answer whose leans add up to zero.

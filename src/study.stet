@@ -6,7 +6,7 @@ import ./sheet { Essay, Marker, Measure, Sheet }
 import ./verdict { Finding, Minimum }
 
 // A group's results on one measure.
-data Results { average: F64, fit: Fit, estimates: List<Estimate> }
+data Results { average: F64, gaps: ProofOnly<List<Points>>, fit: Fit, estimates: List<Estimate> }
 
 // Markers whom chains connect. Each group is estimated from its own essays alone.
 data Group { network: Network, results: Map<Measure, Results> }
@@ -17,8 +17,56 @@ data Seat { group: Size, position: Size }
 pub type Study {
   pub readonly sheet: Sheet,
   pub readonly minimum: Minimum,
+  members: List<List<Marker>>,
   groups: List<Group>,
   seats: Map<Marker, Seat>,
+}
+  claim @members == chains.groups(chains.links_of(@sheet.essays), @sheet.markers.size)
+  claim are_seated(@members, @seats)
+  claim @groups.size == @members.size
+    and every at, group in @groups { is_fitted(group, @members[at], @sheet.essays) }
+
+spec fn are_seated(members: [List<Marker>], seats: Map<Marker, Seat>) -> Bool {
+  (every group, markers in members {
+    every position, marker in markers {
+      seats.get(marker) is some(seat) and seat.group == group and seat.position == position
+    }
+  })
+    and every marker, seat in seats {
+      members.get(seat.group) is some(markers) and markers.get(seat.position) == marker
+    }
+}
+
+spec fn read_in(members: [Marker], essays: [Essay]) -> [Essay] {
+  essays.filter(essay => members.has(essay.first.marker))
+}
+
+spec fn gap_of(essay: Essay, measure: Measure) -> Int {
+  sheet.given(essay.first, measure) - sheet.given(essay.second, measure)
+}
+
+// The group's estimates come from all of its own essays and no others, and of each essay only from
+// who read it and the gap between their scores.
+spec fn is_fitted(group: Group, members: [Marker], essays: [Essay]) -> Bool {
+  own = read_in(members, essays)
+  pairs = group.network.pairs
+  pairs.size == own.size
+    and pairs.size > 0
+    and (every at, (a, b) in pairs {
+      members.get(a) == own[at].first.marker and members.get(b) == own[at].second.marker
+    })
+    and Network.new(members.size, pairs) returns _
+    and identical(group.network, Network.new(members.size, pairs))
+    and every measure, results in group.results { are_fitted(results, group.network, own, measure) }
+}
+
+spec fn are_fitted(results: Results, network: Network, own: [Essay], measure: Measure) -> Bool {
+  results.gaps.size == own.size
+    and (every at, gap in results.gaps { gap.units == gap_of(own[at], measure) })
+    and network.fit(results.gaps) returns _
+    and identical(results.fit, network.fit(results.gaps))
+    and network.against_group(results.fit) returns _
+    and results.estimates == network.against_group(results.fit)
 }
 
 // One marker beside the rest of their group. The averages are of the original scores.
@@ -57,48 +105,122 @@ fn average(essays: [Essay], chosen: [Size], points: fn(Essay) -> Points) -> F64 
   F64(chosen.sum(at => points(essays[at]))) / F64(chosen.size)
 }
 
-fn fit_group(scores: Sheet, seats: Map<Marker, Seat>, size: Size, chosen: [Size]) -> Group {
+fn fit_measure(network: Network, essays: [Essay], chosen: [Size], measure: Measure) -> Results {
+  claim are_fitted(result, network, chosen.map(at => essays[at]), measure)
+
+  points = chosen.map(at => (essays[at].first.points(measure), essays[at].second.points(measure)))
+  gaps = points.map(((first, second)) => first - second)
+  fitted = network.fit(gaps)
+  Results {
+    average: F64(points.sum(((first, second)) => first + second)) / F64(2 * points.size),
+    gaps: proof_only(gaps),
+    estimates: network.against_group(fitted),
+    fit: fitted,
+  }
+}
+
+fn fit_group(scores: Sheet, seats: Map<Marker, Seat>, members: [Marker], chosen: [Size]) -> Group {
+  proved require every at in chosen { at < scores.essays.size }
+  proved require chosen.map(at => scores.essays[at]) == read_in(members, scores.essays)
+  proved require chains.is_group(members, chains.links_of(scores.essays))
+  proved require every position, marker in members { seats.get(marker)?.position == position }
+
+  claim is_fitted(result, members, scores.essays)
+
   essays = scores.essays
+  prove every at in chosen {
+    members.has(essays[at].first.marker) and members.has(essays[at].second.marker)
+  } by {
+    chains.link_connects(chains.links_of(essays), essays[at].first.marker, essays[at].second.marker)
+  }
+
   pairs = chosen.map(
     at => (seats[essays[at].first.marker].position, seats[essays[at].second.marker].position)
   )
-  network = Network.new(size, pairs)
+  network = Network.new(members.size, pairs)
 
   var results = Map<Measure, Results>()
   for measure in scores.measures() {
-    points = chosen.map(at => (essays[at].first.points(measure), essays[at].second.points(measure)))
-    fitted = network.fit(points.map(((first, second)) => first - second))
-    results[measure] = Results {
-      average: F64(points.sum(((first, second)) => first + second)) / F64(2 * points.size),
-      estimates: network.against_group(fitted),
-      fit: fitted,
+    invariant every done, each in results {
+      are_fitted(each, network, read_in(members, essays), done)
     }
+
+    results[measure] = fit_measure(network, essays, chosen, measure)
   }
 
   Group { network, results }
+}
+
+fn assign_seats(members: [List<Marker>]) -> Map<Marker, Seat> {
+  proved require chains.are_apart(members)
+  proved require every markers in members {
+    every at, marker in markers {
+      every earlier in 0..at { markers[earlier] != marker }
+    }
+  }
+
+  claim are_seated(members, result)
+
+  var seats = Map<Marker, Seat>()
+  for group, markers in members {
+    invariant are_seated(members[..group], seats)
+
+    for position, marker in markers {
+      invariant are_seated(members[..group] + [markers[..position]], seats)
+
+      seats[marker] = Seat { group, position }
+    }
+  }
+
+  seats
+}
+
+// Returns the positions of each group's essays.
+fn essays_by_group(
+  essays: [Essay],
+  members: [List<Marker>],
+  seats: Map<Marker, Seat>,
+) -> List<List<Size>> {
+  proved require are_seated(members, seats)
+
+  claim result.size == members.size
+  claim every group, chosen in result {
+    (every at in chosen { at < essays.size })
+      and chosen.map(at => essays[at]) == read_in(members[group], essays)
+  }
+
+  var found = List.filled(members.size, List<Size>())
+  for at, essay in essays {
+    invariant every group, chosen in found {
+      (every each in chosen { each < essays.size })
+        and chosen.map(each => essays[each]) == read_in(members[group], essays[..at])
+    }
+
+    found[seats[essay.first.marker].group].push(at)
+  }
+
+  found
 }
 
 pub fn Study.new(take scores: Sheet, minimum: Minimum) -> Study {
   claim result.sheet == old scores and result.minimum == minimum
 
   members = chains.groups(chains.links(scores.essays), scores.markers.size)
-  var seats = Map<Marker, Seat>()
-  for group, markers in members {
-    for position, marker in markers { seats[marker] = Seat { group, position } }
-  }
-
-  var essays_of = List.filled(members.size, List<Size>())
-  for at, essay in scores.essays { essays_of[seats[essay.first.marker].group].push(at) }
-
-  groups =
-    List.filled_by(members.size, at => fit_group(scores, seats, members[at].size, essays_of[at]))
-  Study { sheet: scores, minimum, groups, seats }
+  seats = assign_seats(members)
+  essays_of = essays_by_group(scores.essays, members, seats)
+  groups = List.filled_by(members.size, at => fit_group(scores, seats, members[at], essays_of[at]))
+  Study { sheet: scores, minimum, members, groups, seats }
 }
 
 pub fn Study.group_count(self) -> Size { @groups.size }
 
 pub fn Study.standing(self, marker: Marker, measure: Measure) -> Standing {
   claim result.marker == marker and result.measure == measure
+  claim @seats.get(marker) is some(own_seat)
+    and result.group == own_seat.group
+    and @groups[own_seat.group].results.get(measure) is some(fitted)
+    and result.finding
+      == verdict.judge(result.finding.shared, @minimum, fitted.estimates[own_seat.position])
   claim result.finding.shared == chains.count_read(@sheet.essays, marker)
   claim if result.finding.verdict is :strict | :generous {
     chains.count_read(@sheet.essays, marker) >= @minimum
@@ -123,7 +245,23 @@ pub fn Study.standing(self, marker: Marker, measure: Measure) -> Standing {
 
 // Every marker's standing on the total, in the order of `Sheet.markers`.
 pub fn Study.standings(self) -> List<Standing> {
+  claim result.size == @sheet.markers.size
+  claim every marker, standing in result { standing == @standing(marker, :total) }
+
   List.filled_by(@sheet.markers.size, marker => @standing(marker, :total))
+}
+
+// Two markers are shown in the same group exactly when a chain of shared essays connects them.
+pub proof fn groups_follow_chains(study: Study, a: Marker, b: Marker, measure: Measure) {
+  claim if study.standing(a, measure) returns ours and study.standing(b, measure) returns theirs {
+    (ours.group == theirs.group) == chains.connects(chains.links_of(study.sheet.essays), a, b)
+  }
+
+  if study.seats.get(a) is some(seat) {
+    prove chains.is_group(study.members[seat.group], chains.links_of(study.sheet.essays))
+    prove study.members[seat.group].has(a)
+    prove study.members[seat.group].has(b) == (study.seats.get(b)?.group == seat.group)
+  }
 }
 
 pub fn Standing.estimate(self) -> Estimate {
