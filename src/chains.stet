@@ -33,7 +33,7 @@ pub spec fn connects(all: [Link], a: Marker, b: Marker) -> Bool {
   any chain: Chain { is_chain(chain.markers, all, a, b) }
 }
 
-spec fn joins(essay: Essay, a: Marker, b: Marker) -> Bool {
+pub spec fn joins(essay: Essay, a: Marker, b: Marker) -> Bool {
   (essay.first.marker == a and essay.second.marker == b)
     or (essay.first.marker == b and essay.second.marker == a)
 }
@@ -65,6 +65,7 @@ pub fn read_by(essays: [Essay], marker: Marker) -> List<Size> {
 pub fn shared_by(essays: [Essay], a: Marker, b: Marker) -> List<Size> {
   claim result.size == count_shared(essays, a, b)
   claim every at in result { at < essays.size and joins(essays[at], a, b) }
+  claim result.map(at => essays[at]) == essays.filter(essay => joins(essay, a, b))
 
   var found = List<Size>()
   for at, essay in essays {

@@ -1,4 +1,6 @@
 // A sheet with its estimates, and the comparisons that can be drawn from them.
+part proofs/study
+
 import ./chains
 import ./fit { Estimate, Fit, Network, rounded }
 import ./score { Points }
@@ -288,6 +290,40 @@ fn Study.estimate_between(self, marker: Marker, colleague: Marker, measure: Meas
   )
 }
 
+// How much more the marker gave than the colleague, in all, on the essays that both read.
+spec fn direct_gap(essays: [Essay], marker: Marker, colleague: Marker, measure: Measure) -> Int {
+  essays.filter(essay => chains.joins(essay, marker, colleague)).sum(essay => {
+    if essay.first.marker == marker { gap_of(essay, measure) } else { -gap_of(essay, measure) }
+  })
+}
+
+// Nobody is called stricter than a colleague unless they gave less on the essays that both read.
+spec fn agrees_with_scores(comparison: Comparison, essays: [Essay]) -> Bool {
+  gap = direct_gap(essays, comparison.marker, comparison.colleague, comparison.measure)
+  (if comparison.finding.verdict is :strict { gap < 0 })
+    and if comparison.finding.verdict is :generous { gap > 0 }
+}
+
+// The finding follows from the group's fit, and from the count and the gaps of the shared essays.
+spec fn is_judged(comparison: Comparison, study: Study) -> Bool {
+  (marker, colleague, measure) = (comparison.marker, comparison.colleague, comparison.measure)
+  finding = comparison.finding
+  (if finding.estimate is some(estimate) {
+    study.seats.get(marker) is some(ours)
+      and study.seats.get(colleague) is some(theirs)
+      and ours.group == theirs.group
+      and ours.position != theirs.position
+      and study.groups.get(ours.group) is some(group)
+      and group.results.get(measure) is some(results)
+      and group.network.between(results.fit, ours.position, theirs.position) returns _
+      and estimate == group.network.between(results.fit, ours.position, theirs.position)
+  })
+    and any seen: Points {
+      seen.units == direct_gap(study.sheet.essays, marker, colleague, measure)
+        and finding == verdict.judge(finding.shared, study.minimum, finding.estimate, seen)
+    }
+}
+
 fn Study.compare(
   self,
   marker: Marker,
@@ -299,6 +335,8 @@ fn Study.compare(
   claim result.finding.shared == chains.count_shared(@sheet.essays, marker, colleague)
   claim result.finding.minimum == @minimum
   claim (result.finding.estimate is not none) == is_connected
+  claim result.measure == measure and is_judged(result, self)
+  claim agrees_with_scores(result, @sheet.essays)
 
   estimate: Estimate? = if is_connected {
     @estimate_between(marker, colleague, measure)
@@ -308,6 +346,7 @@ fn Study.compare(
 
   shared = chains.shared_by(@sheet.essays, marker, colleague)
   seen = shared.sum(at => @sheet.essays[at].gap(marker, measure))
+  prove seen.units == direct_gap(@sheet.essays, marker, colleague, measure)
   Comparison {
     marker,
     colleague,
@@ -326,6 +365,7 @@ fn Study.average_given(self, marker: Marker, measure: Measure, shared: [Size]) -
 // Compares a marker with each of the others, in the order of `Sheet.markers`.
 pub fn Study.comparisons(self, marker: Marker, measure: Measure) -> List<Comparison> {
   claim if marker < @sheet.markers.size { result.size == @sheet.markers.size - 1 }
+  claim every each in result { each.colleague < @sheet.markers.size }
   claim every each in result {
     each.marker == marker
       and each.finding.shared == chains.count_shared(@sheet.essays, marker, each.colleague)
@@ -342,6 +382,14 @@ pub fn Study.comparisons(self, marker: Marker, measure: Measure) -> List<Compari
     }
   }
 
+  claim every at, each in result {
+    each.colleague == (if at < marker { at } else { at + 1 })
+      and each.measure == measure
+      and is_judged(each, self)
+  }
+
+  claim every each in result { agrees_with_scores(each, @sheet.essays) }
+
   reached = chains.distances(chains.links(@sheet.essays), marker)
   var found = List<Comparison>()
   for colleague in 0..@sheet.markers.size {
@@ -353,4 +401,64 @@ pub fn Study.comparisons(self, marker: Marker, measure: Measure) -> List<Compari
   }
 
   found
+}
+
+// The same markers read the same essays, and wherever a chain from this marker reaches, the two
+// scores of each essay are as far apart as they were. So any essay may have been made weaker or
+// stronger, and those that no chain reaches may have any scores at all.
+pub spec fn keeps_gaps(before: Study, after: Study, marker: Marker, measure: Measure) -> Bool {
+  links = chains.links_of(before.sheet.essays)
+  before.minimum == after.minimum
+    and before.sheet.markers.size == after.sheet.markers.size
+    and before.sheet.essays.size == after.sheet.essays.size
+    and links == chains.links_of(after.sheet.essays)
+    and every at, essay in before.sheet.essays {
+      if chains.connects(links, marker, essay.first.marker) {
+        gap_of(essay, measure) == gap_of(after.sheet.essays[at], measure)
+      }
+    }
+}
+
+// Neither the quality of the work nor another group's scores can change a marker's lean, its margin
+// or the verdict on them.
+pub proof fn only_gaps_decide_a_standing(
+  before: Study,
+  after: Study,
+  marker: Marker,
+  measure: Measure,
+) {
+  require keeps_gaps(before, after, marker, measure)
+
+  claim if before.standing(marker, measure) returns was
+      and after.standing(marker, measure) returns now {
+    now.finding == was.finding
+  }
+
+  same_counts(before.sheet.essays, after.sheet.essays, marker, marker)
+  same_fit(before, after, marker, measure)
+}
+
+// Nor can they change how a marker compares with any colleague.
+pub proof fn only_gaps_decide_a_comparison(
+  before: Study,
+  after: Study,
+  marker: Marker,
+  measure: Measure,
+  at: Size,
+) {
+  require keeps_gaps(before, after, marker, measure)
+
+  claim if before.comparisons(marker, measure) returns was
+      and after.comparisons(marker, measure) returns now {
+    if at < was.size and at < now.size {
+      now[at].colleague == was[at].colleague and now[at].finding == was[at].finding
+    }
+  }
+
+  colleague = if at < marker { at } else { at + 1 }
+  if colleague < before.sheet.markers.size {
+    same_counts(before.sheet.essays, after.sheet.essays, marker, colleague)
+    same_fit(before, after, marker, measure)
+    same_direct_gap(before, after, marker, colleague, measure)
+  }
 }
