@@ -44,6 +44,51 @@ pub type App {
   other_list: (Level, List<Level>),
   pub is_help_open: Bool = false,
 }
+  // Whatever keys she presses, each page that she can get to has the study's own answers.
+  claim are_true(@level, @above, @study.value)
+    and are_true(@other_list.0, @other_list.1, @study.value)
+
+spec fn are_true(level: Level, above: [Level], study: Study) -> Bool {
+  is_true(level.page.value, study) and every each in above { is_true(each.page.value, study) }
+}
+
+spec fn is_true(page: Page, study: Study) -> Bool {
+  match page {
+    :markers(rows) => study.standings() returns _
+      and is_permutation(rows, study.standings())
+      and every at, row in rows {
+        every above in 0..at { rows[above].group <= row.group }
+      }
+    :criteria(rows) => every row in rows { is_true_standing(row, study) }
+    :colleagues(rows) => every row in rows { is_true_comparison(row, study) }
+    :pairs(evidence) => is_true_comparison(evidence.comparison, study)
+    :essay(detail) => every (ours, theirs) in detail.readers {
+      is_true_standing(ours, study) and is_true_standing(theirs, study)
+    }
+    :borderline(shortlist) => is_true_shortlist(shortlist, study)
+    :no_grades => true
+  }
+}
+
+spec fn is_true_standing(row: Standing, study: Study) -> Bool {
+  study.standing(row.marker, row.measure) returns _
+    and row == study.standing(row.marker, row.measure)
+}
+
+spec fn is_true_comparison(row: Comparison, study: Study) -> Bool {
+  study.comparisons(row.marker, row.measure) returns _
+    and study.comparisons(row.marker, row.measure).has(row)
+}
+
+spec fn is_true_shortlist(list: Shortlist, study: Study) -> Bool {
+  essays = study.sheet.essays
+  study.standings() returns _
+    and list.standings == study.standings()
+    and borderline.lists(list.cases, essays, list.standings, list.scale, list.nearness)
+    and list.unknown_count == essays.count(
+      essay => borderline.is_unknown(essay, list.standings, list.scale, list.nearness)
+    )
+}
 
 // Groups are kept apart, with the strictest marker first in each.
 fn markers_page(standings: [Standing]) -> Page {
@@ -52,12 +97,18 @@ fn markers_page(standings: [Standing]) -> Page {
 
 // Those who share the most essays come first, and those whom no chain reaches come last.
 fn colleagues_page(study: Study, standing: Standing) -> Page {
+  claim is_true(result, study)
+
   comparisons = study.comparisons(standing.marker, standing.measure)
   :colleagues(comparisons.sorted_by(each => (-each.finding.shared, each.finding.estimate is none)))
 }
 
 // On each link, the widest disagreements come first. Returns none if there's no chain.
 fn pairs_page(study: Study, comparison: Comparison) -> Page? {
+  claim if result is some(page) {
+    page is :pairs(evidence) and evidence.comparison == comparison
+  }
+
   essays = study.sheet.essays
   chain = try chains.between(essays, comparison.marker, comparison.colleague)
   var link_sizes = List<Size>(), pairs = List<ScorePair>()
@@ -74,6 +125,8 @@ fn pairs_page(study: Study, comparison: Comparison) -> Page? {
 }
 
 fn essay_page(study: Study, pair: ScorePair) -> Page {
+  claim is_true(result, study)
+
   colleague = study.sheet.essays[pair.essay].other_than(pair.marker).marker
   readers = study.sheet.measures()
     .map(measure => (study.standing(pair.marker, measure), study.standing(colleague, measure)))
@@ -82,6 +135,13 @@ fn essay_page(study: Study, pair: ScorePair) -> Page {
 
 // Essays whose grade would change come first, and then the nearest to a boundary.
 fn borderline_page(study: Study, standings: [Standing], scale: Scale, nearness: Nearness) -> Page {
+  proved require study.standings() returns _ and standings == study.standings()
+
+  claim result is :borderline(list)
+    and list.scale == scale
+    and list.nearness == nearness
+    and is_true_shortlist(list, study)
+
   essays = study.sheet.essays
   cases = borderline.find(essays, standings, scale, nearness)
     .sorted_by(case => (not case.changes_grade(), (case.mark - case.boundary.mark()).abs()))
@@ -90,6 +150,13 @@ fn borderline_page(study: Study, standings: [Standing], scale: Scale, nearness: 
 }
 
 pub fn App.new(take study: Study, scale: Scale? = none, nearness: Nearness = 1) -> App {
+  claim identical(result.study.value, old study) and result.level.page is :markers(_)
+  claim if scale is some(given) {
+    result.other_list.0.page is :borderline(list)
+      and list.scale == given
+      and list.nearness == nearness
+  }
+
   standings = study.standings()
   level = Level { title: "Markers", page: Frozen.of(markers_page(standings)) }
   page: Page = if scale is some(given) {
@@ -106,6 +173,8 @@ pub fn App.select(edit self, row: Size) { @level.selected = row }
 
 // Returns the title and the page that the selected row leads to, if it leads anywhere.
 fn App.below(self) -> (Text, Page)? {
+  claim if result is some((_, page)) { is_true(page, @study.value) }
+
   selected = @level.selected
   scores = @study.sheet
   match @level.page {
