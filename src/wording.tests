@@ -1,0 +1,104 @@
+// A right verdict is no use if its words are wrong, so these give each sentence in full.
+import ./app { App }
+import ./samples { Batch, batch, marker, sheet_of }
+
+test "each verdict has its own words" {
+  expect Verdict.all.map(verdict => Text(label(verdict)))
+    == ["no chain", "too few", "thin chain", "unclear", "strict", "generous"]
+  expect Verdict.all.map(verdict => Text(comparison_label(verdict)))
+    == ["no chain", "too few", "thin chain", "unclear", "stricter", "more generous"]
+}
+
+// The first group has someone of each kind. The second is two teams with one essay between them.
+fn school() -> Study {
+  batches: List<Batch> = [
+    batch(10, "Unlucky", 10, "Fair", 10),
+    batch(8, "Strict", 27, "Fair", 30),
+    batch(8, "Kind", 23, "Fair", 20),
+    batch(6, "Lucky", 30, "Fair", 30),
+    batch(2, "New", 20, "Fair", 20),
+    batch(7, "A", 9, "B", 9),
+    batch(1, "B", 1, "C", 17),
+    batch(7, "C", 9, "D", 9),
+  ]
+
+  Study.new(sheet_of(batches), 5)
+}
+
+// Returns the marker's label, and then what's said of them below the table.
+fn said_of(name: Str) -> Text {
+  study = school()
+  standing = study.standing(marker(study.sheet, name), :total)
+  "[{standing_label(standing)}] {explain_standing(study, standing)}"
+}
+
+test "a marker is described by their own verdict, count and averages" {
+  expect said_of("Strict")
+    == "[strict] Strict gave 27.00 on average over 8 essays, and the group gave 21.18. Of the "
+      + "difference, -3.00 is Strict's lean and +8.82 is the work. Strict is strict, and received "
+      + "stronger work."
+  expect said_of("Kind")
+    == "[generous] Kind gave 23.00 on average over 8 essays, and the group gave 21.18. Of the "
+      + "difference, +3.00 is Kind's lean and -1.18 is the work. Kind is generous, and received "
+      + "weaker work."
+  expect said_of("Unlucky")
+    == "[weaker work] Unlucky gave 10.00 on average over 10 essays, and the group gave 21.18. Of "
+      + "the difference, 0.00 is Unlucky's lean and -11.18 is the work. Unlucky shows no clear "
+      + "lean, and received weaker work."
+  expect said_of("Lucky").starts_with("[stronger work] Lucky gave 30.00 on average over 6 essays")
+  expect said_of("Fair").starts_with("[unclear] Fair gave 21.18 on average over 34 essays")
+  expect said_of("Fair").ends_with("Fair shows no clear lean.")
+}
+
+test "a marker with no verdict is only told why" {
+  expect said_of("New")
+    == "[too few] New gave 20.00 on average over 2 essays, and the group gave 21.18. No verdict: "
+      + "it takes 5 shared essays, and they have 2."
+  expect said_of("A")
+    == "[thin chain] A gave 9.00 on average over 7 essays, and the group gave 9.00. No verdict: "
+      + "the chains of shared essays hang on too few at their thinnest."
+}
+
+fn said_between(name: Str, colleague: Str) -> Text {
+  study = school()
+  comparisons = study.comparisons(marker(study.sheet, name), :total)
+  comparison = comparisons.first_where(each => each.colleague == marker(study.sheet, colleague))
+    else panic("everyone is listed")
+  explain_comparison(study, comparison)
+}
+
+test "a comparison gives its count, and says which of the two is the stricter" {
+  expect said_between("Strict", "Fair")
+    == "Strict and Fair share 8 essays. On those, Strict gave 27.00 on average and Fair gave "
+      + "30.00. Strict is stricter than Fair."
+  expect said_between("Fair", "Strict").ends_with("27.00. Fair is more generous than Strict.")
+  expect said_between("Fair", "Unlucky").ends_with("10.00. Neither is clearly the stricter.")
+  expect said_between("B", "C")
+    == "B and C share 1 essay. No verdict: it takes 5 shared essays, and they have 1."
+  expect said_between("Fair", "A")
+    == "Fair and A share 0 essays. No chain of shared essays connects them, so they aren't compared."
+}
+
+test "a borderline essay is told the grade that average readers would give" {
+  scores = sheet_of([
+    batch(20, "S1", 48, "Fair", 50),
+    batch(19, "S2", 48, "Fair", 50),
+    batch(20, "S1", 48, "Kind", 52),
+    batch(20, "S2", 48, "Kind", 52),
+    batch(41, "Kind", 52, "Fair", 50),
+    batch(1, "S1", 19, "S2", 19),
+    batch(1, "S1", 20, "S2", 20),
+  ])
+  var state = App.new(Study.new(scores, 5), grades.parse("fail,0\npass,20"))
+  state.switch_list()
+  :borderline(shortlist) = state.level.page else panic("there are grades")
+  expect shortlist.cases.map(case => explain_case(scores, shortlist, case)) == [
+    "S1 gave 19 (lean -1.98, 42 shared essays) and S2 gave 19 (lean -1.98, 41 shared essays). "
+      + "With average readers, the grade of 121 would be pass.",
+    "S1 gave 20 (lean -1.98, 42 shared essays) and S2 gave 20 (lean -1.98, 41 shared essays). "
+      + "With average readers, the grade of 122 would still be pass.",
+  ]
+  expect explain_shortlist(shortlist)
+    == "2 essays drew two strict or two generous readers, and came within 1 of a boundary or would "
+      + "cross one with average readers."
+}
