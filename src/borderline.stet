@@ -171,8 +171,6 @@ pub fn find(
 
   var cases = List<Case>()
   for at, essay in essays {
-    invariant lists(cases, essays[..at], standings, scale, nearness)
-
     if assess(at, essay, standings, scale, nearness) is some(case) { cases.push(case) }
   }
 

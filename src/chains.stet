@@ -137,6 +137,8 @@ pub fn distances(all: [Link], start: Marker) -> Distances {
   found = search(all, start)
   prove every marker: Marker { found.has(marker) == connects(all, start, marker) } by {
     if found.has(marker) { found_is_connected(all, start, marker, found) }
+
+    // No link leaves those who were found, so no chain can.
     if connects(all, start, marker) { connected_is_found(all, start, marker, found) }
   }
 
@@ -173,20 +175,15 @@ pub fn groups(all: [Link], marker_count: Size) -> List<List<Marker>> {
 
   var found = List<List<Marker>>(), placed = Set<Marker>()
   for marker in 0..marker_count {
-    invariant every members in found { is_group(members, all) }
     invariant every each: Marker {
       placed.has(each) == any members in found { members.has(each) }
     }
 
     invariant every each in 0..marker { placed.has(each) }
-    invariant are_apart(found)
 
     if placed.has(marker) { continue }
     members = distances(all, marker).keys()
     proof reached_is_a_group(all, marker, members)
-    prove every earlier in found {
-      every member in members { not earlier.has(member) }
-    }
 
     placed.extend(members)
     found.push(members)

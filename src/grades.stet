@@ -93,7 +93,6 @@ fn parse_boundaries(all: [Row]) -> List<Boundary> {
       }
     }
 
-    invariant every each in boundaries { is_from(each, all) }
     invariant if problems.is_empty() {
       every later, each in boundaries {
         every earlier in 0..later { boundaries[earlier].from != each.from }

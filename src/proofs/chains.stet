@@ -57,7 +57,7 @@ proof fn found_is_connected(all: [Link], start: Marker, marker: Marker, found: D
   } else if all.first_where(link => leads_back(link, marker, found)) is some(link) {
     nearer = if link.0 == marker { link.1 } else { link.0 }
     found_is_connected(all, start, nearer, found)
-    link_connects(all, nearer, marker)
+    link_connects(all, nearer, marker)  // This link extends the nearer marker's chain.
     chains_join(all, start, nearer, marker)
   }
 }
@@ -104,6 +104,8 @@ proof fn reached_is_a_group(all: [Link], start: Marker, members: [Marker]) {
   } by {
     connects_both_ways(all, start, member)
     if members.has(other) { chains_join(all, member, start, other) }
+
+    // Whoever a member reaches, the start reaches through that member.
     if connects(all, member, other) { chains_join(all, start, member, other) }
   }
 }

@@ -16,8 +16,6 @@ proof fn same_counts(a: [Essay], b: [Essay], marker: Marker, colleague: Marker) 
   claim chains.count_read(a, marker) == chains.count_read(b, marker)
   claim chains.count_shared(a, marker, colleague) == chains.count_shared(b, marker, colleague)
 
-  prove every at in 0..a.size { chains.links_of(a)[at] == chains.links_of(b)[at] }
-
   if a.size > 0 {
     same_counts(a[..a.size - 1], b[..b.size - 1], marker, colleague)
   }
@@ -66,13 +64,9 @@ proof fn same_group(
   claim fit_alike(was, now, measure)
 
   same_own_essays(a, b, members, measure)
-  prove every at, pair in was.network.pairs { pair == now.network.pairs[at] }
-  prove was.network.pairs == now.network.pairs
   if was.results.get(measure) is some(first) and now.results.get(measure) is some(second) {
     prove are_fitted(first, was.network, read_in(members, a), measure)
     prove are_fitted(second, now.network, read_in(members, b), measure)
-    prove every at, gap in first.gaps { gap == second.gaps[at] }
-    prove first.gaps == second.gaps
   }
 }
 
@@ -86,12 +80,8 @@ proof fn same_fit(before: Study, after: Study, marker: Marker, measure: Measure)
       and fit_alike(before.groups[seat.group], after.groups[seat.group], measure)
   }
 
-  prove before.members == after.members
-
-  same_counts(before.sheet.essays, after.sheet.essays, marker, marker)
   if before.seats.get(marker) is some(seat) {
     members = before.members[seat.group]
-    prove chains.is_group(members, chains.links_of(before.sheet.essays)) and members.has(marker)
     same_group(
       before.groups[seat.group],
       after.groups[seat.group],
@@ -100,19 +90,6 @@ proof fn same_fit(before: Study, after: Study, marker: Marker, measure: Measure)
       after.sheet.essays,
       measure,
     )
-  }
-}
-
-proof fn same_sum(a: [Essay], b: [Essay], marker: Marker, colleague: Marker, measure: Measure) {
-  require line_up(a, b)
-  require every at, essay in a {
-    if chains.joins(essay, marker, colleague) { gap_of(essay, measure) == gap_of(b[at], measure) }
-  }
-
-  claim direct_gap(a, marker, colleague, measure) == direct_gap(b, marker, colleague, measure)
-
-  if a.size > 0 {
-    same_sum(a[..a.size - 1], b[..b.size - 1], marker, colleague, measure)
   }
 }
 
@@ -136,6 +113,4 @@ proof fn same_direct_gap(
     prove links[at] == (essay.first.marker, essay.second.marker)
     chains.link_connects(links, marker, essay.first.marker)
   }
-
-  same_sum(before.sheet.essays, after.sheet.essays, marker, colleague, measure)
 }
