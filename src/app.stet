@@ -98,6 +98,8 @@ fn markers_page(standings: [Standing]) -> Page {
 // Those who share the most essays come first, and those whom no chain reaches come last.
 fn colleagues_page(study: Study, standing: Standing) -> Page {
   claim is_true(result, study)
+  claim result is :colleagues(rows)
+    and is_permutation(rows, study.comparisons(standing.marker, standing.measure))
 
   comparisons = study.comparisons(standing.marker, standing.measure)
   :colleagues(comparisons.sorted_by(each => (-each.finding.shared, each.finding.estimate is none)))
@@ -126,6 +128,14 @@ fn pairs_page(study: Study, comparison: Comparison) -> Page? {
 
 fn essay_page(study: Study, pair: ScorePair) -> Page {
   claim is_true(result, study)
+  claim result is :essay(detail)
+    and detail.essay == pair.essay
+    and detail.readers.size == study.sheet.criteria.size + 1
+    and every (ours, theirs) in detail.readers {
+      ours.marker == pair.marker
+        and ours.measure == theirs.measure
+        and chains.joins(study.sheet.essays[pair.essay], ours.marker, theirs.marker)
+    }
 
   colleague = study.sheet.essays[pair.essay].other_than(pair.marker).marker
   readers = study.sheet.measures()

@@ -33,3 +33,10 @@ expect exact_text(40) == "40" and exact_text(4.5) == "4.5" and exact_text(0) == 
 test "what isn't plainly a score is refused" {
   expect parse(each("", "-", "8+", "1e1", "4,5,6", "4.125", "1000000.01", "four")) is none
 }
+
+test "every amount is read back, with a decimal point or a comma" (amount: Amount) {
+  (whole, hundredths) = (amount.units.abs() / 100, amount.units.abs() % 100)
+  sign = if amount < 0 { "-" } else { "" }
+  expect parse_amount("{sign}{whole}{each(".", ",")}{hundredths.zero_pad(2)}") == amount
+  expect parse_amount(exact_text(amount)) == amount
+}

@@ -76,7 +76,8 @@ test "a comparison gives its count, and says which of the two is the stricter" {
   expect said_between("B", "C")
     == "B and C share 1 essay. No verdict: it takes 5 shared essays, and they have 1."
   expect said_between("Fair", "A")
-    == "Fair and A share 0 essays. No chain of shared essays connects them, so they aren't compared."
+    == "Fair and A share 0 essays. No chain of shared essays connects them, so they aren't "
+      + "compared."
 }
 
 test "a borderline essay is told the grade that average readers would give" {
