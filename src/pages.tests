@@ -1,6 +1,5 @@
 // These tests walk down through drawn sheets, and compare every row on the screen with the file.
 // study.tests checks the averages and the estimates themselves.
-import arrays
 import ./grades
 import ./samples { Drawn, Marking, Paper, School, Seat, load, marker, markings_by, written }
 import ./score { Points }
@@ -244,7 +243,10 @@ test "the borderline list has the right essays, with their own totals, marks and
     }
   }
 
-  for edit each in leaning.drawn { each.slips = arrays.map(each.slips, slip => slip % 4) }
+  for edit each in leaning.drawn {
+    for edit slip in each.slips { slip %= 4 }
+  }
+
   papers = leaning.papers()
   study = Study.new(load(papers) else return, 3)
   step = 2 + 3 * spacing
