@@ -44,6 +44,17 @@ test "one mistyped score doesn't brand its marker" {
   expect verdict_on("A", batches) is :unclear
 }
 
+test "one mistyped score between two teams doesn't brand either team" {
+  teams: List<Batch> = [batch(90, "A", 7, "B", 7), batch(90, "C", 7, "D", 7)]
+  between: List<Batch> = [batch(7, "B", 7, "C", 7), batch(1, "B", 7, "C", 77)]
+  expect verdict_on(each("A", "B", "C", "D"), teams + between) is :unclear
+}
+
+test "a mistyped score on a newcomer's only essay doesn't brand everyone else" {
+  batches = [batch(30, "A", 7, "B", 7), batch(1, "B", 7, "New", 77)]
+  expect verdict_on(each("A", "B"), batches) is :unclear
+}
+
 test "each criterion is estimated by itself" {
   var text = "essay,marker,Ideas,Style\n"
   for id in 0..5 { text.add("{id},A,{id},4\n{id},B,{id + 2},3\n") }
