@@ -1,5 +1,5 @@
 import math
-import ./samples { Batch, Given, Paper, School, batch, load, marker, markings_by, sheet_of }
+import ./samples { Batch, Given, Paper, School, Seat, batch, load, marker, markings_by, sheet_of }
 
 fn standing_of(name: Str, batches: [Batch]) -> Standing {
   study = Study.new(sheet_of(batches), 5)
@@ -87,6 +87,51 @@ test "making any essays weaker, on any criteria, changes no estimate or verdict"
   after = Study.new(load(papers) else return, 5)
   for marker in 0..before.sheet.markers.size {
     expect findings_on(after, marker) == findings_on(before, marker)
+  }
+}
+
+// So many essays that two markers read. The second may be a seventh, who's drawn less often.
+data Pairing { a: Seat, b: Seat, count: Given }
+
+fn Pairing.batch(self, count: Size, gave: Int) -> Batch {
+  batch(count, "M{@a}", gave, "M{if @b == @a { 6 } else { @b }}", 7)
+}
+
+test "where all the markers agree, no one slip gets anybody called strict or generous" (
+  busy: [Pairing; 3],
+  others: List<Pairing>,
+  slipped: Pairing,
+  slip: i8,
+) {
+  // Some pairs read far more than others, so that much can hang on a few essays.
+  batches = busy.map(each => each.batch(10 * each.count, 7))
+    + others.first_items(3).map(each => each.batch(each.count, 7))
+    + [slipped.batch(slipped.count / 3, 7), slipped.batch(1, 7 + Int(slip))]
+  study = Study.new(sheet_of(batches), 2)
+  for marker in 0..study.sheet.markers.size {
+    expect findings_on(study, marker).all(each => each.verdict is not :strict | :generous)
+  }
+}
+
+test "a wild score, wherever it is, gives nobody a verdict that they didn't have" (
+  school: School,
+  choices: (u8, u8),
+  is_low: Bool,
+) {
+  var papers = school.papers()
+  before = Study.new(load(papers) else return, 2)
+  papers[choices.0 % papers.size].first.scores[choices.1 % school.width] = if is_low {
+    -999_999
+  } else {
+    999_999
+  }
+
+  after = Study.new(load(papers) else return, 2)
+  for marker in 0..before.sheet.markers.size {
+    earlier = findings_on(before, marker)
+    for at, finding in findings_on(after, marker) {
+      expect finding.verdict is not :strict | :generous or finding.verdict == earlier[at].verdict
+    }
   }
 }
 
