@@ -20,7 +20,7 @@
 - Between two colleagues, the count is of the essays that both read. So a colleague who's reached only through a chain gets an estimate, but no verdict. Their pairs of scores are those along one shortest chain.
 - Nobody is called stricter than a colleague unless they also gave less on the essays that both read, and likewise for more generous.
 - "Thin chain" means no verdict, because one essay would have more than 1/N of the say in the estimate, where N is the minimum, or because no essay can be checked against another. A marker with just N essays often gets it.
-- A margin comes from the group's scatter or the marker's own, whichever is larger, so that one mistyped score doesn't earn a verdict.
+- A margin comes from the group's scatter or the marker's own, whichever is larger. It's also at least about twice as far as any one essay moves the estimate, whoever read it. So one mistyped score doesn't earn a verdict, though it can tip a marker who was close to one, or hide one. If no other essay or chain connects its two readers, its whole gap is taken for a possible mistake.
 - "Weaker work" and "stronger work" need as many essays as any verdict, and a difference beyond the margin. The Verdict column has them only for a marker with no clear lean.
 - The borderline list goes by the verdicts on the total, and has essays on both sides of a boundary. Those whose grade would change come first. Essays near a boundary whose reader has too few essays, or a thin chain, are only counted.
 - A lowest grade that starts from 0 has no boundary. Without one, a mark below every boundary has the grade "none".

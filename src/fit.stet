@@ -34,12 +34,16 @@ pub type Network {
   inverse: List<List<F64>>,
 }
 
-// The result for one criterion, or for the total.
-pub type Fit {
-  pub readonly leans: List<F64>,
+// How far the essays stray from the leans. It's all scaled to a 95% margin.
+type Scatter {
   // The margin that one essay of each marker's would have by itself.
-  spreads: List<F64>?,
+  spreads: List<F64>,
+  // For each pair, the most that one of their gaps differs from what all the other essays predict.
+  surprises: Map<Pair, F64>,
 }
+
+// The result for one criterion, or for the total.
+pub type Fit { pub readonly leans: List<F64>, scatter: Scatter? }
 
 // Gauss-Jordan elimination. The matrix has to be positive definite, so that no pivot is zero.
 fn invert(take matrix: List<List<F64>>) -> List<List<F64>> {
@@ -92,26 +96,40 @@ fn critical_value(degrees_of_freedom: Int) -> F64 {
   1.959964 + 2.372272 / n + 2.822499 / n.powi(2) + 2.555850 / n.powi(3)
 }
 
-fn Network.spreads(self, gaps: [F64], leans: [F64]) -> List<F64>? {
+// Returns how far an essay's gap is from what a fit without that essay would predict. `miss` is how
+// far it is from the fit that has it.
+fn Network.surprise(self, a: Size, b: Size, gap: F64, miss: F64) -> F64 {
+  // The other essays' say in how these two differ. Any other chain between them gives it at least
+  // one part in as many as there are markers. If there's none, the whole gap could be a mistake.
+  others_say = 1.0 - (@inverse[a][a] + @inverse[b][b] - 2.0 * @inverse[a][b])
+  if others_say * F64(@shares.size) < 0.5 { gap.abs() } else { miss.abs() / others_say }
+}
+
+fn Network.scatter(self, gaps: [F64], leans: [F64]) -> Scatter? {
   degrees_of_freedom = @pairs.size - (leans.size - 1)
   if degrees_of_freedom == 0 { return none }
 
-  var all_squares = 0.0, own_squares = List.filled(leans.size, 0.0)
+  scale = critical_value(degrees_of_freedom)
+  var all_squares = 0.0, own_squares = List.filled(leans.size, 0.0), surprises = Map<Pair, F64>()
   for at, (a, b) in @pairs {
-    square = (gaps[at] - (leans[a] - leans[b])).powi(2)
+    miss = gaps[at] - (leans[a] - leans[b])
+    square = miss.powi(2)
     all_squares += square
     own_squares[a] += square
     own_squares[b] += square
+    edit worst = surprises.get_or_insert((a, b), 0.0)
+    worst = max(worst, scale * @surprise(a, b, gaps[at], miss))
   }
 
-  // A marker's own scatter counts if it's more than the group's. Otherwise one mistyped score
-  // could earn a verdict for someone with few essays.
+  // A marker's own scatter counts if it's more than the group's.
   pooled = all_squares / F64(degrees_of_freedom)
-  List.filled_by(leans.size, marker => {
+  spreads = List.filled_by(leans.size, marker => {
     count = @essay_counts[marker]
     own = if count > 1 { own_squares[marker] / F64(count - 1) } else { pooled }
-    critical_value(degrees_of_freedom) * max(own, pooled).sqrt()
+    scale * max(own, pooled).sqrt()
   })
+
+  Scatter { spreads, surprises }
 }
 
 // `differences` has the first reader's points less the second's, for each pair.
@@ -129,7 +147,7 @@ pub fn Network.fit(self, differences: [Points]) -> Fit {
   solution = @inverse.map(row => math.dot(row, surplus))
   center = math.dot(solution, @shares)
   leans = solution.map(lean => lean - center)
-  Fit { leans, spreads: @spreads(gaps, leans) }
+  Fit { leans, scatter: @scatter(gaps, leans) }
 }
 
 pub fn rounded(points: F64) -> Points {
@@ -146,6 +164,17 @@ fn Network.support(self, influence: [F64]) -> Support {
   Support.from_float(1.0 / heaviest, :half_even) else panic("some essay has a weight")
 }
 
+// `usual` is the margin if no essay stands out. It's widened to about twice the most that one essay
+// moves the estimate, whoever read it, so that one mistyped score can't earn a verdict.
+fn Scatter.margin(self, usual: F64, influence: [F64]) -> Points {
+  var widest = usual
+  for (a, b), surprise in @surprises {
+    widest = max(widest, surprise * (influence[a] - influence[b]).abs())
+  }
+
+  rounded(widest)
+}
+
 // Returns each marker's lean from the group's average reading.
 pub fn Network.against_group(self, fit: Fit) -> List<Estimate> {
   on_center = @inverse.map(row => math.dot(row, @shares))
@@ -156,7 +185,9 @@ pub fn Network.against_group(self, fit: Fit) -> List<Estimate> {
     variance = influence[marker] - math.dot(influence, @shares)
     Estimate {
       lean: rounded(fit.leans[marker]),
-      margin: fit.spreads.map(spreads => rounded(spreads[marker] * variance.sqrt())),
+      margin: fit.scatter.map(
+        each => each.margin(each.spreads[marker] * variance.sqrt(), influence)
+      ),
 
       // The marker's own part of the average is no evidence, so this leaves it out.
       support: @support(influence.map(each => each / (1.0 - @shares[marker]))),
@@ -172,7 +203,9 @@ pub fn Network.between(self, fit: Fit, a: Size, b: Size) -> Estimate {
   variance = influence[a] - influence[b]
   Estimate {
     lean: rounded(fit.leans[a] - fit.leans[b]),
-    margin: fit.spreads.map(spreads => rounded(max(spreads[a], spreads[b]) * variance.sqrt())),
+    margin: fit.scatter.map(
+      each => each.margin(max(each.spreads[a], each.spreads[b]) * variance.sqrt(), influence)
+    ),
     support: @support(influence),
   }
 }

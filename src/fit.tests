@@ -1,4 +1,5 @@
 import random
+import ./chains
 
 fn fitted(marker_count: Size, essays: [(Size, Size, Int)]) -> (Network, Fit) {
   network = Network.new(marker_count, essays.map(((a, b, _)) => (a, b)))
@@ -88,6 +89,16 @@ fn spread_of(essays: [(Size, Size, Int)], leans: [F64], marker: Size) -> F64 {
   critical_value(essays.size - 4) * variance.sqrt()
 }
 
+// How far an essay's gap is from what a fit of all the others predicts, or from 0 if they can't.
+fn surprise_of(essays: [(Size, Size, Int)], at: Size) -> F64 {
+  (a, b, gap) = essays[at]
+  others = essays[..at] + essays[at + 1..]
+  if not chains.distances(others.map(each => (each.0, each.1)), a).has(b) { return F64(gap) }
+
+  (_, fit) = fitted(5, others)
+  F64(gap) - (fit.leans[a] - fit.leans[b])
+}
+
 test "support and margin follow from each essay's say" (
   drawn: List<(Seat, Seat, i8)>,
   marker: Seat,
@@ -111,7 +122,13 @@ test "support and margin follow from each essay's say" (
   heaviest = say.map(each => each.abs()).max() else panic("there are essays")
   expect (F64(estimate.support) - others / heaviest).abs() < 0.0501
   margin = estimate.margin else panic("one essay is spare")
-  expect (F64(margin) - spread * math.dot(say, say).sqrt()).abs() < 0.00501
+  var expected = spread * math.dot(say, say).sqrt()
+  for at, weight in say {
+    moved = weight * surprise_of(essays, at)
+    expected = max(expected, critical_value(essays.size - 4) * moved.abs())
+  }
+
+  expect (F64(margin) - expected).abs() < 0.00501
 }
 
 test "margins cover the true lean about 95 times in 100" {
