@@ -27,3 +27,9 @@ test "a comma in the title doesn't split a mark in two" {
   expect parse("Arvosanat, kevät\npass;18,5\n").boundaries
     == [Boundary { grade: "pass", from: 18.5 }]
 }
+
+test "a mistyped mark under a title with a comma is named, and isn't split in two" {
+  expect parse("Arvosanat, kevät\nA;38,5\nB;4o,25\n") fails Refusal {
+    problems: [Problem { line: 3, .. }],
+  }
+}

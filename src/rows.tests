@@ -17,6 +17,13 @@ test "a semicolon in a name doesn't hide the commas" {
   expect parse("e,m,c\n1,A,4\n1,B;2,5\n")[2].cells == ["1", "B;2", "5"]
 }
 
+test "semicolons in the headings don't hide the commas" {
+  expect parse("e,m,a; b; c; d\n1,A; x,4\n")[1].cells == ["1", "A; x", "4"]
+  expect parse(
+    "Ideas; style,\"two\nlines\",c,Ideas; style,\"two\nlines\",Ideas; style\nP,P,4,4,4,4\n"
+  )[1].cells == ["P", "P", "4", "4", "4", "4"]
+}
+
 test "Latin-1 is read" {
   expect parse(['P', 0xe4, 'i', 'v', 'i'])[0].cells == ["Päivi"]
 }

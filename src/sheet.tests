@@ -49,6 +49,11 @@ test "every wrong row is reported, once" {
   ]
 }
 
+test "a mistyped score doesn't get a file of semicolons split at its commas" {
+  expect problems_in("e;m;a, b, c, d\n1;A;4,5\n1;B;4,5\n2;A;3,5\n2;B;4o,5\n")
+    == ["5: the score for a, b, c, d is 4o,5, but should be a number such as 4 or 4.25"]
+}
+
 test "headings that can't be right are refused" {
   expect problems_in(each("", "essay,marker,Ideas\n")) == ["1: there are no scores"]
   expect problems_in("e,m\n1,A\n")
