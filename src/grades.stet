@@ -38,9 +38,12 @@ pub fn Scale.grade(self, mark: Mark) -> Str {
   }
 }
 
-// The row has this grade, its lowest mark and nothing else. The mark is in hundredths.
+// The row has this grade, its lowest mark and nothing else. The mark is in hundredths. A row that
+// was split at its decimal comma doesn't count, since it has the real separator left in its first
+// cell.
 spec fn says(row: Row, grade: Str, from: Int) -> Bool {
   row.cells.size >= 2
+    and not (grade.has(';') or grade.has('\t') or grade.has('|'))
     and row.cells[0] == grade
     and score.parse_amount(row.cells[1]) is some(amount)
     and amount.units == from

@@ -33,3 +33,35 @@ test "a mistyped mark under a title with a comma is named, and isn't split in tw
     problems: [Problem { line: 3, .. }],
   }
 }
+
+const titles: List<Text> = ["", "Arvosana;Alaraja\n", "Arvosanat, kevät\n", "a, b, c;d, e\n"]
+const slips: List<Text> = ["4o,25", "l8,5", "4,125", "4,5,6", "18 p", ""]
+
+// Whether each right row's mark has decimals. There are few enough for two places to tell them
+// apart.
+type Rows = List<Bool> where it.size <= 40
+
+test "a wrong mark is always named, and alone if the file has semicolons and a right row" (
+  title: u8,
+  above: Rows,
+  slip: u8,
+  below: Rows,
+  has_tabs: Bool,
+) {
+  var marks = List<Text>()
+  for at, has_decimals in above + below {
+    marks.push(if has_decimals { "{at},{at + 10}" } else { "{at}" })
+  }
+
+  marks.insert(above.size, slips[slip % slips.size])
+  var text = copy titles[title % titles.size]
+  line = text.count("\n") + above.size + 1
+  for at, mark in marks { text.add("G{at};{mark}\n") }
+  _ = parse(if has_tabs { text.replace(";", "\t") } else { text }) catch e {
+    lines = e.problems.map(each => each.line)
+    expect if has_tabs or marks.size == 1 { lines.has(line) } else { lines == [line] }
+    return
+  }
+
+  panic("it was accepted")
+}

@@ -53,8 +53,6 @@ const names: List<Text> = [
 
 const numbers: List<Text> = ["4", "4,5", "-0.25", "18,50"]
 
-fn has_a_semicolon(rows: [Row]) -> Bool { rows.any(row => row.cells.any(cell => cell.has(';'))) }
-
 type Width = Int where 2 <= it <= 6
 data DrawnRow { choices: [u8; 6], follows_blank: Bool }
 
@@ -87,13 +85,5 @@ test "a saved table reads back cell for cell, with its line numbers" (
     copy text.bytes
   }
 
-  // Semicolons in both the headings and the names can pass for the separator. Then no row ends in a
-  // number, so the file is refused. To try commas after that would let "pass;l8,5" load.
-  if not is_finnish and has_a_semicolon(expected[..1]) and has_a_semicolon(expected[1..]) {
-    found = parse(bytes) catch _ { return }
-    expect found == expected
-      or found[1..].all(row => score.parse_amount(row.cells[row.cells.size - 1]) is none)
-  } else {
-    expect parse(bytes) == expected
-  }
+  expect parse(bytes) == expected
 }
