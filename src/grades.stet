@@ -69,7 +69,11 @@ fn parse_boundary(row: Row) -> Boundary? {
 
   if row.cells.size < 2 or row.cells[0].is_empty() { return none }
   if row.cells[2..].any(cell => not cell.is_empty()) { return none }
-  Boundary { grade: row.cells[0], from: try score.parse_amount(row.cells[1]) }
+
+  // If the separator was guessed wrongly, "pass;l8,5" would be the grade "pass;l8" from 5.
+  name = row.cells[0]
+  if name.has(';') or name.has('\t') or name.has('|') { return none }
+  Boundary { grade: name, from: try score.parse_amount(row.cells[1]) }
 }
 
 // Returns a boundary for each row but the headings, in the order of the file.

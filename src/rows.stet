@@ -26,26 +26,45 @@ fn decode(bytes: [u8]) -> Text {
   fail refusal(1, "this isn't text that can be read, so save it as CSV UTF-8")
 }
 
-// Whether the first few rows below the top one each end in a number, when split at semicolons.
-fn has_semicolons(text: Str) -> Bool {
-  var reader = csv.reader(text, ';'), count = 0
-  while count < 20 and (reader.next() catch _ { return false }) {
+// How one row comes out when it's split at some separator.
+data Shape { width: Size, ends_in_number: Bool }
+
+// Returns the shapes of the first few rows that have anything in them, or none if they aren't CSV.
+fn first_shapes(text: Str, separator: csv.Separator) -> List<Shape>? {
+  var reader = csv.reader(text, separator), shapes = List<Shape>()
+  while shapes.size < 20 and (reader.next() catch _ { return none }) {
     last = reader.row.find_last_where(cell => not cell.is_blank()) else continue
-    is_number = last > 0 and score.parse_amount(reader.row[last].trim()) is not none
-    if count > 0 and not is_number { return false }
-    count += 1
+    ends_in_number = last > 0 and score.parse_amount(reader.row[last].trim()) is not none
+    shapes.push(Shape { width: reader.row.size, ends_in_number })
   }
 
-  count > 1
+  shapes
+}
+
+// A row with a mistyped number counts neither way, and nor does a title.
+fn has_semicolons(text: Str) -> Bool {
+  shapes = first_shapes(text, ';') else return false
+  shapes.size > 0
+    and shapes.count(each => each.ends_in_number) > shapes[1..].count(each => each.width == 1)
+}
+
+// Decimal commas end a row in a number too, so this takes a table with no fault in it.
+fn has_commas(text: Str) -> Bool {
+  shapes = first_shapes(text, ',') else return false
+  shapes.size > 1 and shapes[1..].all(each => each.ends_in_number and each.width == shapes[0].width)
+}
+
+// The library's guess comes last, since punctuation in the headings can mislead it.
+fn separator_of(text: Str) -> csv.Separator {
+  if has_semicolons(text) { return ';' }
+  if has_commas(text) { return ',' }
+  csv.guess_separator(text)
 }
 
 // Returns the rows that have anything in them, with their cells trimmed.
 pub fn parse(bytes: [u8]) -> List<Row> {
   text = decode(bytes)
-
-  // Commas in the headings can mislead the guess, which would then split each decimal in two.
-  separator = if has_semicolons(text) { ';' } else { csv.guess_separator(text) }
-  var reader = csv.reader(text, separator), rows = List<Row>()
+  var reader = csv.reader(text, separator_of(text)), rows = List<Row>()
   loop {
     has_row = reader.next() catch e { fail refusal(e.line, "{e.kind.message()}") }
     if not has_row { return rows }
