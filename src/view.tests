@@ -99,6 +99,12 @@ test "each list keeps its place while the other is shown" {
   expect screen_after("b" + down + "mb") == screen_after("b" + down)
 }
 
+test "a first grade with no mark isn't passed over without a word" {
+  row = each("L,", "L,-", "L,viisi")
+  app = App.new(Study.new(sheet.parse(example_scores), 5), grades.parse("{row}\nE,39\nM,32\n"))
+  expect screen_after("b", app).contains("Line 1 of the grades (L")
+}
+
 test "without grades, the borderline list says how to give them" {
   app = App.new(Study.new(sheet.parse(example_scores), 5))
   expect screen_after("b\r+", app).contains("--grades FILE")
