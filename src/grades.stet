@@ -9,7 +9,12 @@ pub type Mark = Decimal(3)
 pub data Boundary { grade: Text, from: Amount }
 
 // `lowest` is the grade below all the boundaries.
-pub type Scale { pub readonly lowest: Text, pub readonly boundaries: List<Boundary> }
+// `headings` is the file's first row if that wasn't read as a grade, for the user to be told.
+pub type Scale {
+  pub readonly lowest: Text,
+  pub readonly boundaries: List<Boundary>,
+  pub readonly headings: Row? = none,
+}
   claim every at, each in @boundaries {
     every below in 0..at { @boundaries[below].from < each.from }
   }
@@ -130,10 +135,12 @@ fn parse_boundaries(all: [Row]) -> List<Boundary> {
 
 // Reads a file with a row for each grade: its name, and the lowest mark that earns it.
 pub fn parse(bytes: [u8]) -> Scale {
-  // No grade is dropped or made up, and each keeps its own mark.
+  // No row is dropped, no grade is made up, and each keeps its own mark.
   claim if succeeds and rows.parse(bytes) returns all {
     every at, row in all {
-      is_headings(at, row) or is_among(row, result.boundaries) or says(row, result.lowest, 0)
+      (is_headings(at, row) and result.headings == row)
+        or is_among(row, result.boundaries)
+        or says(row, result.lowest, 0)
     }
   }
 
