@@ -2,7 +2,6 @@
 
 ## Open questions
 - **Should a total be found beside a grade or an average, or beside a single criterion?** It isn't, unless its heading gives it away, since the owner's rule needs three score columns and the sum of all the others. So rule 8 holds only that far, and README.md tells the user.
-- **Should the grades file's headings be stricter?** A first row with no digits is taken for the headings. So a first grade such as `pass,`, whose mark was left blank, is passed over without a word, against rule 7. It can't be told from a title, and refusing it would turn away files that load today.
 
 ## Rules that must always hold
 1. The scores that teachers gave are shown as they gave them, beside any estimate. My files are never changed.

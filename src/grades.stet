@@ -13,7 +13,7 @@ pub data Boundary { grade: Text, from: Amount }
 pub type Scale {
   pub readonly lowest: Text,
   pub readonly boundaries: List<Boundary>,
-  pub readonly headings: Row? = none,
+  pub readonly headings: Row?,
 }
   claim every at, each in @boundaries {
     every below in 0..at { @boundaries[below].from < each.from }
@@ -81,6 +81,16 @@ fn parse_boundary(row: Row) -> Boundary? {
   Boundary { grade: name, from: try score.parse_amount(row.cells[1]) }
 }
 
+// The headings may be left out. They have no digits, so a mistyped mark isn't taken for one.
+fn headings_of(all: [Row]) -> Row? {
+  claim (result is not none) == (all.size > 0 and is_headings(0, all[0]))
+  claim if result is some(row) { row == all[0] }
+
+  top = try all.first()
+  if top.cells.any(cell => cell.bytes.any(byte => byte.is_digit())) { return none }
+  top
+}
+
 // Returns a boundary for each row but the headings, in the order of the file.
 fn parse_boundaries(all: [Row]) -> List<Boundary> {
   claim if succeeds {
@@ -111,8 +121,7 @@ fn parse_boundaries(all: [Row]) -> List<Boundary> {
       }
     }
 
-    // The headings may be left out. They have no digits, so a mistyped mark isn't taken for one.
-    if at == 0 and row.cells.all(cell => not cell.bytes.any(byte => byte.is_digit())) { continue }
+    if at == 0 and headings_of(all) is not none { continue }
 
     boundary = parse_boundary(row) else {
       problems.push(Problem { line: row.line, message: "expected a grade and its lowest mark" })
@@ -152,11 +161,12 @@ pub fn parse(bytes: [u8]) -> Scale {
     result.lowest == "none" or any row in all { says(row, result.lowest, 0) }
   }
 
-  var boundaries = parse_boundaries(rows.parse(bytes))
+  all_rows = rows.parse(bytes)
+  var boundaries = parse_boundaries(all_rows)
   boundaries.sort_by(each => each.from)
 
   // Nobody just misses a lowest grade that starts from zero.
   lowest = if boundaries.first()?.from == 0 { boundaries.remove(0).grade } else { Text("none") }
   if boundaries.is_empty() { fail rows.refusal(1, "there are no grade boundaries") }
-  Scale { lowest, boundaries }
+  Scale { lowest, boundaries, headings: headings_of(all_rows) }
 }

@@ -194,8 +194,10 @@ fn case_cells(scores: Sheet, shortlist: Shortlist, case: Case) -> List<Run> {
 }
 
 fn show_borderline(scores: Sheet, shortlist: Shortlist, selected: Size) -> Size {
+  var note = wording.explain_shortlist(shortlist)
+  if wording.explain_headings(shortlist.scale) is some(sentence) { note.add(" {sentence}") }
   tables.show(
-    wording.explain_shortlist(shortlist),
+    note,
     [name_column("Essay")]
       + ["First", "Second", "Mark", "Grade", "Boundary"].map(title => number_column(title))
       + [text_column("Readers"), number_column("Estimate"), text_column("")],

@@ -16,8 +16,8 @@ fn render(edit session: ui.Session, edit app: App) -> tui.Frame {
 }
 
 // Returns the screen after these keys, with one space between its words.
-fn screen_after(keys: Str, take app: App = example()) -> Text {
-  var session = ui.Session.new((80, 24))
+fn screen_after(keys: Str, take app: App = example(), rows: Size = 24) -> Text {
+  var session = ui.Session.new((80, rows))
   session.send_keys(keys, uses_alt: false)
   render(edit session, edit app).text().words().list().join(" ")
 }
@@ -81,7 +81,7 @@ test "scores are shown as they were written" {
 }
 
 test "the borderline list shows the original totals beside the estimate" {
-  screen = screen_after("b")
+  screen = screen_after("b", rows: 25)  // This is tall enough to need no scrollbar.
   expect screen.contains("13 essays drew") and screen.contains("1 more near one can't be judged")
   expect screen.contains("E018 40 39 39.5 8 39 both generous 36.34 → 7")
   expect screen.contains("E066 32 32 32 7 32 both strict 34.79 E005")
@@ -103,6 +103,12 @@ test "a first grade with no mark isn't passed over without a word" {
   row = each("L,", "L,-", "L,viisi")
   app = App.new(Study.new(sheet.parse(example_scores), 5), grades.parse("{row}\nE,39\nM,32\n"))
   expect screen_after("b", app).contains("Line 1 of the grades (L")
+}
+
+test "the grades' headings are named, if there are any" {
+  expect screen_after("b").contains("Line 1 of the grades (Grade, From) was read as headings.")
+  app = App.new(Study.new(sheet.parse(example_scores), 5), grades.parse("E,39\nM,32\n"))
+  expect not screen_after("b", app).contains("headings")
 }
 
 test "without grades, the borderline list says how to give them" {

@@ -1,7 +1,7 @@
 // How numbers and verdicts are put into words.
 import ./app { Evidence, Shortlist }
 import ./borderline { Case }
-import ./grades { Mark }
+import ./grades { Mark, Scale }
 import ./score { Points }
 import ./sheet { Sheet }
 import ./study { Comparison, Standing, Study }
@@ -135,6 +135,13 @@ pub fn explain_shortlist(shortlist: Shortlist) -> Text {
 
   "{found} {shortlist.unknown_count} more near one can't be judged, as a reader has too few shared "
     + "essays."
+}
+
+// A first grade whose mark is missing looks just like headings, so the user has to see the row.
+pub fn explain_headings(scale: Scale) -> Text? {
+  row = try scale.headings
+  cells = row.cells.filter(cell => not cell.is_empty())
+  "Line {row.line} of the grades ({cells.join(", ")}) was read as headings."
 }
 
 pub fn explain_case(scores: Sheet, shortlist: Shortlist, case: Case) -> Text {
