@@ -128,6 +128,17 @@ test "long names are shortened in the middle, and numbers never are" {
     and screen.contains("1 Aino")
 }
 
+test "the borderline list fits 80 columns with grades that are words" {
+  scale = grades.parse("hylätty;0\nhyväksytty;39\n")
+  screen = screen_after("b", App.new(Study.new(sheet.parse(example_scores), 5), scale))
+  expect screen.contains("E018 40 39 39.5 hyvä") and screen.contains("36.34 → hylätty")
+}
+
+test "a name of wide letters keeps its end" {
+  text = "essay,marker,Ideas\n1,{"田中".repeat(12)}X,4\n1,B,7\n"
+  expect screen_after("", App.new(Study.new(sheet.parse(text), 5))).contains("田中X 1 4.00")
+}
+
 test "a window that's too narrow for the numbers shows none of them" {
   var app = example(), session = ui.Session.new((50, 24))
   screen = render(edit session, edit app).text()
