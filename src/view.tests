@@ -139,6 +139,45 @@ test "a name of wide letters keeps its end" {
   expect screen_after("", App.new(Study.new(sheet.parse(text), 5))).contains("田中X 1 4.00")
 }
 
+data Padding { style: u8, copies: Copies }
+type Copies = Int where 0 <= it <= 6
+
+fn Padding.text(self) -> Text {
+  ["Virta", "田中", "Ma\u{308}ki "][@style % 3].repeat(@copies)
+}
+
+test "every page has its table at 80 columns, however long the file's names are" (
+  essay: Padding,
+  marker: Padding,
+  criterion: Padding,
+  grade: Padding,
+) {
+  set_time_limit(120s)
+  var scores = "e,m,{criterion.text()}C\n"
+  for at, (a, b) in [(0, 1), (1, 2), (2, 3), (3, 0)] {
+    for copy_number in 0..6 {
+      for reader in [a, b] {
+        gave = if reader < 2 { 18 } else { 24 }
+        scores.add("{essay.text()}E{at}-{copy_number},{marker.text()}M{reader},{gave}\n")
+      }
+    }
+  }
+
+  scale = grades.parse("{grade.text()}F,0\n{grade.text()}P,20\n")
+  var app = App.new(Study.new(sheet.parse(scores), 5), scale), session = ui.Session.new((80, 30))
+  for (keys, column) in [
+    ("", "Verdict"),
+    ("\r", "Verdict"),
+    (down + "\r", "Verdict"),
+    ("\r", "Gap"),
+    ("\r", "Lean of"),
+    ("b", "both strict"),
+  ] {
+    session.send_keys(keys, uses_alt: false)
+    expect render(edit session, edit app).text().contains(column)
+  }
+}
+
 test "a window that's too narrow for the numbers shows none of them" {
   var app = example(), session = ui.Session.new((50, 24))
   screen = render(edit session, edit app).text()
