@@ -27,5 +27,5 @@
 - A file is split at semicolons if its first rows then end in numbers, even if some are mistyped, and at commas if that gives a regular table. Otherwise the separator is guessed. A grade whose name has a semicolon, a tab or a bar is refused, since that's a sign of a wrong guess.
 - A score has at most two decimal places, and is within a million of zero. It may be negative. A blank one is refused, and isn't read as 0.
 - A column headed Total, Yhteensä, Summa or the like is refused at once, beside any other criterion. A total that's found by its numbers is reported only when no row is wrong. Both refusals name the headings' line.
-- A long name is shortened in the middle. If a table's numbers don't fit, it asks for a wider window.
+- A long name, even a grade's, is shortened in the middle. If a table's numbers don't fit, it asks for a wider window.
 - It exits with 1 if a file or the terminal can't be used, 2 for a wrong option, and 130 after Ctrl-C.

@@ -199,8 +199,9 @@ fn show_borderline(scores: Sheet, shortlist: Shortlist, selected: Size) -> Size 
   tables.show(
     note,
     [name_column("Essay")]
-      + ["First", "Second", "Mark", "Grade", "Boundary"].map(title => number_column(title))
-      + [text_column("Readers"), number_column("Estimate"), text_column("")],
+      + ["First", "Second", "Mark"].map(title => number_column(title))
+      + [name_column("Grade"), number_column("Boundary"), text_column("Readers")]
+      + [number_column("Estimate"), name_column("")],
     shortlist.cases,
     selected,
     case => case_cells(scores, shortlist, case),

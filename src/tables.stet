@@ -1,4 +1,5 @@
 // The tables that pages are made of.
+import unicode
 import extra/term_ui as ui
 import extra/tui { Run, Style }
 import ./verdict { Finding, Verdict }
@@ -44,18 +45,28 @@ pub fn finding_cells(finding: Finding, label: Str) -> List<Run> {
   ]
 }
 
+// Returns as many of the first letters as fit in `width` columns.
+fn fitting(letters: [Text], width: Int) -> List<Text> {
+  var kept = List<Text>(), room = width
+  for letter in letters {
+    room -= tui.display_width(letter)
+    if room < 0 { break }
+    kept.push(letter)
+  }
+
+  kept
+}
+
 // Leaves out the middle, since names and essay numbers often differ only at the end.
 pub fn shorten(name: Str, width: Size) -> Text {
   require width > 0
 
-  chars = name.char_list()
-  if chars.size <= width { return name }
+  if tui.display_width(name) <= width { return name }
 
-  var short = ""
-  for char in chars.first_items((width - 1) / 2) { short.push_char(char) }
-  short.add("…")
-  for char in chars.last_items(width / 2) { short.push_char(char) }
-  short
+  letters = unicode.graphemes(name).map(letter => Text(letter))
+  start = fitting(letters, (width - 1) / 2)
+  end = fitting(letters.reversed(), width / 2).reversed()
+  "{start.join("")}…{end.join("")}"
 }
 
 const shortest_name = 7
