@@ -103,3 +103,14 @@ test "a borderline essay is told the grade that average readers would give" {
     == "2 essays drew two strict or two generous readers, and came within 1 of a boundary or would "
       + "cross one with average readers."
 }
+
+test "essays that a thin chain leaves unjudged aren't blamed on too few essays" {
+  scores =
+    sheet_of([batch(30, "A", 9, "B", 9), batch(1, "B", 1, "C", 17), batch(30, "C", 9, "D", 9)])
+  var state = App.new(Study.new(scores, 5), grades.parse("pass,9"))
+  state.switch_list()
+  :borderline(shortlist) = state.level.page else panic("there are grades")
+  expect explain_shortlist(shortlist).ends_with(
+    "61 more near one can't be judged, as a reader has too few shared essays or a thin chain."
+  )
+}
