@@ -207,7 +207,7 @@ pub spec fn is_unknown(
     and any boundary in scale.boundaries { is_within(nearness, boundary, exact_mark(essay)) }
 }
 
-// Counts the essays near a boundary that can't be assessed, since a reader has too few essays.
+// Counts the essays near a boundary that can't be assessed, for too few essays or a thin chain.
 pub fn count_unknown(
   essays: [Essay],
   standings: [Standing],

@@ -134,7 +134,7 @@ pub fn explain_shortlist(shortlist: Shortlist) -> Text {
   if shortlist.unknown_count == 0 { return found }
 
   "{found} {shortlist.unknown_count} more near one can't be judged, as a reader has too few shared "
-    + "essays."
+    + "essays or a thin chain."
 }
 
 // A first grade whose mark is missing looks just like headings, so the user has to see the row.
