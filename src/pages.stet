@@ -200,8 +200,8 @@ fn show_borderline(scores: Sheet, shortlist: Shortlist, selected: Size) -> Size 
     note,
     [name_column("Essay")]
       + ["First", "Second", "Mark"].map(title => number_column(title))
-      + [name_column("Grade"), number_column("Boundary"), text_column("Readers")]
-      + [number_column("Estimate"), name_column("")],
+      + [tables.Column { ..name_column("Grade"), align: :right }, number_column("Boundary")]
+      + [text_column("Readers"), number_column("Estimate"), name_column("")],
     shortlist.cases,
     selected,
     case => case_cells(scores, shortlist, case),

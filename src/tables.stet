@@ -20,13 +20,13 @@ table verdict_style(verdict: Verdict) -> Style {
 // Only a name may be shortened to make a table fit.
 pub type Content = name | text | number
 
-pub data Column { title: Text, content: Content }
+pub data Column { title: Text, content: Content, align: ui.Align = :left }
 
 pub fn name_column(title: Str) -> Column { Column { title, content: :name } }
 
 pub fn text_column(title: Str) -> Column { Column { title, content: :text } }
 
-pub fn number_column(title: Str) -> Column { Column { title, content: :number } }
+pub fn number_column(title: Str) -> Column { Column { title, content: :number, align: :right } }
 
 pub fn plain(text: Str) -> Run { Run { text } }
 
@@ -96,11 +96,7 @@ fn show_cell(cell: Run, column: Column, width: Size, is_selected: Bool) {
 
   // The selection is drawn in reverse, where colors would make a patchwork.
   style = if is_selected { Style { ..cell.style, color: :usual, dim: false } } else { cell.style }
-  ui.label(text, style: style, align: column.align())
-}
-
-fn Column.align(self) -> ui.Align {
-  if @content is :number { :right } else { :left }
+  ui.label(text, style: style, align: column.align)
 }
 
 // Draws a table with a note above it, and below it what `explain` says of the selected row. Returns
@@ -125,7 +121,7 @@ pub fn show<T>(
     headings = List.filled_by(columns.size, at => ui.TableColumn {
       title: columns[at].title,
       width: :fixed(widths[at]),
-      align: columns[at].align(),
+      align: columns[at].align,
     })
 
     chosen = ui.table_list("rows", headings, rows.size, selected, (row, at) => {
