@@ -1,7 +1,9 @@
 # Notes
 
 ## Open questions
-- **Should a total be found beside a grade or an average, or beside a single criterion?** It isn't, unless its heading gives it away, since the owner's rule needs three score columns and the sum of all the others. So rule 8 holds only that far, and README.md tells the user.
+- **Should a verdict against the group need the minimum of essays on every link that it hangs on?** Today it needs that many of the marker's own, and no one essay with too much say. So if two busy teams share just 3 essays, and differ by 4 points on each, one whole team is called strict and the other generous. Likewise a very generous newcomer with 3 essays can move the average enough for two fair colleagues to be called strict. Requiring it would suit rule 4 better, but a small school would get fewer verdicts.
+- **Should a grades file be refused if no mark comes near its boundaries?** With its two columns swapped, as in `18,5` for grade 5 from 18, it loads, and the borderline list is just empty. Headings can be in any language, so they can't show it.
+- **Should a total be found beside a grade or an average, or beside a single criterion?** It isn't, unless its heading gives it away, since the owner's rule needs three score columns and the sum of all the others. With both Pisteet and Arvosana left in the example, it loads and every lean about doubles. So rule 8 holds only that far, and README.md tells the user.
 
 ## Rules that must always hold
 1. The scores that teachers gave are shown as they gave them, beside any estimate. My files are never changed.
@@ -27,5 +29,5 @@
 - A file is split at semicolons if its first rows then end in numbers, even if some are mistyped, and at commas if that gives a regular table. Otherwise the separator is guessed. A grade whose name has a semicolon, a tab or a bar is refused, since that's a sign of a wrong guess.
 - A score has at most two decimal places, and is within a million of zero. It may be negative. A blank one is refused, and isn't read as 0.
 - A column headed Total, Yhteensä, Summa or the like is refused at once, beside any other criterion. A total that's found by its numbers is reported only when no row is wrong. Both refusals name the headings' line.
-- A long name, even a grade's, is shortened in the middle. If a table's numbers don't fit, it asks for a wider window.
+- A long name, even a grade's, is shortened in the middle, so two may look alike in a table. The sentences below a table have names in full, and are cut off after three lines. If a table's numbers don't fit, it asks for a wider window.
 - It exits with 1 if a file or the terminal can't be used, 2 for a wrong option, and 130 after Ctrl-C.
