@@ -134,6 +134,11 @@ test "the borderline list fits 80 columns with grades that are words" {
   expect screen.contains("E018 40 39 39.5 hyvä") and screen.contains("36.34 → hylätty")
 }
 
+test "the borderline list is shown when no grade would change" {
+  app = App.new(Study.new(sheet.parse(example_scores), 5), grades.parse("pass,18\n"))
+  expect screen_after("b", app).contains("E061 17 18 17.5 none 18 both generous 14.34")
+}
+
 test "a name of wide letters keeps its end" {
   text = "essay,marker,Ideas\n1,{"田中".repeat(12)}X,4\n1,B,7\n"
   expect screen_after("", App.new(Study.new(sheet.parse(text), 5))).contains("田中X 1 4.00")
