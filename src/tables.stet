@@ -59,8 +59,6 @@ fn fitting(letters: [Text], width: Int) -> List<Text> {
 
 // Leaves out the middle, since names and essay numbers often differ only at the end.
 pub fn shorten(name: Str, width: Size) -> Text {
-  require width > 0
-
   if tui.display_width(name) <= width { return name }
 
   letters = unicode.graphemes(name).map(letter => Text(letter))
