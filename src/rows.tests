@@ -24,6 +24,11 @@ test "semicolons in the headings don't hide the commas" {
   )[1].cells == ["P", "P", "4", "4", "4", "4"]
 }
 
+test "decimal commas don't hide tabs or bars" {
+  text = "e;m;a, b\n1;A;4,5\n".replace(";", each("\t", "|"))
+  expect parse(text)[1].cells == ["1", "A", "4,5"]
+}
+
 test "Latin-1 is read" {
   expect parse(['P', 0xe4, 'i', 'v', 'i'])[0].cells == ["Päivi"]
 }
