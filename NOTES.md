@@ -26,7 +26,7 @@
 - The borderline list goes by the verdicts on the total, and has essays on both sides of a boundary. Those whose grade would change come first. Essays near a boundary whose reader has too few essays, or a thin chain, are only counted.
 - A lowest grade that starts from 0 has no boundary. Without one, a mark below every boundary has the grade "none".
 - Markers' names match whatever their case, but essays' names have to match exactly. Spaces around a cell are dropped.
-- A file is split at semicolons if its first rows then end in numbers, even if some are mistyped, and at commas if that gives a regular table. Otherwise the separator is guessed. A grade whose name has a semicolon, a tab or a bar is refused, since that's a sign of a wrong guess.
+- A file is split at semicolons, tabs or bars if its first rows then end in numbers, even if some are mistyped, and at commas if that gives a regular table. Otherwise the separator is guessed. A grade whose name has a semicolon, a tab or a bar is refused, since that's a sign of a wrong guess.
 - A score has at most two decimal places, and is within a million of zero. It may be negative. A blank one is refused, and isn't read as 0.
 - A column headed Total, Yhteensä, Summa or the like is refused at once, beside any other criterion. A total that's found by its numbers is reported only when no row is wrong. Both refusals name the headings' line.
 - A long name, even a grade's, is shortened in the middle, so two may look alike in a table. The sentences below a table have names in full, and are cut off after three lines. If a table's numbers don't fit, it asks for a wider window.

@@ -41,7 +41,7 @@ const slips: List<Text> = ["4o,25", "l8,5", "4,125", "4,5,6", "18 p", ""]
 // apart.
 type Rows = List<Bool> where it.size <= 40
 
-test "a wrong mark is always named, and alone if the file has semicolons and a right row" (
+test "a wrong mark is always named, and alone if the file has a right row" (
   title: u8,
   above: Rows,
   slip: u8,
@@ -59,7 +59,7 @@ test "a wrong mark is always named, and alone if the file has semicolons and a r
   for at, mark in marks { text.add("G{at};{mark}\n") }
   _ = parse(if has_tabs { text.replace(";", "\t") } else { text }) catch e {
     lines = e.problems.map(each => each.line)
-    expect if has_tabs or marks.size == 1 { lines.has(line) } else { lines == [line] }
+    expect if marks.size == 1 { lines.has(line) } else { lines == [line] }
     return
   }
 

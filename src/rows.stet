@@ -42,8 +42,8 @@ fn first_shapes(text: Str, separator: csv.Separator) -> List<Shape>? {
 }
 
 // A row with a mistyped number counts neither way, and nor does a title.
-fn has_semicolons(text: Str) -> Bool {
-  shapes = first_shapes(text, ';') else return false
+fn is_split_at(text: Str, separator: csv.Separator) -> Bool {
+  shapes = first_shapes(text, separator) else return false
   shapes.size > 0
     and shapes.count(each => each.ends_in_number) > shapes[1..].count(each => each.width == 1)
 }
@@ -56,7 +56,8 @@ fn has_commas(text: Str) -> Bool {
 
 // The library's guess comes last, since punctuation in the headings can mislead it.
 fn separator_of(text: Str) -> csv.Separator {
-  if has_semicolons(text) { return ';' }
+  rarer: List<csv.Separator> = [';', '\t', '|']
+  if rarer.first_where(each => is_split_at(text, each)) is some(found) { return found }
   if has_commas(text) { return ',' }
   csv.guess_separator(text)
 }
