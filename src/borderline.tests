@@ -1,4 +1,4 @@
-import ./samples { Batch, batch, sheet_of }
+import ./samples { Batch, agreeing, batch, sheet_of, two_teams }
 import ./study { Study }
 
 // The S markers lean by -2, the G markers by +2, and Fair by nothing.
@@ -48,4 +48,17 @@ test "the boundary that's shown is one that the lean crosses, even if another is
   scores = sheet_of(background() + [batch(1, "S1", 20, "S2", 20), batch(1, "G1", 9, "G2", 9)])
   cases = find(scores.essays, Study.new(scores, 5).standings(), grades.parse("C,20\nB,21.5"), 1)
   expect cases.map(case => case.boundary.grade) == ["B"]
+}
+
+// Returns how many essays are listed, and how many can't be judged. It takes 30 to pass.
+fn counts_for(batches: [Batch]) -> (Size, Size) {
+  scores = sheet_of(batches)
+  (standings, scale) = (Study.new(scores, 5).standings(), grades.parse("fail,0\npass,30"))
+  (find(scores.essays, standings, scale, 1).size, count_unknown(scores.essays, standings, scale, 1))
+}
+
+test "no essay is listed for verdicts that would hang on three essays" {
+  expect counts_for(two_teams(3)) == (0, 60)
+  expect counts_for(agreeing(20, "A", "B") + [batch(3, "A", 30, "N", 42)]) == (0, 20)
+  expect counts_for(two_teams(5)) == (60, 0)
 }

@@ -9,6 +9,19 @@ pub fn batch(count: Size, a: Str, a_gave: Int, b: Str, b_gave: Int) -> Batch {
   Batch { count, first: (a, a_gave), second: (b, b_gave) }
 }
 
+// The first marker gives 30 to each essay, and the second gives 29 and 31 by turns.
+pub fn agreeing(count: Size, a: Str, b: Str) -> List<Batch> {
+  List.filled_by(count, at => batch(1, a, 30, b, if at % 2 == 0 { 29 } else { 31 }))
+}
+
+// A, B and C agree among themselves, and so do D, E and F. On `between` more essays, D gives 4
+// points more than C.
+pub fn two_teams(between: Size) -> List<Batch> {
+  [("A", "B"), ("A", "C"), ("B", "C"), ("D", "E"), ("D", "F"), ("E", "F")].flat_map(
+    ((a, b)) => agreeing(10, a, b)
+  ) + [batch(between, "C", 30, "D", 34)]
+}
+
 // Returns a sheet with one criterion, whose essays are numbered from 1.
 pub fn sheet_of(batches: [Batch]) -> Sheet {
   var text = "essay,marker,Points\n", id = 0

@@ -1,5 +1,8 @@
 import math
-import ./samples { Batch, Given, Paper, School, Seat, batch, load, marker, markings_by, sheet_of }
+import ./samples {
+  Batch, Given, Paper, School, Seat, agreeing, batch, load, marker, markings_by, sheet_of,
+  two_teams,
+}
 
 fn standing_of(name: Str, batches: [Batch]) -> Standing {
   study = Study.new(sheet_of(batches), 5)
@@ -37,6 +40,44 @@ test "four essays give no verdict, however wide the gap, and five do" {
 test "one essay between two teams doesn't brand either team" {
   batches = [batch(30, "A", 9, "B", 9), batch(1, "B", 0, "C", 20), batch(30, "C", 9, "D", 9)]
   expect verdict_on(each("A", "B", "C", "D"), batches) is :thin_chain
+}
+
+// Returns each marker's verdict on the total, in the order of the file.
+fn verdicts(batches: [Batch]) -> List<verdict.Verdict> {
+  Study.new(sheet_of(batches), 5).standings().map(each => each.finding.verdict)
+}
+
+test "three essays between two teams don't brand either team, and five do" {
+  expect verdicts(two_teams(3)) == List.filled(6, verdict.Verdict.thin_chain)
+  expect standing_of(each("A", "B", "C"), two_teams(3)).estimate().lean == -2
+  expect standing_of(each("D", "E", "F"), two_teams(3)).estimate().lean == 2
+  expect verdicts(two_teams(5)) == [:strict, :strict, :strict, :generous, :generous, :generous]
+}
+
+test "a marker who is strict within their own team stays strict" {
+  var batches = two_teams(3)
+  for edit each in batches {
+    if each.first.0 == "A" { each.first.1 = 24 }
+  }
+
+  expect verdicts(batches)
+    == [:strict, :thin_chain, :thin_chain, :thin_chain, :thin_chain, :thin_chain]
+  strict = standing_of("A", batches).estimate()
+  expect strict.lean == -7.05 and strict.margin == 0.74
+  expect standing_of("B", batches).estimate().lean == -1.05
+}
+
+test "a generous newcomer's three essays don't brand two colleagues who agree" {
+  batches = agreeing(20, "A", "B") + [batch(3, "A", 30, "N", 42)]
+  expect verdicts(batches) == [:thin_chain, :thin_chain, :too_few]
+  expect standing_of(each("A", "B"), batches).estimate().lean == -0.78
+}
+
+test "a marker who shares a few essays with each of many is judged against them all" {
+  batches = List.filled_by(21, at => batch(1, "A", 30, "C{at / 3}", 33 + at % 3))
+  expect verdicts(batches) == [verdict.Verdict.strict] + List.filled(7, verdict.Verdict.too_few)
+  strict = standing_of("A", batches).estimate()
+  expect strict.lean == -2 and strict.margin == 0.23
 }
 
 test "one mistyped score doesn't brand its marker" {
