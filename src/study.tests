@@ -1,6 +1,6 @@
 import math
 import ./samples {
-  Batch, Given, Paper, School, Seat, agreeing, batch, load, marker, markings_by, sheet_of,
+  Batch, Drawn, Given, Paper, School, Seat, agreeing, batch, load, marker, markings_by, sheet_of,
   two_teams,
 }
 
@@ -154,6 +154,26 @@ test "where all the markers agree, no one slip gets anybody called strict or gen
   }
 }
 
+type SmallMinimum = Int where 2 <= it <= 8
+
+test "where each team agrees, too few essays between the teams brand nobody, whatever their scores" (
+  minimum: SmallMinimum,
+  extra: [Given; 4],
+  between: List<(Seat, Seat)>,
+  gap: i8,
+) {
+  // The teams are M0 to M2, and M3 to M5.
+  teams = List.filled_by(4, at => {
+    first = [0, 1, 3, 4][at]
+    batch(minimum + 3 * extra[at], "M{first}", 7, "M{first + 1}", 7)
+  })
+
+  links = between.first_items(minimum - 1)
+    .map(((a, b)) => batch(1, "M{a % 3}", 7, "M{3 + b % 3}", 7 + Int(gap)))
+  standings = Study.new(sheet_of(teams + links), minimum).standings()
+  expect standings.all(each => each.finding.verdict is not :strict | :generous)
+}
+
 test "a wild score, wherever it is, gives nobody a verdict that they didn't have" (
   school: School,
   choices: (u8, u8),
@@ -221,7 +241,7 @@ test "a comparison is the mirror of the colleague's" (school: School, choice: u8
 }
 
 // The names that a chain of essays connects to this one.
-fn circle_of(papers: [Paper], name: Str) -> List<Text> {
+fn group_of(papers: [Paper], name: Str) -> List<Text> {
   var names: List<Text> = [name], done = 0
   while done < names.size {
     for (_, theirs) in markings_by(papers, names[done]) { _ = names.push_unique(theirs.name) }
@@ -231,11 +251,11 @@ fn circle_of(papers: [Paper], name: Str) -> List<Text> {
   names
 }
 
-// A slow way to the leans of one circle. Each marker in turn takes the lean that best explains how
+// A slow way to the leans of one group. Each marker in turn takes the lean that best explains how
 // they differed from their colleagues, until none moves.
 fn model_leans(papers: [Paper], names: [Text], measure: Measure) -> List<F64> {
   gaps = names.map(name => markings_by(papers, name).map(((ours, theirs)) => {
-    colleague = names.find(theirs.name) else panic("a circle has every colleague")
+    colleague = names.find(theirs.name) else panic("a group has every colleague")
     (colleague, F64(ours.points(measure) - theirs.points(measure)))
   }))
 
@@ -262,13 +282,13 @@ test "a standing agrees with a slow model, on each measure" (school: School, cho
   papers = school.papers()
   study = Study.new(load(papers) else return, 3)
   ours = choice % study.sheet.markers.size
-  names = circle_of(papers, study.sheet.markers[ours])
+  names = group_of(papers, study.sheet.markers[ours])
   own = markings_by(papers, names[0])
-  circle = names.flat_map(name => markings_by(papers, name))
+  group = names.flat_map(name => markings_by(papers, name))
   for measure in study.sheet.measures() {
     standing = study.standing(ours, measure)
     gave = mean_of(own.map(each => each.0.points(measure)))
-    group_gave = mean_of(circle.map(each => each.0.points(measure)))
+    group_gave = mean_of(group.map(each => each.0.points(measure)))
     lean = model_leans(papers, names, measure)[0]
     expect standing.finding.shared == own.size and is_rounded(standing.gave, gave)
     expect is_rounded(standing.others_gave, mean_of(own.map(each => each.1.points(measure))))
@@ -281,11 +301,72 @@ test "a standing agrees with a slow model, on each measure" (school: School, cho
   }
 }
 
+// The names that no fewer than `minimum` essays part from the first, however the group is split.
+fn circle_of(papers: [Paper], names: [Text], minimum: Int) -> List<Text> {
+  var circle = copy names
+  for split in 0..1 << (names.size - 1) {
+    var parted = List<Text>()
+    for at, name in names[1..] {
+      if ((split >> at) & 1) == 1 { parted.push(name) }
+    }
+
+    across = papers.count(each => parted.has(each.first.name) != parted.has(each.second.name))
+    if across < minimum { circle.retain(name => not parted.has(name)) }
+  }
+
+  circle
+}
+
+// Two teams of three, with so many essays between them. The readers slip little, so that there are
+// many verdicts.
+fn teams_of(school: School, between: Size) -> List<Paper> {
+  within = [(0, 1), (1, 2), (3, 4), (4, 5), (0, 1), (3, 4)].map(((a, b)) => Drawn {
+    a,
+    b,
+    worth: [9; 4],
+    slips: [0; 4],
+    copies: 5,
+  })
+
+  across = List.filled(between, Drawn { a: 2, b: 3, worth: [9; 4], slips: [0; 4], copies: 0 })
+  var teams = School { ..school, drawn: within + across + school.drawn.first_items(3) }
+  for edit each in teams.drawn {
+    for edit slip in each.slips { slip %= 2 }
+  }
+
+  teams.papers()
+}
+
+test "whoever is strict or generous in their group is so in their circle too, on each measure" (
+  school: School,
+  between: Seat,
+  minimum: SmallMinimum,
+) {
+  papers = teams_of(school, between)
+  study = Study.new(load(papers) else return, minimum)
+  for ours, name in study.sheet.markers {
+    names = group_of(papers, name)
+    circle = circle_of(papers, names, minimum)
+    if circle.size == 1 { continue }
+
+    counts =
+      names.map(each => if circle.has(each) { F64(markings_by(papers, each).size) } else { 0.0 })
+    for measure in study.sheet.measures() {
+      found = study.standing(ours, measure).finding.verdict
+      if found is not :strict | :generous { continue }
+
+      leans = model_leans(papers, names, measure)
+      lean = leans[0] - math.dot(leans, counts) / math.sum_of(counts, count => count)
+      expect if found is :strict { lean < -0.0049 } else { lean > 0.0049 }
+    }
+  }
+}
+
 test "a comparison agrees with a slow model, on each measure" (school: School, choice: u8) {
   papers = school.papers()
   study = Study.new(load(papers) else return, 3)
   ours = choice % study.sheet.markers.size
-  names = circle_of(papers, study.sheet.markers[ours])
+  names = group_of(papers, study.sheet.markers[ours])
   for measure in study.sheet.measures() {
     leans = model_leans(papers, names, measure)
     for comparison in study.comparisons(ours, measure) {
