@@ -34,6 +34,14 @@ pub type Network {
   inverse: List<List<F64>>,
 }
 
+// The average reading of some of the markers, from which a lean can be measured.
+pub type Center {
+  // Each marker's share of those readings.
+  shares: List<F64>,
+  // The rows of `Network.inverse`, averaged by those shares.
+  influence: List<F64>,
+}
+
 // How far the essays stray from the leans. It's all scaled to a 95% margin.
 type Scatter {
   // The margin that one essay of each marker's would have by itself.
@@ -175,24 +183,43 @@ fn Scatter.margin(self, usual: F64, influence: [F64]) -> Points {
   rounded(widest)
 }
 
+// Puts a margin and a support to a marker's lean from an average reading.
+fn Network.against(self, fit: Fit, marker: Size, lean: F64, center: Center) -> Estimate {
+  influence = List.filled_by(@shares.size, at => @inverse[marker][at] - center.influence[at])
+
+  // This is in units of one essay's variance.
+  variance = influence[marker] - math.dot(influence, center.shares)
+  Estimate {
+    lean: rounded(lean),
+    margin: fit.scatter.map(each => each.margin(each.spreads[marker] * variance.sqrt(), influence)),
+
+    // The marker's own part of the average is no evidence, so this leaves it out.
+    support: @support(influence.map(each => each / (1.0 - center.shares[marker]))),
+  }
+}
+
 // Returns each marker's lean from the group's average reading.
 pub fn Network.against_group(self, fit: Fit) -> List<Estimate> {
-  on_center = @inverse.map(row => math.dot(row, @shares))
-  List.filled_by(@shares.size, marker => {
-    influence = List.filled_by(@shares.size, at => @inverse[marker][at] - on_center[at])
+  center = Center { shares: @shares, influence: @inverse.map(row => math.dot(row, @shares)) }
+  List.filled_by(@shares.size, marker => @against(fit, marker, fit.leans[marker], center))
+}
 
-    // This is in units of one essay's variance.
-    variance = influence[marker] - math.dot(influence, @shares)
-    Estimate {
-      lean: rounded(fit.leans[marker]),
-      margin: fit.scatter.map(
-        each => each.margin(each.spreads[marker] * variance.sqrt(), influence)
-      ),
+// Returns the average of all these markers' readings, whoever the other reader was.
+pub fn Network.center_of(self, members: [Size]) -> Center {
+  readings = members.sum(member => @essay_counts[member])
+  var shares = List.filled(@shares.size, 0.0), influence = List.filled(@shares.size, 0.0)
+  for member in members {
+    shares[member] = F64(@essay_counts[member]) / F64(readings)
+    for at, cell in @inverse[member] { influence[at] += cell * shares[member] }
+  }
 
-      // The marker's own part of the average is no evidence, so this leaves it out.
-      support: @support(influence.map(each => each / (1.0 - @shares[marker]))),
-    }
-  })
+  Center { shares, influence }
+}
+
+// Returns a marker's lean in the same fit, with zero moved to `center`. That has to have someone
+// else's readings in it.
+pub fn Network.against_center(self, fit: Fit, marker: Size, center: Center) -> Estimate {
+  @against(fit, marker, fit.leans[marker] - math.dot(fit.leans, center.shares), center)
 }
 
 // Returns how much more `a` gives than `b` does.

@@ -99,6 +99,17 @@ fn surprise_of(essays: [(Size, Size, Int)], at: Size) -> F64 {
   F64(gap) - (fit.leans[a] - fit.leans[b])
 }
 
+// The margin of an estimate in which the essays have this much say.
+fn margin_of(essays: [(Size, Size, Int)], say: [F64], spread: F64) -> F64 {
+  var margin = spread * math.dot(say, say).sqrt()
+  for at, weight in say {
+    moved = weight * surprise_of(essays, at)
+    margin = max(margin, critical_value(essays.size - 4) * moved.abs())
+  }
+
+  margin
+}
+
 test "support and margin follow from each essay's say" (
   drawn: List<(Seat, Seat, i8)>,
   marker: Seat,
@@ -122,13 +133,32 @@ test "support and margin follow from each essay's say" (
   heaviest = say.map(each => each.abs()).max() else panic("there are essays")
   expect (F64(estimate.support) - others / heaviest).abs() < 0.0501
   margin = estimate.margin else panic("one essay is spare")
-  var expected = spread * math.dot(say, say).sqrt()
-  for at, weight in say {
-    moved = weight * surprise_of(essays, at)
-    expected = max(expected, critical_value(essays.size - 4) * moved.abs())
-  }
+  expect (F64(margin) - margin_of(essays, say, spread)).abs() < 0.00501
+}
 
-  expect (F64(margin) - expected).abs() < 0.00501
+// `readers` has a marker once for each of their readings.
+fn lean_from(readers: [Size], leans: [F64], marker: Size) -> F64 {
+  leans[marker] - math.sum_of(readers, reader => leans[reader]) / F64(readers.size)
+}
+
+test "with zero moved to some markers' readings, the lean and its margin follow from each say" (
+  drawn: List<(Seat, Seat, i8)>,
+  marker: Seat,
+  is_member: [Bool; 5],
+) {
+  essays = connected(drawn + [(0, 2, 1)])
+  members = List.filled_by(5, at => Size(at)).filter(at => is_member[at] or at == marker)
+  if members.size == 1 { return }
+
+  readers = essays.flat_map(((a, b, _)) => [a, b]).filter(reader => members.has(reader))
+  (network, fit) = fitted(5, essays)
+  estimate = network.against_center(fit, marker, network.center_of(members))
+  expect (F64(estimate.lean) - lean_from(readers, fit.leans, marker)).abs() < 0.00501
+
+  say = says(essays, leans => lean_from(readers, leans, marker))
+  margin = estimate.margin else panic("one essay is spare")
+  expect (F64(margin) - margin_of(essays, say, spread_of(essays, fit.leans, marker))).abs()
+    < 0.00501
 }
 
 test "margins cover the true lean about 95 times in 100" {
