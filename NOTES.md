@@ -1,7 +1,6 @@
 # Notes
 
 ## Open questions
-- **Should a verdict against the group need the minimum of essays on every link that it hangs on?** Today it needs that many of the marker's own, and no one essay with too much say. So if two busy teams share just 3 essays, and differ by 4 points on each, one whole team is called strict and the other generous. Likewise a very generous newcomer with 3 essays can move the average enough for two fair colleagues to be called strict. Requiring it would suit rule 4 better, but a small school would get fewer verdicts.
 - **Should a grades file be refused if no mark comes near its boundaries?** With its two columns swapped, as in `18,5` for grade 5 from 18, it loads, and the borderline list is just empty. Headings can be in any language, so they can't show it.
 - **Should a total be found beside a grade or an average, or beside a single criterion?** It isn't, unless its heading gives it away, since the owner's rule needs three score columns and the sum of all the others. With both Pisteet and Arvosana left in the example, it loads and every lean about doubles. So rule 8 holds only that far, and README.md tells the user.
 
@@ -14,13 +13,15 @@
 6. The borderline list has every essay near a boundary that drew two strict or two generous readers, and no other.
 7. No row or column of my file is dropped without my being told, and none is guessed at. If a row is wrong, I'm told which.
 8. A column that adds up my other columns is never counted as a criterion, whatever it's called.
+9. Nobody is called strict or generous against their group unless that also holds within their circle, if it has anyone else in it.
 
 ## Other rules
 - A grade boundary applies to the unrounded mean of the two readers' totals. A total is the plain, unweighted sum of the criteria.
 - An essay that hasn't exactly two readings is named, and its file is refused.
 - Between two colleagues, the count is of the essays that both read. So a colleague who's reached only through a chain gets an estimate, but no verdict. Their pairs of scores are those along one shortest chain.
 - Nobody is called stricter than a colleague unless they also gave less on the essays that both read, and likewise for more generous.
-- "Thin chain" means no verdict, because one essay would have more than 1/N of the say in the estimate, where N is the minimum, or because no essay can be checked against another. A marker with just N essays often gets it.
+- "Thin chain" means no verdict, because one essay would have more than 1/N of the say in the estimate, where N is the minimum, because no essay can be checked against another, or because it doesn't hold within the marker's circle. A marker with just N essays often gets it.
+- A circle's average reading is that of all its members' readings, whoever the other reader was. Within the circle, a lean only has to be beyond its margin: the limit on one essay's say applies against the group.
 - A margin comes from the group's scatter or the marker's own, whichever is larger. It's also at least about twice as far as any one essay moves the estimate, whoever read it. So one mistyped score doesn't earn a verdict, though it can tip a marker who was close to one, or hide one. If no other essay or chain connects its two readers, its whole gap is taken for a possible mistake.
 - "Weaker work" and "stronger work" need as many essays as any verdict, and a difference beyond the margin. The Verdict column has them only for a marker with no clear lean.
 - The borderline list goes by the verdicts on the total, and has essays on both sides of a boundary. Those whose grade would change come first. Essays near a boundary whose reader has too few essays, or a thin chain, are only counted.

@@ -2,7 +2,8 @@
 part proofs/study
 
 import ./chains
-import ./fit { Estimate, Fit, Network, rounded }
+import ./circles
+import ./fit { Center, Estimate, Fit, Network, rounded }
 import ./score { Points }
 import ./sheet { Essay, Marker, Measure, Sheet }
 import ./verdict { Finding, Minimum }
@@ -10,8 +11,11 @@ import ./verdict { Finding, Minimum }
 // A group's results on one measure.
 data Results { average: F64, gaps: ProofOnly<List<Points>>, fit: Fit, estimates: List<Estimate> }
 
+// Markers whom it would take the minimum of essays to part, as positions in their group.
+data Circle { members: List<Size>, center: Center }
+
 // Markers whom chains connect. Each group is estimated from its own essays alone.
-data Group { network: Network, results: Map<Measure, Results> }
+data Group { network: Network, circles: List<Circle>, results: Map<Measure, Results> }
 
 // Where a marker is: in which group, and at which position in its Network.
 data Seat { group: Size, position: Size }
@@ -26,7 +30,7 @@ pub type Study {
   claim @members == chains.groups(chains.links_of(@sheet.essays), @sheet.markers.size)
   claim are_seated(@members, @seats)
   claim @groups.size == @members.size
-    and every at, group in @groups { is_fitted(group, @members[at], @sheet.essays) }
+    and every at, group in @groups { is_fitted(group, @members[at], @sheet.essays, @minimum) }
 
 spec fn are_seated(members: [List<Marker>], seats: Map<Marker, Seat>) -> Bool {
   (every group, markers in members {
@@ -49,7 +53,7 @@ spec fn gap_of(essay: Essay, measure: Measure) -> Int {
 
 // The group's estimates come from all of its own essays and no others, and of each essay only from
 // who read it and the gap between their scores.
-spec fn is_fitted(group: Group, members: [Marker], essays: [Essay]) -> Bool {
+spec fn is_fitted(group: Group, members: [Marker], essays: [Essay], minimum: Minimum) -> Bool {
   own = read_in(members, essays)
   pairs = group.network.pairs
   pairs.size == own.size
@@ -59,6 +63,8 @@ spec fn is_fitted(group: Group, members: [Marker], essays: [Essay]) -> Bool {
     })
     and Network.new(members.size, pairs) returns _
     and identical(group.network, Network.new(members.size, pairs))
+    and find_circles(group.network, members.size, minimum) returns _
+    and identical(group.circles, find_circles(group.network, members.size, minimum))
     and every measure, results in group.results { are_fitted(results, group.network, own, measure) }
 }
 
@@ -121,13 +127,32 @@ fn fit_measure(network: Network, essays: [Essay], chosen: [Size], measure: Measu
   }
 }
 
-fn fit_group(scores: Sheet, seats: Map<Marker, Seat>, members: [Marker], chosen: [Size]) -> Group {
+// This leaves out a circle of one, and one that's the whole group, since neither checks anything.
+fn find_circles(network: Network, marker_count: Size, minimum: Minimum) -> List<Circle> {
+  circles.find(marker_count, network.pairs, minimum)
+    .filter(members => 1 < members.size < marker_count)
+    .map(members => Circle { members, center: network.center_of(members) })
+}
+
+// Returns the lean of the marker at this position from their circle's average reading.
+fn against_circle(network: Network, all: [Circle], fitted: Fit, position: Size) -> Estimate? {
+  circle = try all.first_where(each => each.members.has(position))
+  network.against_center(fitted, position, circle.center)
+}
+
+fn fit_group(
+  scores: Sheet,
+  seats: Map<Marker, Seat>,
+  members: [Marker],
+  chosen: [Size],
+  minimum: Minimum,
+) -> Group {
   proved require every at in chosen { at < scores.essays.size }
   proved require chosen.map(at => scores.essays[at]) == read_in(members, scores.essays)
   proved require chains.is_group(members, chains.links_of(scores.essays))
   proved require every position, marker in members { seats.get(marker)?.position == position }
 
-  claim is_fitted(result, members, scores.essays)
+  claim is_fitted(result, members, scores.essays, minimum)
 
   essays = scores.essays
   prove every at in chosen {
@@ -150,7 +175,7 @@ fn fit_group(scores: Sheet, seats: Map<Marker, Seat>, members: [Marker], chosen:
     results[measure] = fit_measure(network, essays, chosen, measure)
   }
 
-  Group { network, results }
+  Group { network, circles: find_circles(network, members.size, minimum), results }
 }
 
 fn assign_seats(members: [List<Marker>]) -> Map<Marker, Seat> {
@@ -210,19 +235,36 @@ pub fn Study.new(take scores: Sheet, minimum: Minimum) -> Study {
   members = chains.groups(chains.links(scores.essays), scores.markers.size)
   seats = assign_seats(members)
   essays_of = essays_by_group(scores.essays, members, seats)
-  groups = List.filled_by(members.size, at => fit_group(scores, seats, members[at], essays_of[at]))
+  groups = List.filled_by(
+    members.size,
+    at => fit_group(scores, seats, members[at], essays_of[at], minimum),
+  )
   Study { sheet: scores, minimum, members, groups, seats }
 }
 
 pub fn Study.group_count(self) -> Size { @groups.size }
 
+// The finding follows from the group's fit, and nobody is called strict or generous unless their
+// lean from their circle bears that out.
+spec fn is_judged_in_group(standing: Standing, study: Study) -> Bool {
+  finding = standing.finding
+  some(seat) = study.seats.get(standing.marker) else return false
+  some(group) = study.groups.get(seat.group) else return false
+  some(results) = group.results.get(standing.measure) else return false
+  some(estimate) = results.estimates.get(seat.position) else return false
+  if not (against_circle(group.network, group.circles, results.fit, seat.position) returns _) {
+    return false
+  }
+
+  in_circle = against_circle(group.network, group.circles, results.fit, seat.position)
+  standing.group == seat.group
+    and finding == verdict.judge(finding.shared, study.minimum, estimate).checked_by(in_circle)
+    and if in_circle is some(within) { verdict.bears_out(within, finding.verdict) }
+}
+
 pub fn Study.standing(self, marker: Marker, measure: Measure) -> Standing {
   claim result.marker == marker and result.measure == measure
-  claim @seats.get(marker) is some(own_seat)
-    and result.group == own_seat.group
-    and @groups[own_seat.group].results.get(measure) is some(fitted)
-    and result.finding
-      == verdict.judge(result.finding.shared, @minimum, fitted.estimates[own_seat.position])
+  claim is_judged_in_group(result, self)
   claim result.finding.shared == chains.count_read(@sheet.essays, marker)
   claim if result.finding.verdict is :strict | :generous {
     chains.count_read(@sheet.essays, marker) >= @minimum
@@ -230,7 +272,8 @@ pub fn Study.standing(self, marker: Marker, measure: Measure) -> Standing {
 
   own = chains.read_by(@sheet.essays, marker)
   seat = @seats[marker]
-  results = @groups[seat.group].results[measure]
+  group = @groups[seat.group]
+  results = group.results[measure]
   gave = average(@sheet.essays, own, essay => essay.reading_by(marker).points(measure))
   others_gave = average(@sheet.essays, own, essay => essay.other_than(marker).points(measure))
   Standing {
@@ -241,7 +284,8 @@ pub fn Study.standing(self, marker: Marker, measure: Measure) -> Standing {
     others_gave: rounded(others_gave),
     group_gave: rounded(results.average),
     work: rounded(gave - results.average - results.fit.leans[seat.position]),
-    finding: verdict.judge(own.size, @minimum, results.estimates[seat.position]),
+    finding: verdict.judge(own.size, @minimum, results.estimates[seat.position])
+      .checked_by(against_circle(group.network, group.circles, results.fit, seat.position)),
   }
 }
 

@@ -362,6 +362,43 @@ test "whoever is strict or generous in their group is so in their circle too, on
   }
 }
 
+// Returns the verdict that the marker's own estimate earns, if it holds against their circle too.
+fn model_verdict(study: Study, papers: [Paper], ours: Marker, measure: Measure) -> verdict.Verdict {
+  finding = study.standing(ours, measure).finding
+  alone = verdict.judge(finding.shared, study.minimum, finding.estimate).verdict
+  names = group_of(papers, study.sheet.markers[ours])
+  circle = circle_of(papers, names, study.minimum)
+  if alone is not :strict | :generous or circle.size == 1 { return alone }
+
+  // fit.tests checks these calls against slower methods.
+  own = papers.filter(each => names.has(each.first.name))
+  position = Map.of_pairs(List.filled_by(names.size, at => (names[at], Size(at))))
+  network = Network.new(
+    names.size,
+    own.map(each => (position[each.first.name], position[each.second.name])),
+  )
+  fitted = network.fit(own.map(each => each.first.points(measure) - each.second.points(measure)))
+  within = network.against_center(fitted, 0, network.center_of(circle.map(name => position[name])))
+  margin = within.margin else panic("the group's estimate has one")
+  lean = if alone is :strict { -within.lean } else { within.lean }
+  if lean > margin { alone } else { :thin_chain }
+}
+
+test "a verdict is withheld just when it's within the margin of the circle's average" (
+  school: School,
+  between: Seat,
+  minimum: SmallMinimum,
+) {
+  papers = teams_of(school, between)
+  study = Study.new(load(papers) else return, minimum)
+  for ours in 0..study.sheet.markers.size {
+    for measure in study.sheet.measures() {
+      expect study.standing(ours, measure).finding.verdict
+        == model_verdict(study, papers, ours, measure)
+    }
+  }
+}
+
 test "a comparison agrees with a slow model, on each measure" (school: School, choice: u8) {
   papers = school.papers()
   study = Study.new(load(papers) else return, 3)

@@ -20,7 +20,10 @@ pub type Finding {
   // This is none if no chain connects the markers.
   pub readonly estimate: Estimate?,
   pub readonly verdict: Verdict,
+  // It would be strict or generous, but that doesn't hold within the marker's circle.
+  pub readonly is_withheld: Bool = false,
 }
+  claim if @is_withheld { @verdict is :thin_chain }
   claim if @verdict is :strict | :generous { @shared >= @minimum and @shared >= 2 }
   claim (@verdict is :no_chain) == (@estimate is none)
   claim if @verdict is :strict { @estimate is some(found) and found.lean < 0 }
@@ -30,6 +33,7 @@ pub type Finding {
 // with one colleague.
 pub fn judge(shared: Size, minimum: Minimum, estimate: Estimate?, seen: Points? = none) -> Finding {
   claim result.shared == shared and result.minimum == minimum and result.estimate == estimate
+  claim not result.is_withheld
   claim (result.verdict is :strict)
     == (shared >= minimum
       and estimate is some(found)
@@ -62,4 +66,34 @@ fn decide(shared: Size, minimum: Minimum, estimate: Estimate?, seen: Points?) ->
   if found.lean < 0 and direct < 0 { return :strict }
   if found.lean > 0 and direct > 0 { return :generous }
   :unclear
+}
+
+// If the verdict is strict or generous, the estimate leans that way by more than its margin.
+pub spec fn bears_out(estimate: Estimate, verdict: Verdict) -> Bool {
+  (if verdict is :strict {
+    estimate.margin is some(margin) and estimate.lean.units + margin.units < 0
+  })
+    and if verdict is :generous {
+      estimate.margin is some(margin) and estimate.lean.units - margin.units > 0
+    }
+}
+
+// Withholds a verdict against the group unless the marker's lean from their own circle bears it
+// out.
+pub fn Finding.checked_by(self, in_circle: Estimate?) -> Finding {
+  claim result.shared == @shared and result.minimum == @minimum and result.estimate == @estimate
+  claim if in_circle is some(estimate) and not bears_out(estimate, @verdict) {
+    result.verdict is :thin_chain and result.is_withheld
+  } else {
+    result == self
+  }
+
+  found = in_circle else return self
+  holds = match @verdict {
+    :strict => found.margin is some(margin) and found.lean < -margin
+    :generous => found.margin is some(margin) and found.lean > margin
+    :no_chain | :too_few | :thin_chain | :unclear => true
+  }
+
+  if holds { self } else { Finding { ..self, verdict: :thin_chain, is_withheld: true } }
 }

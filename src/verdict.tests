@@ -21,3 +21,12 @@ test "nobody is stricter than a colleague to whose essays they gave as much" {
   expect judge(5, 5, clear, seen: each(Points(0), Points(3))).verdict is :unclear
   expect judge(5, 5, clear, seen: -1).verdict is :strict
 }
+
+test "a verdict is withheld unless the lean within the circle is beyond its margin, the same way" {
+  (sign, verdict) = each((-1, Verdict.strict), (1, Verdict.generous))
+  finding = judge(5, 5, Estimate { ..clear, lean: Points(2 * sign) })
+  expect finding.checked_by(none).verdict == verdict
+  expect finding.checked_by(Estimate { ..clear, lean: Points.units(101 * sign) }).verdict == verdict
+  expect finding.checked_by(Estimate { ..clear, lean: Points(each(1, 0, -2) * sign) }).verdict
+    is :thin_chain
+}

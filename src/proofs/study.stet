@@ -39,6 +39,7 @@ proof fn same_own_essays(a: [Essay], b: [Essay], members: [Marker], measure: Mea
 
 spec fn fit_alike(a: Group, b: Group, measure: Measure) -> Bool {
   identical(a.network, b.network)
+    and identical(a.circles, b.circles)
     and if a.results.get(measure) is some(was) and b.results.get(measure) is some(now) {
       identical(was.fit, now.fit) and was.estimates == now.estimates
     }
@@ -51,8 +52,9 @@ proof fn same_group(
   a: [Essay],
   b: [Essay],
   measure: Measure,
+  minimum: Minimum,
 ) {
-  require is_fitted(was, members, a), is_fitted(now, members, b), line_up(a, b)
+  require is_fitted(was, members, a, minimum), is_fitted(now, members, b, minimum), line_up(a, b)
   require every at, member in members {
     every earlier in 0..at { members[earlier] != member }
   }
@@ -89,6 +91,7 @@ proof fn same_fit(before: Study, after: Study, marker: Marker, measure: Measure)
       before.sheet.essays,
       after.sheet.essays,
       measure,
+      before.minimum,
     )
   }
 }
