@@ -204,3 +204,13 @@ test "? explains the words, with the minimum that's in use" {
   expect screen_after("?").contains("too few No verdict, as there are fewer than 5 shared essays.")
   expect screen_after(down + "?" + each("?", "\x1b", "\r")) == screen_after(down)
 }
+
+test "the help gives each reason for a thin chain, and fits the screen" {
+  screen = screen_after("?").replace(" │ │", "")
+  expect screen.contains(
+    "one essay would have over 1/5 of the say, or there's nothing to check the essays against. Or "
+      + "the lean isn't clear within their circle, so it would hang on fewer than 5 essays. Circle "
+      + "Markers whom it would take 5 essays or more to disconnect."
+  )
+  expect screen.contains("How to read this") and screen.contains("Esc goes back.")
+}

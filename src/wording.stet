@@ -64,6 +64,8 @@ fn why_no_verdict(finding: Finding) -> Text? {
     :no_chain => "No chain of shared essays connects them, so they aren't compared."
     :too_few =>
       "No verdict: it takes {finding.minimum} shared essays, and they have {finding.shared}."
+    :thin_chain if finding.is_withheld =>
+      "No verdict: it would hang on fewer than {essays(finding.minimum)}."
     :thin_chain => "No verdict: the chains of shared essays hang on too few at their thinnest."
     :unclear | :strict | :generous => none
   }
@@ -178,8 +180,10 @@ pub fn glossary(minimum: Int) -> List<(Text, Text)> {
     (
       "thin chain",
       "No verdict, as one essay would have over 1/{minimum} of the say, or there's "
-        + "nothing to check the essays against.",
+        + "nothing to check the essays against. Or the lean isn't clear within their circle, so it "
+        + "would hang on fewer than {essays(minimum)}.",
     ),
+    ("Circle", "Markers whom it would take {essays(minimum)} or more to disconnect."),
     ("Mark", "The mean of an essay's two totals."),
     ("Keys", "↑ ↓ choose a row, → or Enter opens it, ← or Esc goes back."),
   ]

@@ -1,6 +1,7 @@
 // A right verdict is no use if its words are wrong, so these give each sentence in full.
 import ./app { App }
-import ./samples { Batch, batch, marker, sheet_of }
+import ./samples { Batch, batch, marker, sheet_of, two_teams }
+import ./sheet { Measure }
 
 test "each verdict has its own words" {
   expect Verdict.all.map(verdict => Text(label(verdict)))
@@ -57,6 +58,16 @@ test "a marker with no verdict is only told why" {
   expect said_of("A")
     == "[thin chain] A gave 9.00 on average over 7 essays, and the group gave 9.00. No verdict: "
       + "the chains of shared essays hang on too few at their thinnest."
+}
+
+test "a verdict that doesn't hold within the circle is said to hang on too few essays" {
+  minimum = each(4, 5)
+  study = Study.new(sheet_of(two_teams(3)), minimum)
+  standing = study.standing(marker(study.sheet, "A"), each(Measure.total, :criterion(0)))
+  expect standing_label(standing) == "thin chain"
+  expect explain_standing(study, standing)
+    == "A gave 30.00 on average over 20 essays, and the group gave 30.10. No verdict: it would "
+      + "hang on fewer than {minimum} essays."
 }
 
 fn said_between(name: Str, colleague: Str) -> Text {
