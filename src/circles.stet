@@ -26,15 +26,19 @@ pub fn find(marker_count: Size, pairs: [Pair], minimum: Minimum) -> List<List<Si
   for marker in 1..marker_count {
     first = firsts[marker]
 
-    // Most markers share enough essays with the circle so far, which saves a search.
-    var direct = 0
+    // Most markers need no search, as they share enough with the circle so far, or too few in all.
+    var own = 0, direct = 0
     for at, colleague in network.successors(marker) {
-      if colleague < marker and firsts[colleague] == first {
-        direct += essay_counts[network.out_edges(marker)[at]]
-      }
+      count = essay_counts[network.out_edges(marker)[at]]
+      own += count
+      if colleague < marker and firsts[colleague] == first { direct += count }
     }
 
     if direct >= minimum { continue }
+    if own < minimum {
+      firsts[marker] = marker
+      continue
+    }
 
     // The largest flow between two markers equals the fewest essays that would part them.
     flow = network.max_flow(marker, first, essay_counts)
