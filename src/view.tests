@@ -1,5 +1,6 @@
 // A Session runs the view with no terminal.
 import ./grades
+import ./samples { Batch, batch, sheet_of }
 import ./sheet
 import ./study { Study }
 
@@ -109,6 +110,53 @@ test "the grades' headings are named, if there are any" {
   expect screen_after("b").contains("Line 1 of the grades (Grade, From) was read as headings.")
   app = App.new(Study.new(sheet.parse(example_scores), 5), grades.parse("E,39\nM,32\n"))
   expect not screen_after("b", app).contains("headings")
+}
+
+// In the example, Sanna's first score is typed as 77.
+fn example_with_slip(grades_file: [u8] = example_grades) -> App {
+  scores = sheet.parse(example_scores.replace("E001,Sanna,7,", "E001,Sanna,77,"))
+  App.new(Study.new(scores, 5), grades.parse(grades_file))
+}
+
+const slip_warning = "The totals of essay E001 are far apart: 100 (line 2) and 31 (line 3). It may be a slip, which can hide verdicts. No other essay stands out."
+
+test "a mistyped score is named on the markers' page, which keeps its note and all its rows" {
+  screen = screen_after("", example_with_slip())
+  expect screen.contains("so don't compare across them. {slip_warning}")
+  expect screen.contains("Verdict 1 Venla") and screen.contains("2 Stig 12")
+  expect screen.contains("and they have 3. enter open")
+}
+
+test "a mistyped score is named in the borderline list, which keeps its note and its essays" {
+  screen = screen_after("b", example_with_slip())
+  expect screen.contains("was read as headings. {slip_warning}")
+  expect screen.starts_with("Borderline essays 9 essays drew") and screen.count(" both ") == 9
+  expect screen.contains("With average readers, the grade of")
+}
+
+test "the example as it comes has no warning" {
+  expect not screen_after(each("", "b")).contains("slip")
+}
+
+fn app_of(batches: [Batch]) -> App {
+  App.new(Study.new(sheet_of(batches), 5), grades.parse("fail,0\npass,30"))
+}
+
+test "an essay stands out only if its gap is more than five times the mean" {
+  (keys, gap) = (each("", "b"), each(9, 10))
+  screen =
+    screen_after(keys, app_of([batch(9, "A", 30, "B", 31), batch(1, "A", 30, "B", 30 - gap)]))
+  expect screen.contains("slip") == (gap == 10)
+  expect screen.contains("essay 10 are far apart: 30 (line 20) and 20 (line 21).") == (gap == 10)
+}
+
+test "of the widest gaps the first in the file is named, and the others are counted" {
+  var text = "essay,marker,Points\nnarrower,A,0\nnarrower,B,8\nZ,A,9\nY,A,0\nY,B,9\nZ,B,0\n"
+  for id in 0..20 { text.add("{id},A,5\n{id},B,5\n") }
+  expect screen_after("", App.new(Study.new(sheet.parse(text), 5))).contains(
+    "essay Z are far apart: 9 (line 4) and 0 (line 7). It may be a slip, which can hide verdicts. "
+      + "2 other essays stand out."
+  )
 }
 
 test "without grades, the borderline list says how to give them" {
