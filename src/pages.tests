@@ -271,6 +271,54 @@ test "the borderline list has the right essays, with their own totals, marks and
   expect visit.open(paper.id).rows == essay_rows(study, paper.first, paper.second)
 }
 
+fn gap_of(paper: Paper) -> Int {
+  (paper.first.scores.sum() - paper.second.scores.sum()).units.abs()
+}
+
+// Returns what should be said of the essays that stand out, or none if there aren't any.
+fn slip_warning(papers: [Paper]) -> Text? {
+  all_gaps = papers.sum(paper => gap_of(paper))
+  far_apart = papers.filter(paper => gap_of(paper) * papers.size > 5 * all_gaps)
+  widest = try far_apart.sorted_by(paper => -gap_of(paper)).first()
+  line = 2 + 2 * (papers.find(widest) else panic("it's one of them"))
+  others = match far_apart.size {
+    1 => Text("No other essay stands")
+    2 => Text("1 other essay stands")
+    else => "{far_apart.size - 1} other essays stand"
+  }
+
+  "The totals of essay {widest.id} are far apart: {original(widest.first, :total)} (line {line}) "
+    + "and {original(widest.second, :total)} (line {line + 1}). It may be a slip, which can hide "
+    + "verdicts. {others} out."
+}
+
+test "both lists warn of a slip exactly when an essay stands out" (
+  school: School,
+  slips: [(u8, i8); 3],
+) {
+  // The readers mostly agree, so that it takes little to stand out.
+  var steady = school
+  steady.drawn.push(Drawn { a: 0, b: 1, worth: [9; 4], slips: [0; 4], copies: 5 })
+  for edit each in steady.drawn {
+    for edit slip in each.slips { slip %= 4 }
+  }
+
+  var papers = steady.papers()
+  for (at, points) in slips {
+    papers[at % papers.size].first.scores[at % school.width] += Points(Int(points))
+  }
+
+  var visit = Visit(Study.new(load(papers) else return, 3), grades.parse("pass,20"))
+  for keys in ["", "b"] {
+    note = visit.press(keys).note
+    if slip_warning(papers) is some(warning) {
+      expect note.ends_with(warning)
+    } else {
+      expect not note.contains("slip")
+    }
+  }
+}
+
 test "a score isn't cut when the list scrolls to wider ones" {
   papers = List.filled_by(60, at => Paper {
     id: "E{at}",
