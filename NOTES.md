@@ -14,6 +14,8 @@
 7. No row or column of my file is dropped without my being told, and none is guessed at. If a row is wrong, I'm told which.
 8. A column that adds up my other columns is never counted as a criterion, whatever it's called.
 9. Nobody is called strict or generous against their group unless that also holds within their circle, if it has anyone else in it.
+10. A warning changes no score, estimate, verdict or listed essay.
+11. The warning of a slip appears exactly when an essay stands out.
 
 ## Other rules
 - A grade boundary applies to the unrounded mean of the two readers' totals. A total is the plain, unweighted sum of the criteria.
@@ -23,6 +25,7 @@
 - "Thin chain" means no verdict, because one essay would have more than 1/N of the say in the estimate, where N is the minimum, because no essay can be checked against another, or because it doesn't hold within the marker's circle. A marker with just N essays often gets it.
 - A circle's average reading is that of all its members' readings, whoever the other reader was. Within the circle, a lean only has to be beyond its margin: the limit on one essay's say applies against the group.
 - A margin comes from the group's scatter or the marker's own, whichever is larger. It's also at least about twice as far as any one essay moves the estimate, whoever read it. So one mistyped score doesn't earn a verdict, though it can tip a marker who was close to one, or hide one. If no other essay or chain connects its two readers, its whole gap is taken for a possible mistake.
+- The warning of a slip is on the markers' page and the borderline list alone, so not on the page that asks for --grades. It has the essay's name in full. A warning takes its lines from the table, which scrolls. Essays are in the order of their first rows.
 - "Weaker work" and "stronger work" need as many essays as any verdict, and a difference beyond the margin. The Verdict column has them only for a marker with no clear lean.
 - The borderline list goes by the verdicts on the total, and has essays on both sides of a boundary. Those whose grade would change come first. Essays near a boundary whose reader has too few essays, or a thin chain, are only counted.
 - A lowest grade that starts from 0 has no boundary. Without one, a mark below every boundary has the grade "none".

@@ -4,6 +4,7 @@ import ./chains
 import ./grades { Scale }
 import ./score { Points }
 import ./sheet { Marker }
+import ./slips { Slip }
 import ./study { Comparison, Standing, Study }
 
 // An essay, as a position in the sheet, and the reader whose score is shown first.
@@ -37,6 +38,8 @@ pub data Level { title: Text, page: Frozen<Page>, selected: Size = 0 }
 
 pub type App {
   pub readonly study: Frozen<Study>,
+  // Both lists warn of it. It has no part in any estimate or verdict.
+  pub readonly slip: Slip?,
   pub readonly level: Level,
   // The levels that she came down through, from the top.
   pub readonly above: List<Level> = [],
@@ -47,6 +50,7 @@ pub type App {
   // Whatever keys she presses, each page that she can get to has the study's own answers.
   claim are_true(@level, @above, @study.value)
     and are_true(@other_list.0, @other_list.1, @study.value)
+  claim slips.is_found(@slip, @study.sheet.essays)
 
 spec fn are_true(level: Level, above: [Level], study: Study) -> Bool {
   is_true(level.page.value, study) and every each in above { is_true(each.page.value, study) }
@@ -176,7 +180,8 @@ pub fn App.new(take study: Study, scale: Scale? = none, nearness: Nearness = 1) 
   }
 
   other = Level { title: "Borderline essays", page: Frozen.of(page) }
-  App { study: Frozen.of(study), level, other_list: (other, []) }
+  slip = slips.find(study.sheet.essays)
+  App { study: Frozen.of(study), slip, level, other_list: (other, []) }
 }
 
 pub fn App.select(edit self, row: Size) { @level.selected = row }

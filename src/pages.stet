@@ -4,6 +4,7 @@ import extra/tui { Run }
 import ./app { App, EssayDetail, Evidence, ScorePair, Shortlist }
 import ./borderline { Case }
 import ./sheet { Measure, Sheet }
+import ./slips { Slip }
 import ./study { Comparison, Standing, Study }
 import ./tables { estimate, name_column, number_column, plain, text_column }
 import ./wording
@@ -12,12 +13,12 @@ import ./wording
 pub fn show(app: App) -> Size {
   selected = app.level.selected
   match app.level.page {
-    :markers(standings) => show_markers(app.study.value, standings, selected)
+    :markers(standings) => show_markers(app.study.value, standings, app.slip, selected)
     :criteria(standings) => show_criteria(app.study.value, standings, selected)
     :colleagues(comparisons) => show_colleagues(app.study.value, comparisons, selected)
     :pairs(evidence) => show_pairs(app.study.value, evidence, selected)
     :essay(detail) => show_essay(app.study.value, detail, selected)
-    :borderline(shortlist) => show_borderline(app.study.sheet, shortlist, selected)
+    :borderline(shortlist) => show_borderline(app.study.sheet, shortlist, app.slip, selected)
     :no_grades => {
       ui.text(
         "To see this list, start the program with --grades FILE. That's a CSV file with a row for "
@@ -43,7 +44,11 @@ fn standing_cells(standing: Standing) -> List<Run> {
   ] + tables.finding_cells(standing.finding, wording.standing_label(standing))
 }
 
-fn show_markers(study: Study, standings: [Standing], selected: Size) -> Size {
+fn slip_warnings(scores: Sheet, slip: Slip?) -> List<Text> {
+  if slip is some(found) { [wording.warn_of_slip(scores, found)] } else { [] }
+}
+
+fn show_markers(study: Study, standings: [Standing], slip: Slip?, selected: Size) -> Size {
   note =
     "{wording.essays(study.sheet.essays.size)}. Gave and Others are the average totals on the same "
       + "essays. Work and Lean are estimates, in points from the group's average."
@@ -61,6 +66,7 @@ fn show_markers(study: Study, standings: [Standing], selected: Size) -> Size {
     standing => [plain("{standing.group + 1}"), plain(study.sheet.markers[standing.marker])]
       + standing_cells(standing),
     standing => wording.explain_standing(study, standing),
+    warnings: slip_warnings(study.sheet, slip),
   )
 }
 
@@ -193,7 +199,7 @@ fn case_cells(scores: Sheet, shortlist: Shortlist, case: Case) -> List<Run> {
   ]
 }
 
-fn show_borderline(scores: Sheet, shortlist: Shortlist, selected: Size) -> Size {
+fn show_borderline(scores: Sheet, shortlist: Shortlist, slip: Slip?, selected: Size) -> Size {
   var note = wording.explain_shortlist(shortlist)
   if wording.explain_headings(shortlist.scale) is some(sentence) { note.add(" {sentence}") }
   tables.show(
@@ -206,5 +212,6 @@ fn show_borderline(scores: Sheet, shortlist: Shortlist, selected: Size) -> Size 
     selected,
     case => case_cells(scores, shortlist, case),
     case => wording.explain_case(scores, shortlist, case),
+    warnings: slip_warnings(scores, slip),
   )
 }

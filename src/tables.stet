@@ -10,6 +10,8 @@ pub const muted = Style { dim: true }
 // Original scores are always plain, and estimates are always in this style.
 const estimated = Style { italic: true, color: :cyan }
 
+const warning_style = Style { color: :yellow, bold: true }
+
 table verdict_style(verdict: Verdict) -> Style {
   :strict                              => Style { color: :red, bold: true }
   :generous                            => Style { color: :green, bold: true }
@@ -97,8 +99,8 @@ fn show_cell(cell: Run, column: Column, width: Size, is_selected: Bool) {
   ui.label(text, style: style, align: column.align)
 }
 
-// Draws a table with a note above it, and below it what `explain` says of the selected row. Returns
-// the row that's selected now.
+// Draws a table with a note and any warnings above it, and below it what `explain` says of the
+// selected row. Returns the row that's selected now.
 pub fn show<T>(
   note: Str,
   columns: [Column],
@@ -106,9 +108,11 @@ pub fn show<T>(
   selected: Size,
   cells: fn(T) -> List<Run>,
   explain: fn(T) -> Text,
+  warnings: [Text] = [],
 ) -> Size {
   var chosen = selected
   ui.text(note, style: muted)
+  for warning in warnings { ui.text(warning, style: warning_style) }
   ui.separator()
   ui.with_size((room, height) => {
     // The selection is always in view, so these include every row that is.

@@ -4,6 +4,7 @@ import ./borderline { Case }
 import ./grades { Mark, Scale }
 import ./score { Points }
 import ./sheet { Sheet }
+import ./slips { Slip }
 import ./study { Comparison, Standing, Study }
 import ./verdict { Finding, Verdict }
 
@@ -144,6 +145,21 @@ pub fn explain_headings(scale: Scale) -> Text? {
   row = try scale.headings
   cells = row.cells.filter(cell => not cell.is_empty())
   "Line {row.line} of the grades ({cells.join(", ")}) was read as headings."
+}
+
+// At 80 columns this takes two lines, which is all that the example's markers leave free.
+pub fn warn_of_slip(scores: Sheet, slip: Slip) -> Text {
+  essay = scores.essays[slip.essay]
+  totals =
+    [essay.first, essay.second].map(reading => "{reading.original(:total)} (line {reading.line})")
+  others = if slip.other_count == 0 {
+    Text("No other essay stands")
+  } else {
+    slip.other_count.with_noun("other essay stands", "other essays stand")
+  }
+
+  "The totals of essay {essay.id} are far apart: {totals.join(" and ")}. It may be a slip, which "
+    + "can hide verdicts. {others} out."
 }
 
 pub fn explain_case(scores: Sheet, shortlist: Shortlist, case: Case) -> Text {
