@@ -159,6 +159,37 @@ test "of the widest gaps the first in the file is named, and the others are coun
   )
 }
 
+const swapped_grades = "From,Grade\n0,4\n18,5\n25,6\n32,7\n39,8\n46,9\n53,10\n"
+const swap_warning = "138 of 138 essays reach the highest boundary, grade 53 from 10. Check that the grade comes first in the file, and then its lowest mark."
+
+test "grades with their columns swapped don't pass for an empty list" {
+  app = App.new(Study.new(sheet.parse(example_scores), 5), grades.parse(swapped_grades))
+  screen = screen_after(each("b", "b+"), app)
+  expect screen.starts_with("Borderline essays 0 essays drew")
+  expect screen.contains("(From, Grade) was read as headings. {swap_warning}")
+}
+
+test "a single boundary that everyone reaches gets no warning, and nor do the example's grades" {
+  app = App.new(Study.new(sheet.parse(example_scores), 5), grades.parse("fail,0\npass,10\n"))
+  expect not screen_after("b", each(app, example())).contains("highest")
+}
+
+test "it takes nine essays in ten at the highest boundary" {
+  below = each(10, 11)
+  scores = sheet_of([batch(100 - below, "A", 29, "B", 31), batch(below, "A", 29, "B", 30)])
+  screen = screen_after("b", App.new(Study.new(scores, 5), grades.parse("good,30\npass,20")))
+  expect screen.contains("highest") == (below == 10)
+  expect screen.contains("90 of 100 essays reach the highest boundary, grade good from 30.")
+    == (below == 10)
+}
+
+test "both warnings are shown in full together, with the note and the table" {
+  screen = screen_after("b", example_with_slip(swapped_grades))
+  expect screen.starts_with("Borderline essays 0 essays drew")
+  expect screen.contains("was read as headings. {swap_warning} {slip_warning}")
+  expect screen.contains("Essay First Second Mark") and screen.ends_with("q quit")
+}
+
 test "without grades, the borderline list says how to give them" {
   app = App.new(Study.new(sheet.parse(example_scores), 5))
   expect screen_after("b\r+", app).contains("--grades FILE")
