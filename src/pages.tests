@@ -1,7 +1,7 @@
 // These tests walk down through drawn sheets, and compare every row on the screen with the file.
 // study.tests checks the averages and the estimates themselves.
 import ./grades
-import ./samples { Drawn, Marking, Paper, School, Seat, load, marker, markings_by, written }
+import ./samples { Drawn, Given, Marking, Paper, School, Seat, load, marker, markings_by, written }
 import ./score { Points }
 import ./verdict { Finding }
 import ./view
@@ -316,6 +316,33 @@ test "both lists warn of a slip exactly when an essay stands out" (
     } else {
       expect not note.contains("slip")
     }
+  }
+}
+
+test "the grades are queried exactly when nine essays in ten reach the highest of several" (
+  school: School,
+  starts: [Given; 3],
+) {
+  // The grades are in any order, and one that starts from 0 has no boundary.
+  papers = school.papers()
+  marks = Set.of(starts).keys()
+  boundaries = marks.filter(mark => mark > 0)
+  highest = boundaries.max() else return
+  scale = grades.parse(marks.map(mark => "G{mark},{mark}").join("\n"))
+  reaching =
+    papers.count(paper => (paper.first.scores + paper.second.scores).sum() >= Points(2 * highest))
+
+  var visit = Visit(Study.new(load(papers) else return, 3), scale)
+  expect not visit.press("").note.contains("highest")
+  note = visit.press("b").note
+  if boundaries.size >= 2 and F64(reaching) / F64(papers.size) >= 0.9 {
+    counted = if papers.size == 1 { "essay reaches" } else { "essays reach" }
+    expect note.contains(
+      " {reaching} of {papers.size} {counted} the highest boundary, grade G{highest} from "
+        + "{highest}. Check that the grade comes first in the file"
+    )
+  } else {
+    expect not note.contains("highest")
   }
 }
 
