@@ -1,7 +1,6 @@
 # Notes
 
 ## Open questions
-- **Should a grades file be refused if no mark comes near its boundaries?** With its two columns swapped, as in `18,5` for grade 5 from 18, it loads, and the borderline list is just empty. Headings can be in any language, so they can't show it.
 - **Should a total be found beside a grade or an average, or beside a single criterion?** It isn't, unless its heading gives it away, since the owner's rule needs three score columns and the sum of all the others. With both Pisteet and Arvosana left in the example, it loads and every lean about doubles. So rule 8 holds only that far, and README.md tells the user.
 
 ## Rules that must always hold

@@ -1,5 +1,5 @@
 // Where the user is, and the rows that she sees there. This module knows nothing about the screen.
-import ./borderline { Case, Nearness }
+import ./borderline { Case, CrowdedTop, Nearness }
 import ./chains
 import ./grades { Scale }
 import ./score { Points }
@@ -22,6 +22,7 @@ pub data Shortlist {
   standings: List<Standing>,
   cases: List<Case>,
   unknown_count: Size,
+  crowded_top: CrowdedTop?,
 }
 
 pub type Page =
@@ -92,6 +93,7 @@ spec fn is_true_shortlist(list: Shortlist, study: Study) -> Bool {
     and list.unknown_count == essays.count(
       essay => borderline.is_unknown(essay, list.standings, list.scale, list.nearness)
     )
+    and borderline.is_crowded_top(list.crowded_top, essays, list.scale)
 }
 
 // Groups are kept apart, with the strictest marker first in each.
@@ -160,7 +162,15 @@ fn borderline_page(study: Study, standings: [Standing], scale: Scale, nearness: 
   cases = borderline.find(essays, standings, scale, nearness)
     .sorted_by(case => (not case.changes_grade(), (case.mark - case.boundary.mark()).abs()))
   unknown_count = borderline.count_unknown(essays, standings, scale, nearness)
-  :borderline(Shortlist { scale, nearness, standings: copy standings, cases, unknown_count })
+  crowded_top = borderline.find_crowded_top(essays, scale)
+  :borderline(Shortlist {
+    scale,
+    nearness,
+    standings: copy standings,
+    cases,
+    unknown_count,
+    crowded_top,
+  })
 }
 
 pub fn App.new(take study: Study, scale: Scale? = none, nearness: Nearness = 1) -> App {

@@ -202,6 +202,8 @@ fn case_cells(scores: Sheet, shortlist: Shortlist, case: Case) -> List<Run> {
 fn show_borderline(scores: Sheet, shortlist: Shortlist, slip: Slip?, selected: Size) -> Size {
   var note = wording.explain_shortlist(shortlist)
   if wording.explain_headings(shortlist.scale) is some(sentence) { note.add(" {sentence}") }
+  var warnings = List<Text>()
+  if shortlist.crowded_top is some(top) { warnings.push(wording.warn_of_swap(scores, top)) }
   tables.show(
     note,
     [name_column("Essay")]
@@ -212,6 +214,6 @@ fn show_borderline(scores: Sheet, shortlist: Shortlist, slip: Slip?, selected: S
     selected,
     case => case_cells(scores, shortlist, case),
     case => wording.explain_case(scores, shortlist, case),
-    warnings: slip_warnings(scores, slip),
+    warnings: warnings + slip_warnings(scores, slip),
   )
 }

@@ -1,6 +1,6 @@
 // How numbers and verdicts are put into words.
 import ./app { Evidence, Shortlist }
-import ./borderline { Case }
+import ./borderline { Case, CrowdedTop }
 import ./grades { Mark, Scale }
 import ./score { Points }
 import ./sheet { Sheet }
@@ -145,6 +145,12 @@ pub fn explain_headings(scale: Scale) -> Text? {
   row = try scale.headings
   cells = row.cells.filter(cell => not cell.is_empty())
   "Line {row.line} of the grades ({cells.join(", ")}) was read as headings."
+}
+
+pub fn warn_of_swap(scores: Sheet, top: CrowdedTop) -> Text {
+  all = scores.essays.size.with_noun("essay reaches", "essays reach")
+  "{top.count.with_commas()} of {all} the highest boundary, grade {top.boundary.grade} from "
+    + "{mark(top.boundary.mark())}. Check that the grade comes first in the file, and then its lowest mark."
 }
 
 // At 80 columns this takes two lines, which is all that the example's markers leave free.
