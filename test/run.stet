@@ -49,6 +49,7 @@ fn main() {
   terminal = Exec.stream(child, :input) else panic("it has no terminal")
   var screen = tui.Pane.new(80, 24, 0)
   wait_for(terminal, edit screen, "-4.00 is T0's lean")
+  wait_for(terminal, edit screen, "essay E1 are far apart: 20 (line 4) and 28 (line 5)")
   for (key, expected) in [
     ("\r", "Structure"),
     ("\r", "T0 and T1 share 100 essays"),
