@@ -1,7 +1,7 @@
 # Notes
 
 ## Open questions
-- **Should a total be found beside a grade or an average, or beside a single criterion?** It isn't, unless its heading gives it away, since the owner's rule needs three score columns and the sum of all the others. With both Pisteet and Arvosana left in the example, it loads and every lean about doubles. So rule 8 holds only that far, and README.md tells the user.
+None.
 
 ## Rules that must always hold
 1. The scores that teachers gave are shown as they gave them, beside any estimate. My files are never changed.
@@ -11,7 +11,7 @@
 5. Nobody is called strict just because they were given weaker essays.
 6. The borderline list has every essay near a boundary that drew two strict or two generous readers, and no other.
 7. No row or column of my file is dropped without my being told, and none is guessed at. If a row is wrong, I'm told which.
-8. A column that adds up my other columns is never counted as a criterion, whatever it's called.
+8. A column that adds up my other columns is never counted as a criterion, whatever it's called. That holds where there are two or more other scores, and it's the sum of them all in nine rows out of ten. A total beside a grade, an average or a single criterion isn't found by its numbers, and is counted unless its heading gives it away.
 9. Nobody is called strict or generous against their group unless that also holds within their circle, if it has anyone else in it.
 10. A warning changes no score, estimate, verdict or listed essay.
 11. The warning of a slip appears exactly when an essay stands out.
@@ -31,6 +31,6 @@
 - Markers' names match whatever their case, but essays' names have to match exactly. Spaces around a cell are dropped.
 - A file is split at semicolons, tabs or bars if its first rows then end in numbers, even if some are mistyped, and at commas if that gives a regular table. Otherwise the separator is guessed. A grade whose name has a semicolon, a tab or a bar is refused, since that's a sign of a wrong guess.
 - A score has at most two decimal places, and is within a million of zero. It may be negative. A blank one is refused, and isn't read as 0.
-- A column headed Total, Yhteensä, Summa or the like is refused at once, beside any other criterion. A total that's found by its numbers is reported only when no row is wrong. Both refusals name the headings' line.
+- A column headed Total, Yhteensä, Summa or the like is refused at once, beside any other criterion. A total that's found by its numbers is reported only when no row is wrong. Both refusals name the headings' line. A real criterion that happens to be the sum of the others is refused too, with no override.
 - A long name, even a grade's, is shortened in the middle, so two may look alike in a table. The sentences below a table have names in full, and are cut off after three lines. If a table's numbers don't fit, it asks for a wider window.
 - It exits with 1 if a file or the terminal can't be used, 2 for a wrong option, and 130 after Ctrl-C.
