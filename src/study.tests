@@ -370,15 +370,20 @@ fn model_verdict(study: Study, papers: [Paper], ours: Marker, measure: Measure) 
   circle = circle_of(papers, names, study.minimum)
   if alone is not :strict | :generous or circle.size == 1 { return alone }
 
-  // fit.tests checks these calls against slower methods.
+  // If the circle is the whole group, that comparison has just been made.
+  if circle.size == names.size { return alone }
+
+  // fit.tests checks these calls against slower methods. The markers are in the study's own order,
+  // since in another a lean of exactly 0.025 may be rounded the other way.
+  position = Map.of(names, name => (name, study.seats[marker(study.sheet, name)].position))
   own = papers.filter(each => names.has(each.first.name))
-  position = Map.of_pairs(List.filled_by(names.size, at => (names[at], Size(at))))
   network = Network.new(
     names.size,
     own.map(each => (position[each.first.name], position[each.second.name])),
   )
   fitted = network.fit(own.map(each => each.first.points(measure) - each.second.points(measure)))
-  within = network.against_center(fitted, 0, network.center_of(circle.map(name => position[name])))
+  center = network.center_of(circle.map(name => position[name]).sorted())
+  within = network.against_center(fitted, position[names[0]], center)
   margin = within.margin else panic("the group's estimate has one")
   lean = if alone is :strict { -within.lean } else { within.lean }
   if lean > margin { alone } else { :thin_chain }
