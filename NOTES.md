@@ -11,22 +11,29 @@ None.
 5. Nobody is called strict just because they were given weaker essays.
 6. The borderline list has every essay near a boundary that drew two strict or two generous readers, and no other.
 7. No row or column of my file is dropped without my being told, and none is guessed at. If a row is wrong, I'm told which.
-8. A column that adds up my other columns is never counted as a criterion, whatever it's called. That holds where there are two or more other scores, and it's the sum of them all in nine rows out of ten. A total beside a grade, an average or a single criterion isn't found by its numbers, and is counted unless its heading gives it away.
+8. A column that adds up my other columns is never counted as a criterion, whatever it's called. That holds where there are two or more other scores, and it's the sum of them all in nine rows out of ten. A total beside a grade, an average or a single criterion isn't found by its numbers, and is counted unless its heading gives it away. Third readings have the criteria of the scores, so their numbers aren't searched.
 9. Nobody is called strict or generous against their group unless that also holds within their circle, if it has anyone else in it.
 10. A warning changes no score, estimate, verdict or listed essay.
-11. The warning of a slip appears exactly when an essay stands out.
+11. The warning of a slip appears exactly when an essay stands out. Only the scores count for that, and never a third reading.
+12. A proposed reader is in the essay's group, hasn't read it, and is unclear or has the opposite verdict.
+13. A third reading changes no lean, verdict, count of shared essays, proposal or borderline essay.
+14. No essay that is due or has a third reading is missing from the page of third readings.
 
 ## Other rules
 - A grade boundary applies to the unrounded mean of the two readers' totals. A total is the plain, unweighted sum of the criteria.
-- An essay that hasn't exactly two readings is named, and its file is refused.
+- An essay that hasn't exactly two readings in the scores is named, and the file is refused. If it has three, the message mentions --third.
 - Between two colleagues, the count is of the essays that both read. So a colleague who's reached only through a chain gets an estimate, but no verdict. Their pairs of scores are those along one shortest chain.
 - Nobody is called stricter than a colleague unless they also gave less on the essays that both read, and likewise for more generous.
 - "Thin chain" means no verdict, because one essay would have more than 1/N of the say in the estimate, where N is the minimum, because no essay can be checked against another, or because it doesn't hold within the marker's circle. A marker with just N essays often gets it.
 - A circle's average reading is that of all its members' readings, whoever the other reader was. Within the circle, a lean only has to be beyond its margin: the limit on one essay's say applies against the group.
 - A margin comes from the group's scatter or the marker's own, whichever is larger. It's also at least about twice as far as any one essay moves the estimate, whoever read it. So one mistyped score doesn't earn a verdict, though it can tip a marker who was close to one, or hide one. If no other essay or chain connects its two readers, its whole gap is taken for a possible mistake.
-- The warning of a slip is on the markers' page and the borderline list alone, so not on the page that asks for --grades. It has the essay's name in full. A warning takes its lines from the table, which scrolls. Essays are in the order of their first rows.
+- The warning of a slip is on the markers' page, the borderline list and the third readings alone, so not on a page that asks for --grades. It has the essay's name in full. A warning takes its lines from the table, which scrolls. Essays are in the order of their first rows.
 - "Weaker work" and "stronger work" need as many essays as any verdict, and a difference beyond the margin. The Verdict column has them only for a marker with no clear lean.
 - The borderline list goes by the verdicts on the total, and has essays on both sides of a boundary. Those whose grade would change come first. Essays near a boundary whose reader has too few essays, or a thin chain, are only counted.
+- An essay whose reader has too few essays, or a thin chain, is never due, and such a marker is never proposed. An essay that waits for "nobody" counts as waiting.
+- `t` always shows the table of third readings, at the row that was chosen last, even if an essay was open there. `b` and `m` return to the page that was left. Like the borderline list, the table quotes a first row of the grades that was read as headings.
+- In the third readings, each wrong row is named once, with the first reason that's found. An essay's later rows are wrong even if its first is too. If the headings are wrong or missing, only their line is named. The file is split at whichever separator gives it the right headings, and otherwise as any file is.
+- A third reader's name is shown as it's first spelled in the scores, or else in the third readings. Their scores are on the essay's page even without --grades, with no lean beside them.
 - A lowest grade that starts from 0 has no boundary. Without one, a mark below every boundary has the grade "none".
 - Markers' names match whatever their case, but essays' names have to match exactly. Spaces around a cell are dropped.
 - A file is split at semicolons, tabs or bars if its first rows then end in numbers, even if some are mistyped, and at commas if that gives a regular table. Otherwise the separator is guessed. A grade whose name has a semicolon, a tab or a bar is refused, since that's a sign of a wrong guess.
