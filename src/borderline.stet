@@ -25,11 +25,11 @@ fn mean(a: Points, b: Points) -> Mark {
   Mark.units((a + b).units * 5)
 }
 
-fn mark_of(essay: Essay) -> Mark {
+pub fn mark_of(essay: Essay) -> Mark {
   mean(essay.first.points(:total), essay.second.points(:total))
 }
 
-fn estimate_of(essay: Essay, standings: [Standing]) -> Mark {
+pub fn estimate_of(essay: Essay, standings: [Standing]) -> Mark {
   (first, second) = (standings[essay.first.marker], standings[essay.second.marker])
   mark_of(essay) - mean(first.estimate().lean, second.estimate().lean)
 }
@@ -54,12 +54,12 @@ spec fn drew_two(essay: Essay, standings: [Standing], verdict: Verdict) -> Bool 
 }
 
 // The mean of the two totals, which is a whole number of thousandths.
-spec fn exact_mark(essay: Essay) -> Int {
+pub spec fn exact_mark(essay: Essay) -> Int {
   (sheet.given(essay.first, :total) + sheet.given(essay.second, :total)) * 10 / 2
 }
 
 // The same, once each reader's lean has been taken from their own total.
-spec fn exact_estimate(essay: Essay, standings: [Standing]) -> Int {
+pub spec fn exact_estimate(essay: Essay, standings: [Standing]) -> Int {
   first = sheet.given(essay.first, :total) - lean_of(essay.first.marker, standings)
   second = sheet.given(essay.second, :total) - lean_of(essay.second.marker, standings)
   (first + second) * 10 / 2

@@ -31,10 +31,21 @@ pub spec fn earns(mark: Int, grade: Str, scale: Scale) -> Bool {
     }
 }
 
+// The one grade that a mark earns, for a claim that compares two.
+pub spec fn earned(mark: Int, scale: Scale) -> Str {
+  claim earns(mark, result, scale)
+
+  if scale.boundaries.last_where(each => each.from.units * 10 <= mark) is some(reached) {
+    reached.grade
+  } else {
+    scale.lowest
+  }
+}
+
 pub fn Boundary.mark(self) -> Mark { Mark.units(@from.units * 10) }
 
 pub fn Scale.grade(self, mark: Mark) -> Str {
-  claim earns(mark.units, result, self)
+  claim earns(mark.units, result, self) and result == earned(mark.units, self)
 
   if @boundaries.last_where(each => each.mark() <= mark) is some(reached) {
     reached.grade

@@ -113,3 +113,18 @@ pub fn load(papers: [Paper]) -> Sheet? {
     panic("{e.problems[0].message}")
   }
 }
+
+// A and B are strict, and C and D are generous. X and Y are unclear, but in another group.
+pub fn two_of_each() -> List<Batch> {
+  pairs = [("A", "B"), ("A", "C"), ("A", "D"), ("B", "C"), ("B", "D"), ("C", "D"), ("X", "Y")]
+  gives = Map.of_pairs([("A", 28), ("B", 28), ("C", 32), ("D", 32), ("X", 30), ("Y", 30)])
+  pairs.flat_map(((a, b)) => {
+    List.filled_by(10, at => batch(1, a, gives[a], b, gives[b] + if at % 2 == 0 { -1 } else { 1 }))
+  })
+}
+
+// A is strict, B is unclear, and five more markers have too few essays.
+pub fn one_strict() -> List<Batch> {
+  List.filled_by(20, at => batch(1, "A", 26, "B", 29 + at % 2 * 2))
+    + List.filled_by(20, at => batch(1, "B", 30, "N{at / 4}", 33 + at % 2 * 2))
+}
