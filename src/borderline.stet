@@ -65,7 +65,7 @@ pub spec fn exact_estimate(essay: Essay, standings: [Standing]) -> Int {
   (first + second) * 10 / 2
 }
 
-spec fn lean_of(marker: Marker, standings: [Standing]) -> Int {
+pub spec fn lean_of(marker: Marker, standings: [Standing]) -> Int {
   standings.get(marker)?.finding.estimate?.lean.units else 0
 }
 

@@ -1,6 +1,8 @@
-// The essays that are due a third reading. Third readings themselves have no part in this.
+// The essays that are due a third reading, and who should read them. Third readings that have come
+// back have no part in this.
 import ./borderline
 import ./grades { Mark, Scale }
+import ./score { Points }
 import ./sheet { Essay, Marker }
 import ./study { Standing }
 import ./verdict { Verdict }
@@ -8,6 +10,8 @@ import ./verdict { Verdict }
 pub data Due {
   // The mark that two average readers would have given.
   estimate: Mark,
+  // Who is proposed, if there's any candidate.
+  reader: Marker?,
 }
 
 spec fn verdict_on(marker: Marker, standings: [Standing]) -> Verdict? {
@@ -47,28 +51,108 @@ fn due_for(essay: Essay, standings: [Standing], scale: Scale) -> Verdict? {
   if scale.grade(mark) == scale.grade(estimate) { none } else { way }
 }
 
+// The marker is in the essay's group, hasn't read it, and has this verdict.
+spec fn is_free(marker: Marker, verdict: Verdict, essay: Essay, standings: [Standing]) -> Bool {
+  verdict_on(marker, standings) == verdict
+    and standings.get(marker)?.group == standings.get(essay.first.marker)?.group
+    and marker != essay.first.marker
+    and marker != essay.second.marker
+}
+
+spec fn is_candidate(marker: Marker, essay: Essay, standings: [Standing]) -> Bool {
+  if any each in 0..standings.size { is_free(each, :unclear, essay, standings) } {
+    is_free(marker, :unclear, essay, standings)
+  } else if leans(essay, standings, :strict) {
+    is_free(marker, :generous, essay, standings)
+  } else {
+    is_free(marker, :strict, essay, standings)
+  }
+}
+
+spec fn proposals_of(marker: Marker, earlier: [Due?]) -> Int {
+  earlier.count(each => each is some(due) and due.reader == marker)
+}
+
+// Fewer proposals decide, then a lean that's nearer zero, and then the order of the scores.
+spec fn goes_first(a: Marker, b: Marker, standings: [Standing], earlier: [Due?]) -> Bool {
+  (ours, theirs) = (borderline.lean_of(a, standings).abs(), borderline.lean_of(b, standings).abs())
+  proposals_of(a, earlier) < proposals_of(b, earlier)
+    or (proposals_of(a, earlier) == proposals_of(b, earlier)
+      and (ours < theirs or (ours == theirs and a <= b)))
+}
+
+// The reader is the candidate who goes first, and is none only if there's no candidate.
+spec fn is_chosen(reader: Marker?, essay: Essay, standings: [Standing], earlier: [Due?]) -> Bool {
+  some(chosen) = reader
+    else return every each in 0..standings.size { not is_candidate(each, essay, standings) }
+
+  is_candidate(chosen, essay, standings) and every each in 0..standings.size {
+    if is_candidate(each, essay, standings) { goes_first(chosen, each, standings, earlier) }
+  }
+}
+
+// Of those in the essay's group who have this verdict and haven't read it, returns who goes first.
+// `counts` has each marker's proposals so far.
+fn first_free(verdict: Verdict, essay: Essay, standings: [Standing], counts: [Size]) -> Marker? {
+  group = standings[essay.first.marker].group
+  var best: (Size, Points, Marker)? = none
+  for marker, standing in standings {
+    if standing.group != group or standing.finding.verdict != verdict { continue }
+    if marker == essay.first.marker or marker == essay.second.marker { continue }
+
+    rank = (counts[marker], standing.estimate().lean.abs(), marker)
+    if best is some(ahead) and ahead < rank { continue }
+    best = rank
+  }
+
+  (try best).2
+}
+
 // There's an answer for each essay, which is none unless it's due.
 pub spec fn are_found(found: [Due?], essays: [Essay], standings: [Standing], scale: Scale) -> Bool {
   found.size == essays.size and every at, essay in essays {
     (found[at] is not none) == is_due(essay, standings, scale)
       and if found[at] is some(due) {
         due.estimate.units == borderline.exact_estimate(essay, standings)
+          and is_chosen(due.reader, essay, standings, found[..at])
       }
   }
+}
+
+// The reader is someone new from the essay's group, who has a verdict, and doesn't lean the way
+// that either of its readers does.
+spec fn is_fair_choice(reader: Marker, essay: Essay, standings: [Standing]) -> Bool {
+  standings.get(reader) is some(ours)
+    and every each in [essay.first.marker, essay.second.marker] {
+      each != reader
+        and ours.finding.verdict is :unclear | :strict | :generous
+        and (ours.finding.verdict is :unclear
+          or verdict_on(each, standings) != ours.finding.verdict)
+    }
+    and standings.get(essay.first.marker)?.group == ours.group
 }
 
 // `standings` are on the total, and in the order of the sheet's markers.
 pub fn find(essays: [Essay], standings: [Standing], scale: Scale) -> List<Due?> {
   claim are_found(result, essays, standings, scale)
+  claim every at, each in result {
+    if each is some(due) and due.reader is some(reader) {
+      is_fair_choice(reader, essays[at], standings)
+    }
+  }
 
-  var found = List<Due?>()
+  var found = List<Due?>(), counts = List.filled(standings.size, Size(0))
   for essay in essays {
-    if due_for(essay, standings, scale) is none {
+    way = due_for(essay, standings, scale) else {
       found.push(none)
       continue
     }
 
-    found.push(Due { estimate: borderline.estimate_of(essay, standings) })
+    opposite: Verdict = if way is :strict { :generous } else { :strict }
+    reader = first_free(:unclear, essay, standings, counts)
+      else first_free(opposite, essay, standings, counts)
+    if reader is some(marker) { counts[marker] += 1 }
+    found.push(Due { estimate: borderline.estimate_of(essay, standings), reader })
   }
 
   found

@@ -1,4 +1,4 @@
-import ./samples { Batch, batch, one_strict, sheet_of, two_of_each }
+import ./samples { Batch, School, Seat, batch, load, one_strict, sheet_of, two_of_each }
 import ./sheet { Sheet }
 import ./study { Study }
 
@@ -10,25 +10,28 @@ fn listed(scores: Sheet, grades_file: [u8] = pass_at_30) -> Text {
   found = find(scores.essays, Study.new(scores, 5).standings(), grades.parse(grades_file))
   var names = List<Text>()
   for at, each in found {
-    if each is not none { names.push(scores.essays[at].id) }
+    due = each else continue
+    reader = if due.reader is some(marker) { scores.markers[marker] } else { "nobody" }
+    names.push("{scores.essays[at].id} {reader}")
   }
 
   names.join(", ")
 }
 
-test "the example has 18 essays that are due" {
+test "the example's 18 due essays are shared among its unclear markers" {
   expect listed(sheet.parse(example_scores), example_grades)
-    == "E003, E015, E018, E020, E022, E025, E034, E048, E050, E058, E062, E067, E078, E109, E110, "
-      + "E113, E114, E121"
+    == "E003 Eero, E015 Sanna, E018 Juha, E020 Eero, E022 Tuomas, E025 Sanna, E034 Juha, "
+      + "E048 Tuomas, E050 Eero, E058 Sanna, E062 Juha, E067 Eero, E078 Tuomas, E109 Sanna, "
+      + "E110 Juha, E113 Tuomas, E114 Eero, E121 Sanna"
 }
 
-test "two like readers make an essay due, and two opposite ones don't" {
-  expect listed(sheet_of(two_of_each())) == "2, 4, 6, 8, 10, 51, 53, 55, 57, 59"
+test "with nobody unclear in the group, essays go to markers with the opposite verdict" {
+  expect listed(sheet_of(two_of_each())) == "2 C, 4 D, 6 C, 8 D, 10 C, 51 A, 53 B, 55 A, 57 B, 59 A"
 }
 
-test "one reader who leans is enough, if the other is unclear" {
+test "one reader who leans is enough, and nobody with too few essays is proposed" {
   scores = sheet_of(one_strict())
-  expect listed(scores) == "2, 4, 6, 8, 10, 12, 14, 16, 18, 20"
+  expect listed(scores) == List.filled_by(10, at => "{2 + 2 * at} nobody").join(", ")
 
   standings = Study.new(scores, 5).standings()
   expect standings.map(each => each.finding.verdict)
@@ -40,4 +43,46 @@ test "an essay isn't due if its other reader has no verdict" {
   scores = sheet_of(two_of_each() + [batch(1, "A", 29, "New", 30)])
   estimate = borderline.estimate_of(scores.essays[70], Study.new(scores, 5).standings())
   expect estimate >= 30 and not listed(scores).contains("71")
+}
+
+// Follows the rules one essay at a time, by names and lists.
+fn listed_slowly(scores: Sheet, scale: Scale) -> Text {
+  standings = Study.new(scores, 5).standings()
+  var lines = List<Text>(), proposed = List<Marker>()
+  for essay in scores.essays {
+    readers = [essay.first, essay.second].map(reading => standings[reading.marker])
+    labels = readers.map(each => Text(each.finding.verdict.name)).sorted().join(" ")
+    opposite = match labels {
+      "strict strict" | "strict unclear" => Verdict.generous
+      "generous generous" | "generous unclear" => Verdict.strict
+      else => continue
+    }
+
+    mark = (essay.first.points(:total) + essay.second.points(:total)).units * 5
+    estimate = mark - readers.sum(each => each.estimate().lean).units * 5
+    if scale.grade(Mark.units(mark)) == scale.grade(Mark.units(estimate)) { continue }
+
+    others = standings.filter(each => each.group == readers[0].group and not readers.has(each))
+    var candidates = others.filter(each => each.finding.verdict is :unclear)
+    if candidates.is_empty() {
+      candidates = others.filter(each => each.finding.verdict == opposite)
+    }
+
+    candidates.sort_by(each => each.estimate().lean.abs())
+    candidates.sort_by(each => proposed.count(marker => marker == each.marker))
+    if candidates.first() is some(chosen) {
+      proposed.push(chosen.marker)
+      lines.push("{essay.id} {scores.markers[chosen.marker]}")
+    } else {
+      lines.push("{essay.id} nobody")
+    }
+  }
+
+  lines.join(", ")
+}
+
+test "the due essays and their readers are those of a slow model" (school: School, spacing: Seat) {
+  scores = load(school.with_verdicts().papers()) else return
+  grades_file = samples.grades_every(2 + spacing)
+  expect listed(scores, grades_file) == listed_slowly(scores, grades.parse(grades_file))
 }

@@ -89,6 +89,27 @@ pub fn School.papers(self) -> List<Paper> {
   papers
 }
 
+// Few verdicts come by chance, so here M0 to M3 all share essays, and nobody slips by much.
+pub fn School.with_verdicts(self) -> School {
+  var school = self
+  for a in 0..4 {
+    for b in 0..a {
+      school.drawn.push(Drawn { a, b, worth: [9; 4], slips: [0; 4], copies: 3 })
+    }
+  }
+
+  for edit each in school.drawn {
+    for edit slip in each.slips { slip %= 6 }
+  }
+
+  school
+}
+
+// Returns a file with a grade, named by its mark, every `step` points from 0 to 200.
+pub fn grades_every(step: Int) -> Text {
+  List.filled_by(200 / step + 1, at => "G{at * step},{at * step}").join("\n")
+}
+
 // Scores are spelled in several ways, so that a test can tell if one has been rewritten.
 pub fn written(points: Points) -> Text {
   match points.units.floor_mod(3) {
