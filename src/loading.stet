@@ -165,6 +165,12 @@ spec fn is_named(row: Row) -> Bool {
   row.cells.size >= 2 and not row.cells[0].is_empty() and not row.cells[1].is_empty()
 }
 
+const missing_name = "the essay or the marker is missing"
+
+fn lacks_a_name(row: Row) -> Bool {
+  row.cells.size < 2 or row.cells[0].is_empty() or row.cells[1].is_empty()
+}
+
 spec fn rows_of(id: Str, body: [Row]) -> [Row] {
   body.filter(row => is_named(row) and row.cells[0] == id)
 }
@@ -281,8 +287,8 @@ fn gather(body: [Row], criteria: [Text]) -> Gathered {
       }
     }
 
-    if row.cells.size < 2 or row.cells[0].is_empty() or row.cells[1].is_empty() {
-      problems.push(Problem { line: row.line, message: "the essay or the marker is missing" })
+    if lacks_a_name(row) {
+      problems.push(Problem { line: row.line, message: missing_name })
       continue
     }
 

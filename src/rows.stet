@@ -62,15 +62,39 @@ fn separator_of(text: Str) -> csv.Separator {
   csv.guess_separator(text)
 }
 
+// Returns the reader's next row that has anything in it, with its cells trimmed.
+fn next_row(edit reader: csv.Reader) -> Row? {
+  loop {
+    has_row = reader.next() catch e { fail refusal(e.line, "{e.kind.message()}") }
+    if not has_row { return none }
+
+    cells = reader.row.map(cell => Text(unicode.trim(cell)))
+    if cells.any(cell => not cell.is_empty()) { return Row { line: reader.line, cells } }
+  }
+}
+
+fn split(text: Str, separator: csv.Separator) -> List<Row> {
+  var reader = csv.reader(text, separator), rows = List<Row>()
+  while next_row(edit reader) is some(row) { rows.push(row) }
+  rows
+}
+
 // Returns the rows that have anything in them, with their cells trimmed.
 pub fn parse(bytes: [u8]) -> List<Row> {
   text = decode(bytes)
-  var reader = csv.reader(text, separator_of(text)), rows = List<Row>()
-  loop {
-    has_row = reader.next() catch e { fail refusal(e.line, "{e.kind.message()}") }
-    if not has_row { return rows }
+  split(text, separator_of(text))
+}
 
-    cells = reader.row.map(cell => Text(unicode.trim(cell)))
-    if cells.any(cell => not cell.is_empty()) { rows.push(Row { line: reader.line, cells }) }
+// The same, for a file whose headings are known. Those show the separator where the rows can't, as
+// when there are none.
+pub fn parse_with_headings(bytes: [u8], are_headings: fn([Text]) -> Bool) -> List<Row> {
+  text = decode(bytes)
+  separators: List<csv.Separator> = [';', '\t', '|', ',']
+  for separator in separators {
+    var reader = csv.reader(text, separator)
+    top = next_row(edit reader) catch _ { continue }
+    if top is some(row) and are_headings(row.cells) { return split(text, separator) }
   }
+
+  split(text, separator_of(text))
 }

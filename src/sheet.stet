@@ -1,5 +1,5 @@
 // The scores as they were loaded: essays, each with the readings of two different markers.
-part loading
+part loading, third_file
 
 import unicode
 import ./rows { Problem, Refusal, Row }

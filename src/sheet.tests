@@ -1,5 +1,7 @@
 import ./score { Amount }
 
+const example_scores: [u8] = embed "../examples/scores.csv"
+
 fn problems_in(text: Str) -> List<Text> {
   _ = parse(text) catch e { return e.problems.map(each => "{each.line}: {each.message}") }
   []
@@ -185,4 +187,92 @@ test "a damaged file is refused, or all of its rows are kept" (at: u8, byte: u8)
   sheet = parse(bytes) catch _ { return }
   expect sheet.essays.size == 2
   expect sheet.essays.all(essay => essay.first.marker != essay.second.marker)
+}
+
+const example_headings = "Essay,Marker,Content,Structure,Language,Style"
+
+// Returns each third reading's essay, reader, line and scores, or else the file's problems.
+fn read_as_thirds(file: [u8], scores_file: [u8] = example_scores) -> List<Text> {
+  scores = parse(scores_file) catch _ { panic("the scores are right") }
+  thirds = parse_thirds(file, scores) catch e {
+    return e.problems.map(each => "{each.line}: {each.message}")
+  }
+
+  thirds.readings.map((id, reading) => {
+    given = reading.scores.map(each => each.written).join(" ")
+    "{id} {thirds.readers[reading.marker]} (line {reading.line}) {given}"
+  })
+}
+
+test "a third reader may be anyone who hasn't read the essay, and is spelled as at first" {
+  body = "E109,sanna,10,10,10,10.5\nE001,Rehtori,5,5,5,15\n\nE002,REHTORI,1,2,3,04\n"
+  expect read_as_thirds("{example_headings}\n{body}") == [
+    "E109 Sanna (line 2) 10 10 10 10.5",
+    "E001 Rehtori (line 3) 5 5 5 15",
+    "E002 Rehtori (line 5) 1 2 3 04",
+  ]
+}
+
+test "third readings may have semicolons, headings in capitals and Latin-1" {
+  headings = "ESSEE;OPETTAJA;CONTENT;STRUCTURE;LANGUAGE;STYLE"
+  expect read_as_thirds("{headings}\nE109;Sanna;10;10;10;10,49")
+    == ["E109 Sanna (line 2) 10 10 10 10,49"]
+  expect read_as_thirds(concat([headings, ";;\r\nE109;P", [0xc4], "IVI;1;2;3;4;;\r\n"]))
+    == ["E109 Päivi (line 2) 1 2 3 4"]
+}
+
+test "third readings aren't searched for a column of totals" {
+  expect read_as_thirds("{example_headings}\nE001,Rehtori,5,5,5,15")
+    == ["E001 Rehtori (line 2) 5 5 5 15"]
+}
+
+test "headings alone are fine, whatever their separator and their punctuation" {
+  expect read_as_thirds(example_headings.replace(",", each(",", ";", "\t", "|"))).is_empty()
+  for (separator, name) in [(";", "a, b, c, d"), (",", "a; b; c; d")] {
+    headings = ["e", "m", name].join(separator)
+    scores_file = headings + "\n1,A,4\n1,B,5\n".replace(",", separator)
+    expect read_as_thirds(headings, scores_file).is_empty()
+    expect read_as_thirds(headings + "\n1,C,x".replace(",", separator), scores_file)
+      == ["2: the score for {name} is x, but should be a number such as 4 or 4.25"]
+  }
+}
+
+test "every wrong third reading is named, with its reason" {
+  body = """
+    E999,Juha,9,9,9,9
+    E003,MIKKO,9,9,9,9
+    E018,Juha,9,9,9,9
+    E018,Eero,9,9,9,9
+    E022,Juha,9,,9,9
+    E022,Eero,9,9,9,9
+    E003,päivi,9,9,9,9
+    e025,Juha,9,9,9,9
+    E034,,9,9,9,9
+    E048,Rehtori,9,9,9,9,36
+    """
+  expect read_as_thirds("{example_headings}\n{body}") == [
+    "2: essay E999 isn't in the scores",
+    "3: Mikko has already read essay E003",
+    "5: essay E018 already has a row, on line 4",
+    "6: the score for Structure is missing",
+    "7: essay E022 already has a row, on line 6",
+    "8: Päivi has already read essay E003",
+    "9: essay e025 isn't in the scores",
+    "10: the essay or the marker is missing",
+    "11: expected 6 cells, but found 7",
+  ]
+}
+
+test "third readings with other criteria, or no headings, are told the right ones" {
+  file = each(
+    "Essay,Marker,Content,Structure,Style,Language\nE003,Juha,9,9,9,9",
+    "Essay,Marker,Content,Structure,Language\nE003,Juha,9,9,9",
+    "{example_headings},Total\nE003,Juha,9,9,9,9,36",
+    "E003,Juha,9,9,9,9",
+    "",
+  )
+  expect read_as_thirds(file) == [
+    "1: expected headings for the essay, the marker and the criteria of the scores, in this order: "
+      + "Content, Structure, Language, Style",
+  ]
 }
