@@ -32,11 +32,20 @@ fn gap_of(essay: Essay) -> Int {
   (essay.first.points(:total) - essay.second.points(:total)).units.abs()
 }
 
+pub spec fn exact_sum_of_gaps(essays: [Essay]) -> Int { essays.sum(each => exact_gap(each)) }
+
+// In hundredths of a point.
+pub fn sum_of_gaps(essays: [Essay]) -> Int {
+  claim result == exact_sum_of_gaps(essays)
+
+  essays.sum(essay => gap_of(essay))
+}
+
 pub fn find(essays: [Essay]) -> Slip? {
   claim is_found(result, essays)
 
   widest = try essays.find_max_by(essay => gap_of(essay))
-  all_gaps = essays.sum(essay => gap_of(essay))
+  all_gaps = sum_of_gaps(essays)
   count = essays.count(essay => gap_of(essay) * essays.size > 5 * all_gaps)
   if count == 0 { none } else { Slip { essay: widest, other_count: count - 1 } }
 }

@@ -1,0 +1,117 @@
+// The essays that are due a third reading or have one, and the final marks of those that have.
+import ./borderline
+import ./due { Due }
+import ./grades { Mark, Scale }
+import ./sheet { Essay, Reading, Thirds }
+import ./slips
+
+// Halfway between a mark and a total. It has one more place than a mark does, so that it's exact.
+pub type FinalMark = Decimal(4)
+
+pub data Final {
+  third: Reading,
+  mark: FinalMark,
+  grade: Text,
+  // The third total is so far from the essay's mark that it may be a slip. It still counts.
+  needs_check: Bool,
+}
+
+pub data Entry {
+  // A position in the sheet.
+  essay: Size,
+  mark: Mark,
+  grade: Text,
+  due: Due?,
+  // This is none while the essay is waiting.
+  final: Final?,
+}
+
+pub fn Entry.changes_grade(self) -> Bool { @final is some(final) and final.grade != @grade }
+
+// Boundaries are whole hundredths, so rounding down to thousandths never takes a mark across one.
+fn for_grading(mark: FinalMark) -> Mark {
+  claim every from: Int { (result.units >= from * 10) == (mark.units >= from * 100) }
+
+  Mark.units(mark.units.floor_div(10))
+}
+
+// `all_gaps` is the sum of the gaps of the scores' essays, in hundredths, and `count` their number.
+spec fn is_final(final: Final, essay: Essay, scale: Scale, all_gaps: Int, count: Int) -> Bool {
+  (mark, total) = (borderline.exact_mark(essay), sheet.given(final.third, :total) * 10)
+  final.mark.units * 2 == (mark + total) * 10
+    and grades.earns(final.mark.units.floor_div(10), final.grade, scale)
+    and final.needs_check == ((total - mark).abs() * count > 5 * all_gaps * 10)
+}
+
+fn finalize(essay: Essay, third: Reading, scale: Scale, all_gaps: Int, count: Size) -> Final {
+  claim result.third == third and is_final(result, essay, scale, all_gaps, count)
+
+  (mark, total) = (borderline.mark_of(essay), Mark.units(third.points(:total).units * 10))
+  halfway = FinalMark.units((mark + total).units * 5)
+  Final {
+    third,
+    mark: halfway,
+    grade: scale.grade(for_grading(halfway)),
+    needs_check: (total - mark).abs().units * count > 50 * all_gaps,
+  }
+}
+
+// The entry has its essay's own mark, grade, proposal and third reading.
+spec fn describes(
+  entry: Entry,
+  essays: [Essay],
+  dues: [Due?],
+  thirds: Thirds,
+  scale: Scale,
+) -> Bool {
+  essays.get(entry.essay) is some(essay)
+    and entry.mark.units == borderline.exact_mark(essay)
+    and grades.earns(entry.mark.units, entry.grade, scale)
+    and entry.essay < dues.size
+    and entry.due == dues[entry.essay]
+    and entry.final?.third == thirds.readings.get(essay.id)
+    and (entry.due is not none or entry.final is not none)
+    and if entry.final is some(final) {
+      is_final(final, essay, scale, slips.exact_sum_of_gaps(essays), essays.size)
+    }
+}
+
+// The entries are the essays that are due or have a third reading, each just once and in order.
+pub spec fn lists(
+  entries: [Entry],
+  essays: [Essay],
+  dues: [Due?],
+  thirds: Thirds,
+  scale: Scale,
+) -> Bool {
+  dues.size == essays.size
+    and (every entry in entries { describes(entry, essays, dues, thirds, scale) })
+    and (every at, entry in entries {
+      every earlier in 0..at { entries[earlier].essay < entry.essay }
+    })
+    and every at, essay in essays {
+      if dues[at] is not none or thirds.readings.has(essay.id) {
+        any entry in entries { entry.essay == at }
+      }
+    }
+}
+
+// `dues` has an answer for each essay.
+pub fn list(essays: [Essay], dues: [Due?], thirds: Thirds, scale: Scale) -> List<Entry> {
+  require dues.size == essays.size
+
+  claim lists(result, essays, dues, thirds, scale)
+
+  all_gaps = slips.sum_of_gaps(essays)
+  var entries = List<Entry>()
+  for at, essay in essays {
+    final = thirds.readings.get(essay.id)
+      .map(third => finalize(essay, third, scale, all_gaps, essays.size))
+    if dues[at] is none and final is none { continue }
+
+    mark = borderline.mark_of(essay)
+    entries.push(Entry { essay: at, mark, grade: scale.grade(mark), due: dues[at], final })
+  }
+
+  entries
+}
