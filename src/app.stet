@@ -1,9 +1,11 @@
 // Where the user is, and the rows that she sees there. This module knows nothing about the screen.
 import ./borderline { Case, CrowdedTop, Nearness }
 import ./chains
+import ./due { Due }
+import ./finals { Entry }
 import ./grades { Scale }
 import ./score { Points }
-import ./sheet { Marker }
+import ./sheet { Marker, Thirds }
 import ./slips { Slip }
 import ./study { Comparison, Standing, Study }
 
@@ -25,6 +27,16 @@ pub data Shortlist {
   crowded_top: CrowdedTop?,
 }
 
+// The essays that are due a third reading, or have one.
+pub data ThirdList {
+  scale: Scale,
+  standings: List<Standing>,
+  // Every essay's proposal, which was made without the third readings.
+  dues: ProofOnly<List<Due?>>,
+  entries: List<Entry>,
+  crowded_top: CrowdedTop?,
+}
+
 pub type Page =
   | markers(List<Standing>)
   | criteria(List<Standing>)
@@ -32,32 +44,43 @@ pub type Page =
   | pairs(Evidence)
   | essay(EssayDetail)
   | borderline(Shortlist)
+  | third_readings(ThirdList)
   | no_grades
 
 // The state is copied for each key, so whatever may be large is Frozen.
 pub data Level { title: Text, page: Frozen<Page>, selected: Size = 0 }
 
+// The lists that she can switch between.
+pub type ListName = markers | borderline | third_readings
+
+// Where she was in a list that isn't shown.
+data Place { list: ListName, level: Level, above: List<Level> = [] }
+
 pub type App {
   pub readonly study: Frozen<Study>,
-  // Both lists warn of it. It has no part in any estimate or verdict.
+  // These have no part in the study.
+  pub readonly thirds: Frozen<Thirds>,
+  // Each list warns of it. It has no part in any estimate or verdict.
   pub readonly slip: Slip?,
+  pub readonly list: ListName = :markers,
   pub readonly level: Level,
   // The levels that she came down through, from the top.
   pub readonly above: List<Level> = [],
-  // Where she was in the list that isn't shown: its `level` and its `above`.
-  other_list: (Level, List<Level>),
+  other_lists: List<Place>,
   pub is_help_open: Bool = false,
 }
   // Whatever keys she presses, each page that she can get to has the study's own answers.
-  claim are_true(@level, @above, @study.value)
-    and are_true(@other_list.0, @other_list.1, @study.value)
+  claim are_true(@level, @above, @study.value, @thirds.value) and every each in @other_lists {
+    are_true(each.level, each.above, @study.value, @thirds.value)
+  }
   claim slips.is_found(@slip, @study.sheet.essays)
 
-spec fn are_true(level: Level, above: [Level], study: Study) -> Bool {
-  is_true(level.page.value, study) and every each in above { is_true(each.page.value, study) }
+spec fn are_true(level: Level, above: [Level], study: Study, thirds: Thirds) -> Bool {
+  is_true(level.page.value, study, thirds)
+    and every each in above { is_true(each.page.value, study, thirds) }
 }
 
-spec fn is_true(page: Page, study: Study) -> Bool {
+spec fn is_true(page: Page, study: Study, thirds: Thirds) -> Bool {
   match page {
     :markers(rows) => study.standings() returns _
       and is_permutation(rows, study.standings())
@@ -71,6 +94,7 @@ spec fn is_true(page: Page, study: Study) -> Bool {
       is_true_standing(ours, study) and is_true_standing(theirs, study)
     }
     :borderline(shortlist) => is_true_shortlist(shortlist, study)
+    :third_readings(list) => is_true_third_list(list, study, thirds)
     :no_grades => true
   }
 }
@@ -96,6 +120,15 @@ spec fn is_true_shortlist(list: Shortlist, study: Study) -> Bool {
     and borderline.is_crowded_top(list.crowded_top, essays, list.scale)
 }
 
+spec fn is_true_third_list(list: ThirdList, study: Study, thirds: Thirds) -> Bool {
+  essays = study.sheet.essays
+  study.standings() returns _
+    and list.standings == study.standings()
+    and due.are_found(list.dues, essays, list.standings, list.scale)
+    and finals.lists(list.entries, essays, list.dues, thirds, list.scale)
+    and borderline.is_crowded_top(list.crowded_top, essays, list.scale)
+}
+
 // Groups are kept apart, with the strictest marker first in each.
 fn markers_page(standings: [Standing]) -> Page {
   :markers(standings.sorted_by(each => (each.group, each.estimate().lean)))
@@ -103,7 +136,7 @@ fn markers_page(standings: [Standing]) -> Page {
 
 // Those who share the most essays come first, and those whom no chain reaches come last.
 fn colleagues_page(study: Study, standing: Standing) -> Page {
-  claim is_true(result, study)
+  claim result is :colleagues(rows) and every row in rows { is_true_comparison(row, study) }
   claim result is :colleagues(rows)
     and is_permutation(rows, study.comparisons(standing.marker, standing.measure))
 
@@ -133,7 +166,7 @@ fn pairs_page(study: Study, comparison: Comparison) -> Page? {
 }
 
 fn essay_page(study: Study, pair: ScorePair) -> Page {
-  claim is_true(result, study)
+  claim every thirds: Thirds { is_true(result, study, thirds) }
   claim result is :essay(detail)
     and detail.essay == pair.essay
     and detail.readers.size == study.sheet.criteria.size + 1
@@ -173,32 +206,77 @@ fn borderline_page(study: Study, standings: [Standing], scale: Scale, nearness: 
   })
 }
 
-pub fn App.new(take study: Study, scale: Scale? = none, nearness: Nearness = 1) -> App {
+fn third_page(study: Study, standings: [Standing], scale: Scale, thirds: Thirds) -> Page {
+  proved require study.standings() returns _ and standings == study.standings()
+
+  claim result is :third_readings(list)
+    and list.scale == scale
+    and is_true_third_list(list, study, thirds)
+
+  essays = study.sheet.essays
+  dues = due.find(essays, standings, scale)
+  :third_readings(ThirdList {
+    scale,
+    standings: copy standings,
+    dues: proof_only(dues),
+    entries: finals.list(essays, dues, thirds, scale),
+    crowded_top: borderline.find_crowded_top(essays, scale),
+  })
+}
+
+pub fn App.new(
+  take study: Study,
+  scale: Scale? = none,
+  nearness: Nearness = 1,
+  take thirds: Thirds = Thirds.empty(),
+) -> App {
   claim identical(result.study.value, old study) and result.level.page is :markers(_)
+  claim identical(result.thirds.value, old thirds)
   claim if scale is some(given) {
-    result.other_list.0.page is :borderline(list)
+    result.other_lists is [second, third]
+      and second.level.page is :borderline(list)
       and list.scale == given
       and list.nearness == nearness
+      and third.level.page is :third_readings(third_list)
+      and third_list.scale == given
   }
 
   standings = study.standings()
   level = Level { title: "Markers", page: Frozen.of(markers_page(standings)) }
-  page: Page = if scale is some(given) {
-    borderline_page(study, standings, given, nearness)
+  (second, third) = if scale is some(given) {
+    (
+      borderline_page(study, standings, given, nearness),
+      third_page(study, standings, given, thirds),
+    )
   } else {
-    :no_grades
+    (Page.no_grades, Page.no_grades)
   }
 
-  other = Level { title: "Borderline essays", page: Frozen.of(page) }
+  other_lists: List<Place> = [
+    Place {
+      list: :borderline,
+      level: Level { title: "Borderline essays", page: Frozen.of(second) },
+    },
+    Place {
+      list: :third_readings,
+      level: Level { title: "Third readings", page: Frozen.of(third) },
+    },
+  ]
   slip = slips.find(study.sheet.essays)
-  App { study: Frozen.of(study), slip, level, other_list: (other, []) }
+  App { study: Frozen.of(study), thirds: Frozen.of(thirds), slip, level, other_lists }
 }
 
 pub fn App.select(edit self, row: Size) { @level.selected = row }
 
+// Returns the title and the page of the essay at this position, with its first reader first.
+fn App.whole_essay(self, at: Size) -> (Text, Page) {
+  essay = @study.sheet.essays[at]
+  (essay.id, essay_page(@study.value, ScorePair { essay: at, marker: essay.first.marker }))
+}
+
 // Returns the title and the page that the selected row leads to, if it leads anywhere.
 fn App.below(self) -> (Text, Page)? {
-  claim if result is some((_, page)) { is_true(page, @study.value) }
+  claim if result is some((_, page)) { is_true(page, @study.value, @thirds.value) }
 
   selected = @level.selected
   scores = @study.sheet
@@ -222,11 +300,8 @@ fn App.below(self) -> (Text, Page)? {
       chosen = evidence.pairs[selected]
       (scores.essays[chosen.essay].id, essay_page(@study.value, chosen))
     }
-    :borderline(shortlist) => {
-      at = (try shortlist.cases.get(selected)).essay
-      essay = scores.essays[at]
-      (essay.id, essay_page(@study.value, ScorePair { essay: at, marker: essay.first.marker }))
-    }
+    :borderline(shortlist) => @whole_essay((try shortlist.cases.get(selected)).essay)
+    :third_readings(list) => @whole_essay((try list.entries.get(selected)).essay)
     :essay(_) | :no_grades => none
   }
 }
@@ -236,6 +311,7 @@ pub fn App.can_descend(self) -> Bool {
     :markers(_) | :criteria(_) | :pairs(_) => true
     :colleagues(comparisons) => comparisons[@level.selected].finding.verdict is not :no_chain
     :borderline(shortlist) => not shortlist.cases.is_empty()
+    :third_readings(list) => not list.entries.is_empty()
     :essay(_) | :no_grades => false
   }
 }
@@ -249,14 +325,16 @@ pub fn App.go_back(edit self) {
   if @above.pop() is some(level) { @level = level }
 }
 
-pub fn App.is_in_markers(self) -> Bool {
-  top = @above.first() else @level
-  top.page is :markers(_)
+// Returns to where she was in that list. It does nothing if she's in it already.
+pub fn App.switch_to(edit self, list: ListName) {
+  at = @other_lists.find_where(each => each.list == list) else return
+  swap(edit @list, edit @other_lists[at].list)
+  swap(edit @level, edit @other_lists[at].level)
+  swap(edit @above, edit @other_lists[at].above)
 }
 
-pub fn App.switch_list(edit self) {
-  swap(edit @level, edit @other_list.0)
-  swap(edit @above, edit @other_list.1)
+pub fn App.go_to_top(edit self) {
+  while not @above.is_empty() { @go_back() }
 }
 
 // Widens or narrows what counts as near a boundary. It does nothing at the end of the range.

@@ -1,9 +1,10 @@
 // The columns and the notes of each page.
 import extra/term_ui as ui
 import extra/tui { Run }
-import ./app { App, EssayDetail, Evidence, ScorePair, Shortlist }
-import ./borderline { Case }
-import ./sheet { Measure, Sheet }
+import ./app { App, EssayDetail, Evidence, ScorePair, Shortlist, ThirdList }
+import ./borderline { Case, CrowdedTop }
+import ./finals { Entry }
+import ./sheet { Measure, Sheet, Thirds }
 import ./slips { Slip }
 import ./study { Comparison, Standing, Study }
 import ./tables { estimate, name_column, number_column, plain, text_column }
@@ -19,6 +20,8 @@ pub fn show(app: App) -> Size {
     :pairs(evidence) => show_pairs(app.study.value, evidence, selected)
     :essay(detail) => show_essay(app.study.value, detail, selected)
     :borderline(shortlist) => show_borderline(app.study.sheet, shortlist, app.slip, selected)
+    :third_readings(list) =>
+      show_thirds(app.study.sheet, app.thirds.value, list, app.slip, selected)
     :no_grades => {
       ui.text(
         "To see this list, start the program with --grades FILE. That's a CSV file with a row for "
@@ -46,6 +49,10 @@ fn standing_cells(standing: Standing) -> List<Run> {
 
 fn slip_warnings(scores: Sheet, slip: Slip?) -> List<Text> {
   if slip is some(found) { [wording.warn_of_slip(scores, found)] } else { [] }
+}
+
+fn swap_warnings(scores: Sheet, crowded_top: CrowdedTop?) -> List<Text> {
+  if crowded_top is some(top) { [wording.warn_of_swap(scores, top)] } else { [] }
 }
 
 fn show_markers(study: Study, standings: [Standing], slip: Slip?, selected: Size) -> Size {
@@ -183,6 +190,8 @@ fn show_essay(study: Study, detail: EssayDetail, selected: Size) -> Size {
   )
 }
 
+fn grade_column() -> tables.Column { tables.Column { ..name_column("Grade"), align: :right } }
+
 fn case_cells(scores: Sheet, shortlist: Shortlist, case: Case) -> List<Run> {
   essay = scores.essays[case.essay]
   grade = shortlist.scale.grade(case.mark)
@@ -202,18 +211,63 @@ fn case_cells(scores: Sheet, shortlist: Shortlist, case: Case) -> List<Run> {
 fn show_borderline(scores: Sheet, shortlist: Shortlist, slip: Slip?, selected: Size) -> Size {
   var note = wording.explain_shortlist(shortlist)
   if wording.explain_headings(shortlist.scale) is some(sentence) { note.add(" {sentence}") }
-  var warnings = List<Text>()
-  if shortlist.crowded_top is some(top) { warnings.push(wording.warn_of_swap(scores, top)) }
   tables.show(
     note,
     [name_column("Essay")]
       + ["First", "Second", "Mark"].map(title => number_column(title))
-      + [tables.Column { ..name_column("Grade"), align: :right }, number_column("Boundary")]
+      + [grade_column(), number_column("Boundary")]
       + [text_column("Readers"), number_column("Estimate"), name_column("")],
     shortlist.cases,
     selected,
     case => case_cells(scores, shortlist, case),
     case => wording.explain_case(scores, shortlist, case),
-    warnings: warnings + slip_warnings(scores, slip),
+    warnings: swap_warnings(scores, shortlist.crowded_top) + slip_warnings(scores, slip),
+  )
+}
+
+fn entry_cells(scores: Sheet, thirds: Thirds, entry: Entry) -> List<Run> {
+  essay = scores.essays[entry.essay]
+  cells: List<Run> = [
+    plain(essay.id),
+    plain(essay.first.original(:total)),
+    plain(essay.second.original(:total)),
+    plain(wording.mark(entry.mark)),
+    plain(entry.grade),
+  ]
+
+  final = entry.final else {
+    reader = if entry.due?.reader is some(marker) { scores.markers[marker] } else { "nobody" }
+    return cells + [plain(reader), plain("waiting"), plain(""), plain(""), plain("")]
+  }
+
+  cells + [
+    plain(thirds.readers[final.third.marker]),
+    plain(final.third.original(:total)),
+    plain(final.mark.text().without_trailing_zeros()),
+    plain(final.grade),
+    tables.warning_cell(if final.needs_check { "check" } else { "" }),
+  ]
+}
+
+fn show_thirds(
+  scores: Sheet,
+  thirds: Thirds,
+  list: ThirdList,
+  slip: Slip?,
+  selected: Size,
+) -> Size {
+  var note = wording.count_entries(list.entries)
+  if wording.explain_headings(list.scale) is some(sentence) { note.add(" {sentence}") }
+  tables.show(
+    note,
+    [name_column("Essay")]
+      + ["First", "Second", "Mark"].map(title => number_column(title))
+      + [grade_column(), name_column("Reader"), number_column("Third"), number_column("Final")]
+      + [grade_column(), text_column("")],
+    list.entries,
+    selected,
+    entry => entry_cells(scores, thirds, entry),
+    entry => wording.explain_entry(scores, list, entry),
+    warnings: swap_warnings(scores, list.crowded_top) + slip_warnings(scores, slip),
   )
 }

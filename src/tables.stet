@@ -34,6 +34,8 @@ pub fn plain(text: Str) -> Run { Run { text } }
 
 pub fn estimate(text: Str) -> Run { Run { text, style: estimated } }
 
+pub fn warning_cell(text: Str) -> Run { Run { text, style: warning_style } }
+
 pub fn verdict_cell(verdict: Verdict, label: Str) -> Run {
   Run { text: label, style: verdict_style(verdict) }
 }

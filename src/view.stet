@@ -20,13 +20,19 @@ pub fn show(edit app: App) {
     app.go_back()
   }
 
-  (key, other_list) = if app.is_in_markers() {
-    ('b', "borderline essays")
-  } else {
-    ('m', "markers")
+  if app.list is not :borderline and ui.is_pressed(:char('b'), help: "borderline essays") {
+    app.switch_to(:borderline)
   }
 
-  if ui.is_pressed(:char(key), help: other_list) { app.switch_list() }
+  if app.list is not :markers and ui.is_pressed(:char('m'), help: "markers") {
+    app.switch_to(:markers)
+  }
+
+  is_at_thirds = app.list is :third_readings and app.above.is_empty()
+  if not is_at_thirds and ui.is_pressed(:char('t'), help: "third readings") {
+    app.switch_to(:third_readings)
+    app.go_to_top()
+  }
 
   if app.level.page is :borderline(_) {
     if ui.is_pressed(:char('+'), help: "wider") { app.change_nearness(0.5) }

@@ -1,11 +1,12 @@
 // A Session runs the view with no terminal.
 import ./grades
-import ./samples { Batch, batch, sheet_of }
+import ./samples { Batch, batch, one_strict, sheet_of }
 import ./sheet
 import ./study { Study }
 
 const example_scores: [u8] = embed "../examples/scores.csv"
 const example_grades: [u8] = embed "../examples/grades.csv"
+const example_thirds: [u8] = embed "../examples/third.csv"
 const down = "\x1b[B"
 
 fn example() -> App {
@@ -200,6 +201,115 @@ test "an empty borderline list has nothing to open" {
   expect screen_after("b\r", app).starts_with("Borderline essays 0 essays drew")
 }
 
+const example_headings = "Essay,Marker,Content,Structure,Language,Style"
+
+fn with_thirds(file: [u8] = example_thirds) -> App {
+  scores = sheet.parse(example_scores)
+  App.new(Study.new(scores, 5), grades.parse(example_grades), 1, sheet.parse_thirds(file, scores))
+}
+
+// Returns each waiting essay with its proposed reader, from a window that has room for them all.
+fn waiting_after(keys: Str, take app: App) -> List<Text> {
+  words = screen_after(keys, app, rows: 40).words().map(word => Text(word))
+  var found = List<Text>()
+  for at, word in words {
+    if word == "waiting" { found.push("{words[at - 6]} {words[at - 1]}") }
+  }
+
+  found
+}
+
+const example_proposals: List<Text> = [
+  "E003 Eero", "E015 Sanna", "E018 Juha", "E020 Eero", "E022 Tuomas", "E025 Sanna", "E034 Juha",
+  "E048 Tuomas", "E050 Eero", "E058 Sanna", "E062 Juha", "E067 Eero", "E078 Tuomas", "E109 Sanna",
+  "E110 Juha", "E113 Tuomas", "E114 Eero", "E121 Sanna",
+]
+
+test "t shows the due essays with their proposed readers, whatever counts as near" {
+  not_near = App.new(Study.new(sheet.parse(example_scores), 5), grades.parse(example_grades), 0)
+  (keys, app) = (each("t", "b+t"), each(example(), with_thirds(example_headings), not_near))
+  expect waiting_after(keys, app) == example_proposals
+  expect screen_after(keys, app).starts_with(
+    "Third readings Essays: 18 waiting, 0 read, 0 changed grade, 0 to check. Line 1 of the grades"
+  )
+}
+
+test "an essay that has been read shows its reader and final mark, and the others keep theirs" {
+  screen = screen_after("t", with_thirds(), rows: 40)
+  expect screen.contains("15 waiting, 4 read, 2 changed grade, 0 to check.")
+  expect screen.contains(
+    "Grade E001 30 31 30.5 6 Rehtori 30 30.25 6 E003 42 39 40.5 8 Juha 36 38.25 7 E015"
+  )
+  expect screen.contains("25.5 6 Sanna 26 25.75 6 E018 40 39 39.5 8 Juha waiting E020")
+  expect screen.contains("E109 38 37 37.5 7 Sanna 40.5 39 8 E110")
+  expect waiting_after("t", with_thirds())
+    == example_proposals.filter(each => each[..4] is not "E003" | "E015" | "E109")
+}
+
+test "third readings change neither of the other lists" {
+  keys = each("", "b")
+  expect screen_after(keys, with_thirds(), rows: 40) == screen_after(keys, rows: 40)
+}
+
+test "a final mark is shown exactly" {
+  file = "{example_headings.upper_ascii().replace(",", ";")}\nE109;Sanna;10;10;10;10,49"
+  expect screen_after("t", with_thirds(file), rows: 40).contains("7 Sanna 40.49 38.995 7 E110")
+}
+
+test "a third total that's far off says check, and isn't taken for a slip" {
+  (near, far) = (
+    with_thirds("{example_headings}\nE018,Juha,13,13,13,14"),
+    with_thirds("{example_headings}\nE018,Juha,13,13,14,14"),
+  )
+  expect screen_after("t", near).contains("1 read, 1 changed grade, 0 to check.")
+  expect screen_after("t", near, rows: 40).contains("39.5 8 Juha 53 46.25 9 E020")
+  expect screen_after("t", far).contains("1 read, 1 changed grade, 1 to check.")
+  expect screen_after("t", far, rows: 40).contains("39.5 8 Juha 54 46.75 9 check E020")
+  for keys in ["", "b", "t"] {
+    expect not screen_after(keys, each(near, far)).contains("slip")
+  }
+}
+
+test "a due essay's sentence has its readers' leans and counts, and its estimate" {
+  expect screen_after("t" + down, with_thirds()).contains(
+    "Mikko gave 42 (lean +3.40, 28 shared essays) and Päivi gave 39 (lean +2.92, 26 shared essays). "
+      + "With average readers, E003 would get an estimated 37.34, which is grade 7."
+  )
+  expect screen_after("t", with_thirds()).contains("(line 3). It wasn't due a third reading.")
+}
+
+test "an essay with no candidate waits for nobody" {
+  expect waiting_after("t", app_of(one_strict())) == List.filled_by(10, at => "{2 + 2 * at} nobody")
+}
+
+test "both warnings are on the page of third readings too" {
+  expect screen_after("t", example_with_slip()).contains("was read as headings. {slip_warning}")
+  screen = screen_after("t\r", example_with_slip(swapped_grades))
+  expect screen.starts_with("Third readings Essays: 0 waiting")
+  expect screen.contains("was read as headings. {swap_warning} {slip_warning}")
+}
+
+test "t opens the table from any page, and b and m lead back" {
+  keys = each("", "\r", "\r\r", "\r\r\r", "\r\r\r\r", "b", "b\r")
+  expect screen_after(keys + "t") == screen_after("t")
+  expect screen_after(keys + "t" + if keys.starts_with("b") { "b" } else { "m" })
+    == screen_after(keys)
+  expect screen_after("t" + down + "\r").starts_with("Third readings › E015")
+  expect screen_after("t" + down + each("\rt", "\rmt", "bt", "t")) == screen_after("t" + down)
+}
+
+test "without grades, the third readings ask for them" {
+  screen = screen_after("t\r", App.new(Study.new(sheet.parse(example_scores), 5)))
+  expect screen.starts_with(
+    "Third readings To see this list, start the program with --grades FILE."
+  )
+}
+
+test "every page lists all of its keys at 80 columns" {
+  keys = each("", "b", "t") + each("", "\r", "\r\r", "\r\r\r\r")
+  expect screen_after(keys).ends_with("? help q quit")
+}
+
 test "long names are shortened in the middle, and numbers never are" {
   text = "essay,marker,Ideas\n1,Aino-Maija Hämäläinen-Virtanen,123456\n1,B,7\n"
   screen = screen_after("", App.new(Study.new(sheet.parse(text), 5)))
@@ -256,6 +366,7 @@ test "every page has its table at 80 columns, however long the file's names are"
     ("\r", "Gap"),
     ("\r", "Lean of"),
     ("b", "both strict"),
+    ("t", "Final"),
   ] {
     session.send_keys(keys, uses_alt: false)
     expect render(edit session, edit app).text().contains(column)
@@ -270,7 +381,7 @@ test "a window that's too narrow for the numbers shows none of them" {
 
 test "no keys or window size cause a panic" (choices: List<u8>, columns: u8, rows: u8) {
   set_time_limit(120s)
-  var app = example(), session = ui.Session.new((Int(columns), Int(rows) / 4))
+  var app = with_thirds(), session = ui.Session.new((Int(columns), Int(rows) / 4))
   _ = render(edit session, edit app)
   for choice in choices {
     events = session.active_events()

@@ -1,9 +1,10 @@
 // How numbers and verdicts are put into words.
-import ./app { Evidence, Shortlist }
+import ./app { Evidence, Shortlist, ThirdList }
 import ./borderline { Case, CrowdedTop }
+import ./finals { Entry }
 import ./grades { Mark, Scale }
 import ./score { Points }
-import ./sheet { Sheet }
+import ./sheet { Essay, Sheet }
 import ./slips { Slip }
 import ./study { Comparison, Standing, Study }
 import ./verdict { Finding, Verdict }
@@ -168,17 +169,36 @@ pub fn warn_of_slip(scores: Sheet, slip: Slip) -> Text {
     + "can hide verdicts. {others} out."
 }
 
-pub fn explain_case(scores: Sheet, shortlist: Shortlist, case: Case) -> Text {
-  essay = scores.essays[case.essay]
+fn explain_readers(scores: Sheet, standings: [Standing], essay: Essay) -> Text {
   readings = [essay.first, essay.second].map(reading => {
-    finding = shortlist.standings[reading.marker].finding
+    finding = standings[reading.marker].finding
     "{scores.markers[reading.marker]} gave {reading.original(:total)} "
       + "(lean {lean(finding)}, {finding.shared} shared essays)"
   })
 
+  "{readings.join(" and ")}."
+}
+
+pub fn explain_case(scores: Sheet, shortlist: Shortlist, case: Case) -> Text {
+  essay = scores.essays[case.essay]
   outcome = if case.changes_grade() { "would be" } else { "would still be" }
-  "{readings.join(" and ")}. With average readers, the grade of {essay.id} {outcome} "
-    + "{shortlist.scale.grade(case.estimate)}."
+  "{explain_readers(scores, shortlist.standings, essay)} With average readers, the grade of "
+    + "{essay.id} {outcome} {shortlist.scale.grade(case.estimate)}."
+}
+
+pub fn count_entries(entries: [Entry]) -> Text {
+  read_count = entries.count(entry => entry.final is not none)
+  changed = entries.count(entry => entry.changes_grade())
+  to_check = entries.count(entry => entry.final is some(final) and final.needs_check)
+  "Essays: {entries.size - read_count} waiting, {read_count} read, {changed} changed grade, "
+    + "{to_check} to check."
+}
+
+pub fn explain_entry(scores: Sheet, list: ThirdList, entry: Entry) -> Text {
+  due = entry.due else return "{explain_essay(scores, entry.essay)} It wasn't due a third reading."
+  essay = scores.essays[entry.essay]
+  "{explain_readers(scores, list.standings, essay)} With average readers, {essay.id} would get an "
+    + "estimated {estimated_mark(due.estimate)}, which is grade {list.scale.grade(due.estimate)}."
 }
 
 pub fn glossary(minimum: Int) -> List<(Text, Text)> {

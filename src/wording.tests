@@ -102,7 +102,7 @@ test "a borderline essay is told the grade that average readers would give" {
     batch(1, "S1", 20, "S2", 20),
   ])
   var state = App.new(Study.new(scores, 5), grades.parse("fail,0\npass,20"))
-  state.switch_list()
+  state.switch_to(:borderline)
   :borderline(shortlist) = state.level.page else panic("there are grades")
   expect shortlist.cases.map(case => explain_case(scores, shortlist, case)) == [
     "S1 gave 19 (lean -1.98, 42 shared essays) and S2 gave 19 (lean -1.98, 41 shared essays). "
@@ -119,7 +119,7 @@ test "essays that a thin chain leaves unjudged aren't blamed on too few essays" 
   scores =
     sheet_of([batch(30, "A", 9, "B", 9), batch(1, "B", 1, "C", 17), batch(30, "C", 9, "D", 9)])
   var state = App.new(Study.new(scores, 5), grades.parse("pass,9"))
-  state.switch_list()
+  state.switch_to(:borderline)
   :borderline(shortlist) = state.level.page else panic("there are grades")
   expect explain_shortlist(shortlist).ends_with(
     "61 more near one can't be judged, as a reader has too few shared essays or a thin chain."
