@@ -93,7 +93,8 @@ fn pair_up(id: Str, take readings: List<Reading>) -> Essay {
   line = readings[0].line
   [first, second] = readings else {
     count = readings.size.with_noun("reading", "readings")
-    fail Problem { line, message: "essay {id} has {count}, but needs two" }
+    advice = if readings.size == 3 { " (load a third reading with --third FILE)" } else { "" }
+    fail Problem { line, message: "essay {id} has {count}, but needs two{advice}" }
   }
 
   if first.marker == second.marker {

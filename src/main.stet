@@ -1,4 +1,4 @@
-// strict-markers SCORES --grades FILE
+// strict-markers SCORES --grades FILE --third FILE
 //
 // Loads the scores of double-marked essays, and shows them on the terminal until the user quits.
 import cli
@@ -20,6 +20,7 @@ import ./view
 data Options {
   scores: cli.File,         // a CSV file with the columns essay, marker and one for each criterion
   grades: cli.File?,        // a CSV file with each grade and the lowest mark that earns it
+  third: cli.File?,         // a CSV file of third readings, with the same columns as the scores
   near: Nearness = 1,       // count a mark as near a boundary within this many points
   min_shared: Minimum = 5,  // give no verdict on fewer than N shared essays
 }
@@ -27,6 +28,7 @@ data Options {
 Options is cli.Cli {
   scores as "SCORES",
   grades as "--grades FILE",
+  third as "--third FILE",
   near as "--near POINTS",
   min_shared as "--min-shared N"
 }
@@ -46,7 +48,13 @@ fn load<T: Owned>(file: cli.File, parse: fn([u8]) -> T fails rows.Refusal) -> T 
 fn load_app(options: Options) -> App {
   scores = load(options.scores, sheet.parse)
   scale: grades.Scale? = if options.grades is some(file) { load(file, grades.parse) } else { none }
-  App.new(Study.new(scores, options.min_shared), scale, options.near)
+  thirds = if options.third is some(file) {
+    load(file, bytes => sheet.parse_thirds(bytes, scores))
+  } else {
+    sheet.Thirds.empty()
+  }
+
+  App.new(Study.new(scores, options.min_shared), scale, options.near, thirds)
 }
 
 // How long the program has to finish after a signal such as SIGTERM.

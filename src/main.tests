@@ -123,3 +123,38 @@ test "a problem in the grades names that file" {
   expect main() == 1
   expect Log.lines == ["strict-markers: grades.csv, line 2: expected a grade and its lowest mark"]
 }
+
+test "--third reaches the page of third readings" {
+  run_as_written()
+  Fs.files["grades.csv"] = copy "pass,5\n".bytes
+  Fs.files["third.csv"] = copy "essay;marker;IDEAS\n1;Rehtori;6,5\n".bytes
+  Env.arguments = ["scores.csv", "--grades", "grades.csv", "--third", "third.csv"]
+  Stdin.after(1s, "t")
+  Stdin.after(2s, "q")
+  expect main() == 0
+  expect last_screen().words().list().join(" ").contains("1 3 5 4 none Rehtori 6.5 5.25 pass")
+}
+
+test "wrong third readings are named by their own file, with or without grades" {
+  run_as_written()
+  Fs.files["scores.csv"] = copy example_scores
+  Fs.files["grades.csv"] = copy "pass,5\n".bytes
+  Fs.files["third.csv"] = copy """
+    Essay,Marker,Content,Structure,Language,Style
+    E999,Juha,9,9,9,9
+    E003,MIKKO,9,9,9,9
+    E018,Juha,9,9,9,9
+    E018,Eero,9,9,9,9
+    E022,Juha,9,,9,9
+    """.bytes
+  Env.arguments = ["scores.csv", "--third", "third.csv"]
+  if each(false, true) { Env.arguments.append(["--grades", "grades.csv"]) }
+  Stdin.after(1s, "q")  // If the file did load, the test would otherwise never end.
+  expect main() == 1 and Stdout.out.is_empty()
+  expect Log.lines == [
+    "strict-markers: third.csv, line 2: essay E999 isn't in the scores",
+    "strict-markers: third.csv, line 3: Mikko has already read essay E003",
+    "strict-markers: third.csv, line 5: essay E018 already has a row, on line 4",
+    "strict-markers: third.csv, line 6: the score for Structure is missing",
+  ]
+}

@@ -46,7 +46,7 @@ test "every wrong row is reported, once" {
     "5: expected 4 cells, but found 3",
     "6: essay 3 has 1 reading, but needs two",
     "7: essay 4 has the same marker again on line 8",
-    "9: essay 5 has 3 readings, but needs two",
+    "9: essay 5 has 3 readings, but needs two (load a third reading with --third FILE)",
     "12: the essay or the marker is missing",
   ]
 }
