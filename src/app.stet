@@ -5,7 +5,7 @@ import ./due { Due }
 import ./finals { Entry }
 import ./grades { Scale }
 import ./score { Points }
-import ./sheet { Marker, Thirds }
+import ./sheet { Marker, Reading, Thirds }
 import ./slips { Slip }
 import ./study { Comparison, Standing, Study }
 
@@ -15,8 +15,8 @@ pub data ScorePair { essay: Size, marker: Marker }
 // The scores behind a comparison: those on each link of the chain from the marker to the colleague.
 pub data Evidence { comparison: Comparison, link_sizes: List<Size>, pairs: List<ScorePair> }
 
-// One essay, with the standings of its two readers on each measure.
-pub data EssayDetail { essay: Size, readers: List<(Standing, Standing)> }
+// One essay, with the standings of its two readers on each measure, and any third reading.
+pub data EssayDetail { essay: Size, readers: List<(Standing, Standing)>, third: Reading? }
 
 pub data Shortlist {
   scale: Scale,
@@ -90,9 +90,11 @@ spec fn is_true(page: Page, study: Study, thirds: Thirds) -> Bool {
     :criteria(rows) => every row in rows { is_true_standing(row, study) }
     :colleagues(rows) => every row in rows { is_true_comparison(row, study) }
     :pairs(evidence) => is_true_comparison(evidence.comparison, study)
-    :essay(detail) => every (ours, theirs) in detail.readers {
-      is_true_standing(ours, study) and is_true_standing(theirs, study)
-    }
+    :essay(detail) => study.sheet.essays.get(detail.essay) is some(essay)
+      and detail.third == thirds.readings.get(essay.id)
+      and every (ours, theirs) in detail.readers {
+        is_true_standing(ours, study) and is_true_standing(theirs, study)
+      }
     :borderline(shortlist) => is_true_shortlist(shortlist, study)
     :third_readings(list) => is_true_third_list(list, study, thirds)
     :no_grades => true
@@ -165,8 +167,8 @@ fn pairs_page(study: Study, comparison: Comparison) -> Page? {
   :pairs(Evidence { comparison, link_sizes, pairs })
 }
 
-fn essay_page(study: Study, pair: ScorePair) -> Page {
-  claim every thirds: Thirds { is_true(result, study, thirds) }
+fn essay_page(study: Study, thirds: Thirds, pair: ScorePair) -> Page {
+  claim is_true(result, study, thirds)
   claim result is :essay(detail)
     and detail.essay == pair.essay
     and detail.readers.size == study.sheet.criteria.size + 1
@@ -179,7 +181,8 @@ fn essay_page(study: Study, pair: ScorePair) -> Page {
   colleague = study.sheet.essays[pair.essay].other_than(pair.marker).marker
   readers = study.sheet.measures()
     .map(measure => (study.standing(pair.marker, measure), study.standing(colleague, measure)))
-  :essay(EssayDetail { essay: pair.essay, readers })
+  third: read Reading? = thirds.readings.get(study.sheet.essays[pair.essay].id)
+  :essay(EssayDetail { essay: pair.essay, readers, third })
 }
 
 // Essays whose grade would change come first, and then the nearest to a boundary.
@@ -271,7 +274,10 @@ pub fn App.select(edit self, row: Size) { @level.selected = row }
 // Returns the title and the page of the essay at this position, with its first reader first.
 fn App.whole_essay(self, at: Size) -> (Text, Page) {
   essay = @study.sheet.essays[at]
-  (essay.id, essay_page(@study.value, ScorePair { essay: at, marker: essay.first.marker }))
+  (
+    essay.id,
+    essay_page(@study.value, @thirds.value, ScorePair { essay: at, marker: essay.first.marker }),
+  )
 }
 
 // Returns the title and the page that the selected row leads to, if it leads anywhere.
@@ -298,7 +304,7 @@ fn App.below(self) -> (Text, Page)? {
     }
     :pairs(evidence) => {
       chosen = evidence.pairs[selected]
-      (scores.essays[chosen.essay].id, essay_page(@study.value, chosen))
+      (scores.essays[chosen.essay].id, essay_page(@study.value, @thirds.value, chosen))
     }
     :borderline(shortlist) => @whole_essay((try shortlist.cases.get(selected)).essay)
     :third_readings(list) => @whole_essay((try list.entries.get(selected)).essay)

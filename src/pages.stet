@@ -18,7 +18,7 @@ pub fn show(app: App) -> Size {
     :criteria(standings) => show_criteria(app.study.value, standings, selected)
     :colleagues(comparisons) => show_colleagues(app.study.value, comparisons, selected)
     :pairs(evidence) => show_pairs(app.study.value, evidence, selected)
-    :essay(detail) => show_essay(app.study.value, detail, selected)
+    :essay(detail) => show_essay(app.study.value, app.thirds.value, detail, selected)
     :borderline(shortlist) => show_borderline(app.study.sheet, shortlist, app.slip, selected)
     :third_readings(list) =>
       show_thirds(app.study.sheet, app.thirds.value, list, app.slip, selected)
@@ -152,11 +152,15 @@ fn show_pairs(study: Study, evidence: Evidence, selected: Size) -> Size {
   )
 }
 
-fn essay_cells(scores: Sheet, at: Size, ours: Standing, theirs: Standing) -> List<Run> {
+fn essay_cells(scores: Sheet, detail: EssayDetail, ours: Standing, theirs: Standing) -> List<Run> {
   var cells: List<Run> = [plain(scores.title(ours.measure))]
   for reader in [ours, theirs] {
-    cells.push(plain(scores.essays[at].reading_by(reader.marker).original(reader.measure)))
+    cells.push(
+      plain(scores.essays[detail.essay].reading_by(reader.marker).original(reader.measure))
+    )
   }
+
+  if detail.third is some(third) { cells.push(plain(third.original(ours.measure))) }
 
   for reader in [ours, theirs] {
     cells.push(estimate(wording.lean(reader.finding)))
@@ -166,18 +170,21 @@ fn essay_cells(scores: Sheet, at: Size, ours: Standing, theirs: Standing) -> Lis
   cells
 }
 
-fn show_essay(study: Study, detail: EssayDetail, selected: Size) -> Size {
+fn show_essay(study: Study, thirds: Thirds, detail: EssayDetail, selected: Size) -> Size {
   (ours, theirs) = detail.readers[0]
   (name, colleague) = (study.sheet.markers[ours.marker], study.sheet.markers[theirs.marker])
-  (heading, colleague_heading) = (tables.shorten(name, 10), tables.shorten(colleague, 10))
+  var names: List<Text> = [name, colleague]
+  var explanation = wording.explain_essay(study.sheet, detail.essay)
+  if detail.third is some(third) {
+    names.push(thirds.readers[third.marker])
+    explanation.add(" {wording.explain_third(thirds.readers[third.marker], third)}")
+  }
+
   tables.show(
     "The scores as they were given, and then each reader's estimated lean. {name}'s is from "
       + "{wording.essays(ours.finding.shared)} shared with others, and {colleague}'s from "
       + "{theirs.finding.shared}.",
-    [
-      name_column("Criterion"),
-      number_column(heading),
-      number_column(colleague_heading),
+    [name_column("Criterion")] + names.map(each => number_column(tables.shorten(each, 10))) + [
       number_column("Lean"),
       text_column("of {tables.shorten(name, 7)}"),
       number_column("Lean"),
@@ -185,8 +192,8 @@ fn show_essay(study: Study, detail: EssayDetail, selected: Size) -> Size {
     ],
     detail.readers,
     selected,
-    ((first, second)) => essay_cells(study.sheet, detail.essay, first, second),
-    _ => wording.explain_essay(study.sheet, detail.essay),
+    ((first, second)) => essay_cells(study.sheet, detail, first, second),
+    _ => explanation,
   )
 }
 

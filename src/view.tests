@@ -278,6 +278,26 @@ test "a due essay's sentence has its readers' leans and counts, and its estimate
   expect screen_after("t", with_thirds()).contains("(line 3). It wasn't due a third reading.")
 }
 
+test "an essay's page has its third reading, however it's reached" {
+  from_pairs = down.repeat(8) + "\r\r\r" + down + "\r"
+  screen =
+    screen_after(each("b" + down.repeat(3) + "\r", "t" + down + "\r", from_pairs), with_thirds())
+  expect screen.contains("› E003") and screen.contains("Criterion Mikko Päivi Juha Lean of Mikko")
+  for row in [
+    "Total 42 39 36", "Content 12 10 9", "Structure 9 9 9", "Language 10 10 9", "Style 11 10 9",
+  ] {
+    expect screen.contains("{row} +")
+  }
+
+  expect screen.contains("from Päivi (line 7). Juha gave it 36 (line 3 of the third readings).")
+}
+
+test "a third reading is shown as it was written, even without grades" {
+  scores = sheet.parse("essay;marker;Ideas\nx;A;4\nx;B;7\n")
+  app = App.new(Study.new(scores, 5), thirds: sheet.parse_thirds("e;m;ideas\nx;C;05,50", scores))
+  expect screen_after("\r\r\r\r", app).contains("Ideas 4 7 05,50 -1.50")
+}
+
 test "an essay with no candidate waits for nobody" {
   expect waiting_after("t", app_of(one_strict())) == List.filled_by(10, at => "{2 + 2 * at} nobody")
 }
@@ -358,7 +378,10 @@ test "every page has its table at 80 columns, however long the file's names are"
   }
 
   scale = grades.parse("{grade.text()}F,0\n{grade.text()}P,20\n")
-  var app = App.new(Study.new(sheet.parse(scores), 5), scale), session = ui.Session.new((80, 30))
+  loaded = sheet.parse(scores)
+  third_file = "e,m,{criterion.text()}C\n{essay.text()}E0-0,{marker.text()}R,20.01"
+  thirds = sheet.parse_thirds(third_file, loaded)
+  var app = App.new(Study.new(loaded, 5), scale, 1, thirds), session = ui.Session.new((80, 30))
   for (keys, column) in [
     ("", "Verdict"),
     ("\r", "Verdict"),
@@ -366,7 +389,8 @@ test "every page has its table at 80 columns, however long the file's names are"
     ("\r", "Gap"),
     ("\r", "Lean of"),
     ("b", "both strict"),
-    ("t", "Final"),
+    ("t", "19.005"),
+    ("\r", "Lean of"),
   ] {
     session.send_keys(keys, uses_alt: false)
     expect render(edit session, edit app).text().contains(column)

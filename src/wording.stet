@@ -4,7 +4,7 @@ import ./borderline { Case, CrowdedTop }
 import ./finals { Entry }
 import ./grades { Mark, Scale }
 import ./score { Points }
-import ./sheet { Essay, Sheet }
+import ./sheet { Essay, Reading, Sheet }
 import ./slips { Slip }
 import ./study { Comparison, Standing, Study }
 import ./verdict { Finding, Verdict }
@@ -129,6 +129,10 @@ pub fn explain_essay(scores: Sheet, at: Size) -> Text {
   })
 
   "In total, essay {essay.id} got {readings.join(" and ")}."
+}
+
+pub fn explain_third(name: Str, third: Reading) -> Text {
+  "{name} gave it {third.original(:total)} (line {third.line} of the third readings)."
 }
 
 pub fn explain_shortlist(shortlist: Shortlist) -> Text {
