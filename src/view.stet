@@ -53,7 +53,6 @@ fn show_help(edit app: App) {
       })
     }
 
-    ui.separator()
     ui.key_help()
     if is_any_pressed([:escape, :enter, :char('?')], "close") { app.is_help_open = false }
     if ui.is_pressed(:char('q'), help: "quit") { ui.quit() }

@@ -428,3 +428,14 @@ test "the help gives each reason for a thin chain, and fits the screen" {
   )
   expect screen.contains("How to read this") and screen.contains("Esc goes back.")
 }
+
+test "the help explains third readings, and is whole at 80 by 24" {
+  screen = screen_after("t?", with_thirds()).replace(" │ │", "")
+  expect screen.contains(
+    "due One reader leans, or both alike, enough to change the grade. Final Halfway between the "
+      + "mark and the third reader's total. check That total is over five times the mean gap from "
+      + "the mark."
+  )
+  expect screen.contains("│ Shared The exact")
+    and screen.contains("goes back. escape close q quit │")
+}

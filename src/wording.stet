@@ -205,6 +205,7 @@ pub fn explain_entry(scores: Sheet, list: ThirdList, entry: Entry) -> Text {
     + "estimated {estimated_mark(due.estimate)}, which is grade {list.scale.grade(due.estimate)}."
 }
 
+// With these, the help fills a screen of 80 by 24.
 pub fn glossary(minimum: Int) -> List<(Text, Text)> {
   [
     ("Shared", "The exact number of essays that both sides read."),
@@ -231,6 +232,9 @@ pub fn glossary(minimum: Int) -> List<(Text, Text)> {
     ),
     ("Circle", "Markers whom it would take {essays(minimum)} or more to disconnect."),
     ("Mark", "The mean of an essay's two totals."),
+    ("due", "One reader leans, or both alike, enough to change the grade."),
+    ("Final", "Halfway between the mark and the third reader's total."),
+    ("check", "That total is over five times the mean gap from the mark."),
     ("Keys", "↑ ↓ choose a row, → or Enter opens it, ← or Esc goes back."),
   ]
 }
