@@ -1,8 +1,10 @@
 // These tests walk down through drawn sheets, and compare every row on the screen with the file.
 // study.tests checks the averages and the estimates themselves.
+import ./due
 import ./grades
 import ./samples { Drawn, Given, Marking, Paper, School, Seat, load, marker, markings_by, written }
 import ./score { Points }
+import ./sheet
 import ./verdict { Finding }
 import ./view
 
@@ -14,8 +16,11 @@ data Screen { note: Text, rows: List<Text>, explanation: Text }
 fn squeezed(text: Str) -> Text { text.words().list().join(" ") }
 
 // The window is tall enough for a row for each essay.
-fn Visit.new(study: Study, scale: grades.Scale? = none) -> Visit {
-  Visit { app: App.new(study, scale), session: ui.Session.new((80, study.sheet.essays.size + 20)) }
+fn Visit.new(study: Study, scale: grades.Scale? = none, thirds: Thirds = Thirds.empty()) -> Visit {
+  Visit {
+    app: App.new(study, scale, thirds: thirds),
+    session: ui.Session.new((80, study.sheet.essays.size + 20)),
+  }
 }
 
 fn Visit.press(edit self, keys: Str) -> Screen {
@@ -292,7 +297,7 @@ fn slip_warning(papers: [Paper]) -> Text? {
     + "verdicts. {others} out."
 }
 
-test "both lists warn of a slip exactly when an essay stands out" (
+test "each list warns of a slip exactly when an essay stands out" (
   school: School,
   slips: [(u8, i8); 3],
 ) {
@@ -309,7 +314,7 @@ test "both lists warn of a slip exactly when an essay stands out" (
   }
 
   var visit = Visit(Study.new(load(papers) else return, 3), grades.parse("pass,20"))
-  for keys in ["", "b"] {
+  for keys in ["", "b", "t"] {
     note = visit.press(keys).note
     if slip_warning(papers) is some(warning) {
       expect note.ends_with(warning)
@@ -334,7 +339,7 @@ test "the grades are queried exactly when nine essays in ten reach the highest o
 
   var visit = Visit(Study.new(load(papers) else return, 3), scale)
   expect not visit.press("").note.contains("highest")
-  note = visit.press("b").note
+  note = visit.press(each("b", "t")).note
   if boundaries.size >= 2 and F64(reaching) / F64(papers.size) >= 0.9 {
     counted = if papers.size == 1 { "essay reaches" } else { "essays reach" }
     expect note.contains(
@@ -344,6 +349,89 @@ test "the grades are queried exactly when nine essays in ten reach the highest o
   } else {
     expect not note.contains("highest")
   }
+}
+
+// Someone who hasn't read the essay gives it about what its first reader did, or else far from it.
+data DrawnThird { essay: u8, reader: u8, slips: [i8; 4], is_far: Bool }
+
+// Returns the third markings by their essays' names, in the order of their file.
+fn third_markings(papers: [Paper], drawn: [DrawnThird]) -> Map<Text, Marking> {
+  var markings = Map<Text, Marking>()
+  for each in drawn {
+    paper = papers[each.essay % papers.size]
+    names = List
+      .filled_by(7, at => "M{at}")
+      .filter(name => name != paper.first.name and name != paper.second.name)
+    scores = List.filled_by(paper.first.scores.size, at => {
+      paper.first.scores[at] + Points.units(Int(each.slips[at]) * if each.is_far { 25 } else { 1 })
+    })
+
+    markings[paper.id] = Marking { name: names[each.reader % names.size], scores }
+  }
+
+  markings
+}
+
+fn third_file(markings: Map<Text, Marking>, width: Size) -> Text {
+  var text = "e;m;{List.filled_by(width, at => "c{at}").join(";")}\n"
+  for id, each in markings {
+    text.add("{id};{each.name};{each.scores.map(points => written(points)).join(";")}\n")
+  }
+
+  text
+}
+
+// due.tests checks the proposals themselves.
+test "the third readings have each essay that's due or read, with its own numbers" (
+  school: School,
+  spacing: Seat,
+  drawn: List<DrawnThird>,
+) {
+  papers = school.with_verdicts().papers()
+  study = Study.new(load(papers) else return, 5)
+  step = 2 + spacing
+  scale = grades.parse(samples.grades_every(step))
+  markings = third_markings(papers, drawn)
+  thirds = sheet.parse_thirds(third_file(markings, school.width), study.sheet)
+  dues = due.find(study.sheet.essays, study.standings(), scale)
+  all_gaps = papers.sum(paper => gap_of(paper))
+
+  var expected = List<Text>(), changed = 0, to_check = 0
+  for at, paper in papers {
+    both = (paper.first.scores + paper.second.scores).sum().units
+    grade = grade_at(both * 5, step)
+    start = "{paper.id} {original(paper.first, :total)} {original(paper.second, :total)} "
+      + "{F64(both) / 200.0} {grade}"
+    if markings.get(paper.id) is some(third) {
+      total = third.scores.sum().units
+      final = F64(both + 2 * total) / 400.0
+      final_grade = grade_at((both + 2 * total).floor_div(4) * 10, step)
+      is_far = (2 * total - both).abs() * papers.size > 10 * all_gaps
+      check = if is_far { " check" } else { "" }
+      expected.push("{start} {third.name} {original(third, :total)} {final} {final_grade}{check}")
+      if final_grade != grade { changed += 1 }
+      if is_far { to_check += 1 }
+    } else if dues[at] is some(found) {
+      reader = if found.reader is some(chosen) { study.sheet.markers[chosen] } else { "nobody" }
+      expected.push("{start} {reader} waiting")
+    }
+  }
+
+  var visit = Visit(study, scale, thirds), without = Visit(study, scale)
+  for keys in ["", "b"] { expect visit.press(keys) == without.press(keys) }
+
+  screen = visit.press("t")
+  expect screen.rows == expected
+  expect screen.note.contains(
+    " {expected.size - markings.size} waiting, {markings.size} read, {changed} changed grade, "
+      + "{to_check} to check."
+  )
+
+  id = markings.keys().last() else return
+  essay = visit.open(id)
+  expect essay.rows.map(row => Text(row.words().list()[3]))
+    == study.sheet.measures().map(measure => original(markings[id], measure))
+  expect essay.explanation.contains("(line {markings.size + 1} of the third readings)")
 }
 
 test "a score isn't cut when the list scrolls to wider ones" {

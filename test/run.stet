@@ -30,6 +30,13 @@ fn large_sheet() -> Text {
   text
 }
 
+// Every essay but the first has been read again, by someone from outside.
+fn third_readings() -> Text {
+  var text = "essay,marker,Content,Structure,Language,Style\n"
+  for essay in 1..100_000 { text.add("E{essay},Rehtori,7,7,7,7.5\n") }
+  text
+}
+
 fn main() {
   program = Env.get("PROGRAM") else panic("PROGRAM isn't set")
   options = exec.Start {
@@ -42,8 +49,9 @@ fn main() {
 
   io.save("scores.csv", large_sheet())
   io.save("grades.csv", "pass,30\n")
+  io.save("third.csv", third_readings())
   :started(child) = exec.start(
-    "env {exec.any_argument(program)} scores.csv --grades grades.csv",
+    "env {exec.any_argument(program)} scores.csv --grades grades.csv --third third.csv",
     options,
   ) else panic("it didn't start")
   terminal = Exec.stream(child, :input) else panic("it has no terminal")
@@ -56,6 +64,8 @@ fn main() {
     ("\r", "widest gap first"),
     ("\r", "essay E0 got 16 from T0 (line 2) and 16 from T1 (line 3)"),
     ("b", "both strict"),
+    ("t", "0 waiting, 99999 read"),
+    ("\x1b[F\r", "Rehtori gave it 28.5 (line 100000 of"),
   ] {
     terminal.add(key.bytes)
     wait_for(terminal, edit screen, expected)
