@@ -74,11 +74,15 @@ spec fn proposals_of(marker: Marker, earlier: [Due?]) -> Int {
 }
 
 // Fewer proposals decide, then a lean that's nearer zero, and then the order of the scores.
-spec fn goes_first(a: Marker, b: Marker, standings: [Standing], earlier: [Due?]) -> Bool {
+spec fn goes_first(
+  a: Marker,
+  a_count: Int,
+  b: Marker,
+  b_count: Int,
+  standings: [Standing],
+) -> Bool {
   (ours, theirs) = (borderline.lean_of(a, standings).abs(), borderline.lean_of(b, standings).abs())
-  proposals_of(a, earlier) < proposals_of(b, earlier)
-    or (proposals_of(a, earlier) == proposals_of(b, earlier)
-      and (ours < theirs or (ours == theirs and a <= b)))
+  a_count < b_count or (a_count == b_count and (ours < theirs or (ours == theirs and a <= b)))
 }
 
 // The reader is the candidate who goes first, and is none only if there's no candidate.
@@ -87,16 +91,52 @@ spec fn is_chosen(reader: Marker?, essay: Essay, standings: [Standing], earlier:
     else return every each in 0..standings.size { not is_candidate(each, essay, standings) }
 
   is_candidate(chosen, essay, standings) and every each in 0..standings.size {
-    if is_candidate(each, essay, standings) { goes_first(chosen, each, standings, earlier) }
+    if is_candidate(each, essay, standings) {
+      goes_first(
+        chosen,
+        proposals_of(chosen, earlier),
+        each,
+        proposals_of(each, earlier),
+        standings,
+      )
+    }
+  }
+}
+
+// Of the markers before `end`, it's the free one who goes first by these counts of proposals.
+spec fn is_first_free(
+  found: Marker?,
+  end: Int,
+  verdict: Verdict,
+  essay: Essay,
+  standings: [Standing],
+  counts: [Size],
+) -> Bool {
+  some(chosen) = found
+    else return every each in 0..end { not is_free(each, verdict, essay, standings) }
+
+  chosen < end and is_free(chosen, verdict, essay, standings) and every each in 0..end {
+    if is_free(each, verdict, essay, standings) {
+      counts.get(chosen) is some(ours)
+        and counts.get(each) is some(theirs)
+        and goes_first(chosen, ours, each, theirs, standings)
+    }
   }
 }
 
 // Of those in the essay's group who have this verdict and haven't read it, returns who goes first.
 // `counts` has each marker's proposals so far.
 fn first_free(verdict: Verdict, essay: Essay, standings: [Standing], counts: [Size]) -> Marker? {
+  claim is_first_free(result, standings.size, verdict, essay, standings, counts)
+
   group = standings[essay.first.marker].group
   var best: (Size, Points, Marker)? = none
   for marker, standing in standings {
+    invariant is_first_free(best?.2, marker, verdict, essay, standings, counts)
+    invariant if best is some((count, lean, who)) {
+      counts.get(who) == count and lean.units == borderline.lean_of(who, standings).abs()
+    }
+
     if standing.group != group or standing.finding.verdict != verdict { continue }
     if marker == essay.first.marker or marker == essay.second.marker { continue }
 
@@ -106,6 +146,28 @@ fn first_free(verdict: Verdict, essay: Essay, standings: [Standing], counts: [Si
   }
 
   (try best).2
+}
+
+spec fn are_counted(counts: [Size], earlier: [Due?]) -> Bool {
+  every marker, count in counts { count == proposals_of(marker, earlier) }
+}
+
+// `way` is how the essay's readers lean.
+fn choose(
+  essay: Essay,
+  way: Verdict,
+  standings: [Standing],
+  counts: [Size],
+  earlier: ProofOnly<List<Due?>>,
+) -> Marker? {
+  proved require way is :strict | :generous and leans(essay, standings, way)
+  proved require are_counted(counts, earlier)
+
+  claim is_chosen(result, essay, standings, earlier)
+  claim if result is some(reader) { is_fair_choice(reader, essay, standings) }
+
+  opposite: Verdict = if way is :strict { :generous } else { :strict }
+  first_free(:unclear, essay, standings, counts) else first_free(opposite, essay, standings, counts)
 }
 
 // There's an answer for each essay, which is none unless it's due.
@@ -142,15 +204,16 @@ pub fn find(essays: [Essay], standings: [Standing], scale: Scale) -> List<Due?> 
   }
 
   var found = List<Due?>(), counts = List.filled(standings.size, Size(0))
-  for essay in essays {
+  for at, essay in essays {
+    invariant are_found(found, essays[..at], standings, scale)
+    invariant are_counted(counts, found)
+
     way = due_for(essay, standings, scale) else {
       found.push(none)
       continue
     }
 
-    opposite: Verdict = if way is :strict { :generous } else { :strict }
-    reader = first_free(:unclear, essay, standings, counts)
-      else first_free(opposite, essay, standings, counts)
+    reader = choose(essay, way, standings, counts, proof_only(found))
     if reader is some(marker) { counts[marker] += 1 }
     found.push(Due { estimate: borderline.estimate_of(essay, standings), reader })
   }

@@ -311,6 +311,12 @@ fn parse_essays(body: [Row], criteria: [Text]) -> (List<Text>, List<Essay>) {
   claim succeeds == every row in body { is_right(row, body, criteria.size) }
   claim if succeeds { hold_the_rows(result.1, result.0, body, criteria.size) }
   claim if succeeds { are_different_people(result.0) }
+  claim if succeeds {
+    every essay in result.1 {
+      essay.first.scores.size == criteria.size and essay.second.scores.size == criteria.size
+    }
+  }
+
   claim if fails refusal { names_the_wrong_rows(refusal.problems, body, criteria.size) }
 
   Gathered { roster, readings: by_essay, problems: of_rows } = take gather(body, criteria)
@@ -356,6 +362,13 @@ fn parse_essays(body: [Row], criteria: [Text]) -> (List<Text>, List<Essay>) {
 
   if not problems.is_empty() {
     fail Refusal { problems: problems.sorted_by(each => each.line) }
+  }
+
+  prove every essay in essays {
+    is_complete(rows_of(essay.id, body)[0], criteria.size)
+      and is_complete(rows_of(essay.id, body)[1], criteria.size)
+  } by {
+    prove body.has(rows_of(essay.id, body)[0]) and body.has(rows_of(essay.id, body)[1])
   }
 
   (roster.names, essays)

@@ -144,10 +144,22 @@ fn gather_thirds(body: [Row], scores: Sheet) -> Thirds {
 
   positions = positions_of(scores.essays)
   var readings = Map<Text, Reading>(), first_lines = Map<Text, Size>(), problems = List<Problem>()
-  for row in body {
+  for at, row in body {
+    invariant every name: Text {
+      first_lines.has(name) == any earlier in 0..at { body[earlier].cells.first() == name }
+    }
+
+    invariant problems.is_empty() == every done in 0..at { is_right_third(done, body, scores) }
+    invariant names_the_wrong_thirds(problems, at, body, scores)
+    invariant if problems.is_empty() {
+      hold_the_thirds(readings, roster.names, body[..at], scores.criteria.size)
+    }
+
     (id, line) = (row.cells[0], row.line)
     earlier_line = first_lines.get(id)
     if earlier_line is none { first_lines[id] = line }
+    prove is_right_third(at, body, scores)
+      == (is_third_reading(row, scores) and earlier_line is none)
     given = parse_third(row, scores, positions) catch problem {
       problems.push(problem)
       continue
