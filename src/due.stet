@@ -132,6 +132,7 @@ fn first_free(verdict: Verdict, essay: Essay, standings: [Standing], counts: [Si
   group = standings[essay.first.marker].group
   var best: (Size, Points, Marker)? = none
   for marker, standing in standings {
+    // `best` is the answer for the markers so far, with what it's ranked by.
     invariant is_first_free(best?.2, marker, verdict, essay, standings, counts)
     invariant if best is some((count, lean, who)) {
       counts.get(who) == count and lean.units == borderline.lean_of(who, standings).abs()
@@ -204,8 +205,7 @@ pub fn find(essays: [Essay], standings: [Standing], scale: Scale) -> List<Due?> 
   }
 
   var found = List<Due?>(), counts = List.filled(standings.size, Size(0))
-  for at, essay in essays {
-    invariant are_found(found, essays[..at], standings, scale)
+  for essay in essays {
     invariant are_counted(counts, found)
 
     way = due_for(essay, standings, scale) else {

@@ -83,6 +83,7 @@ proof fn connected_is_found(all: [Link], start: Marker, marker: Marker, found: D
   require every link in all { found.has(link.0) == found.has(link.1) }
   claim found.has(marker)
 
+  // No link leads out of what was found, so no chain does.
   prove every chain: Chain {
     if is_chain(chain.markers, all, start, marker) { found.has(marker) }
   } by {
