@@ -45,6 +45,23 @@ test "an essay isn't due if its other reader has no verdict" {
   expect estimate >= 30 and not listed(scores).contains("71")
 }
 
+test "essays and tied markers are taken in the order of their first rows" {
+  // The second readings come last and backward, and no name is in alphabetical order.
+  original = sheet_of(two_of_each())
+  var firsts = "e,m,c\n", seconds = ""
+  for at, essay in original.essays {
+    [first, second] = [essay.first, essay.second].map(reading => {
+      "{100 - at},M{9 - reading.marker},{reading.original(:total)}\n"
+    }) else panic("there are two readings")
+
+    firsts.add(first)
+    seconds = second + seconds
+  }
+
+  expect listed(sheet.parse(firsts + seconds))
+    == "99 M7, 97 M6, 95 M7, 93 M6, 91 M7, 50 M9, 48 M8, 46 M9, 44 M8, 42 M9"
+}
+
 // Follows the rules one essay at a time, by names and lists.
 fn listed_slowly(scores: Sheet, scale: Scale) -> Text {
   standings = Study.new(scores, 5).standings()
