@@ -1,7 +1,7 @@
 # Notes
 
 ## Open questions
-None.
+- Should `--save` protect names from the spreadsheet? They're saved exactly, since a cell is only to be quoted where CSV needs it. So a spreadsheet may show the essay 007 as 7, or run a name that starts with = as a formula.
 
 ## Rules that must always hold
 1. The scores that teachers gave are shown as they gave them, beside any estimate. My files are never changed.
@@ -18,6 +18,8 @@ None.
 12. A proposed reader is in the essay's group, hasn't read it, and is unclear or has the opposite verdict.
 13. A third reading changes no lean, verdict, count of shared essays, proposal or borderline essay.
 14. No essay that is due or has a third reading is missing from the page of third readings.
+15. The saved file has every essay just once, and each final mark and grade agrees with the screen.
+16. A waiting essay is never saved with a grade.
 
 ## Other rules
 - A grade boundary applies to the unrounded mean of the two readers' totals. A total is the plain, unweighted sum of the criteria.
@@ -40,4 +42,8 @@ None.
 - A score has at most two decimal places, and is within a million of zero. It may be negative. A blank one is refused, and isn't read as 0.
 - A column headed Total, Yhteensä, Summa or the like is refused at once, beside any other criterion. A total that's found by its numbers is reported only when no row is wrong. Both refusals name the headings' line. A real criterion that happens to be the sum of the others is refused too, with no override.
 - A long name, even a grade's, is shortened in the middle, so two may look alike in a table. The sentences below a table have names in full, and are cut off after three lines. If a table's numbers don't fit, it asks for a wider window.
+- `--save` replaces a file without asking, but by rule 1 never the scores, the grades or the third readings of that run, under any name or link. That counts as a file that can't be written.
+- Every essay that stands out is saved with `check`, unless it's waiting: not just the one that the warning names, and even after a third reading that is near its mark.
+- Scores that were split at tabs or bars are saved with commas. A grade's name is saved as it is, even if it looks like a decimal number.
+- A save that fails leaves the old file whole. A file that has been saved stays, even if the terminal then can't be used.
 - It exits with 1 if a file or the terminal can't be used, 2 for a wrong option, and 130 after Ctrl-C.
