@@ -1,5 +1,5 @@
 // The grades, and the marks at which they start.
-import ./rows { Problem, Refusal, Row }
+import ./rows { Problem, Refusal, Row, Table }
 import ./score { Amount }
 
 // The mean of two totals. It has one more place than they do, so that it's exact.
@@ -156,7 +156,7 @@ fn parse_boundaries(all: [Row]) -> List<Boundary> {
 // Reads a file with a row for each grade: its name, and the lowest mark that earns it.
 pub fn parse(bytes: [u8]) -> Scale {
   // No row is dropped, no grade is made up, and each keeps its own mark.
-  claim if succeeds and rows.parse(bytes) returns all {
+  claim if succeeds and rows.parse(bytes) returns Table { rows: all, .. } {
     every at, row in all {
       (is_headings(at, row) and result.headings == row)
         or is_among(row, result.boundaries)
@@ -164,15 +164,15 @@ pub fn parse(bytes: [u8]) -> Scale {
     }
   }
 
-  claim if succeeds and rows.parse(bytes) returns all {
+  claim if succeeds and rows.parse(bytes) returns Table { rows: all, .. } {
     every each in result.boundaries { is_from(each, all) }
   }
 
-  claim if succeeds and rows.parse(bytes) returns all {
+  claim if succeeds and rows.parse(bytes) returns Table { rows: all, .. } {
     result.lowest == "none" or any row in all { says(row, result.lowest, 0) }
   }
 
-  all_rows = rows.parse(bytes)
+  all_rows = rows.parse(bytes).rows
   var boundaries = parse_boundaries(all_rows)
   boundaries.sort_by(each => each.from)
 

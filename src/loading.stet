@@ -377,7 +377,7 @@ fn parse_essays(body: [Row], criteria: [Text]) -> (List<Text>, List<Essay>) {
 // Reads a file with a row for each reading: the essay, the marker, and a score for each criterion.
 pub fn parse(bytes: [u8]) -> Sheet {
   // No row or column is dropped, and each score is under its own essay, marker and criterion.
-  claim if succeeds and rows.parse(bytes) returns all {
+  claim if succeeds and rows.parse(bytes) returns Table { rows: all, .. } {
     all.size >= 2
       and has_cells(all[0], result.criteria)
       and hold_the_rows(result.essays, result.markers, all[1..], result.criteria.size)
@@ -385,7 +385,7 @@ pub fn parse(bytes: [u8]) -> Sheet {
   }
 
   // Once the headings are accepted, only a wrong row or a column of totals gets a file refused.
-  claim if rows.parse(bytes) returns all
+  claim if rows.parse(bytes) returns Table { rows: all, .. }
       and all.size >= 2
       and parse_criteria(all[0]) returns criteria {
     (if any row in all[1..] { not is_right(row, all[1..], criteria.size) } {
@@ -396,7 +396,7 @@ pub fn parse(bytes: [u8]) -> Sheet {
       }
   }
 
-  all_rows = rows.parse(bytes)
+  Table { separator, rows: all_rows } = rows.parse(bytes)
   if all_rows.size < 2 { fail rows.refusal(1, "there are no scores") }
   criteria = parse_criteria(all_rows[0])
   (markers, essays) = parse_essays(all_rows[1..], criteria)
@@ -404,5 +404,5 @@ pub fn parse(bytes: [u8]) -> Sheet {
     fail refuse_total(all_rows[0], criteria[column])
   }
 
-  Sheet { criteria, markers, essays }
+  Sheet { criteria, markers, essays, separator }
 }

@@ -5,6 +5,9 @@ import ./score
 
 pub data Row { line: Size, cells: List<Text> }
 
+// A file's rows, and the separator that they were split at.
+pub data Table { separator: csv.Separator, rows: List<Row> }
+
 // Something in a file that its owner has to mend.
 pub data Problem { line: Size, message: Text }
 
@@ -80,13 +83,14 @@ fn split(text: Str, separator: csv.Separator) -> List<Row> {
 }
 
 // Returns the rows that have anything in them, with their cells trimmed.
-pub fn parse(bytes: [u8]) -> List<Row> {
+pub fn parse(bytes: [u8]) -> Table {
   text = decode(bytes)
-  split(text, separator_of(text))
+  separator = separator_of(text)
+  Table { separator, rows: split(text, separator) }
 }
 
-// The same, for a file whose headings are known. Those show the separator where the rows can't, as
-// when there are none.
+// Returns the rows of a file whose headings are known. Those show the separator where the rows
+// can't, as when there are none.
 pub fn parse_with_headings(bytes: [u8], are_headings: fn([Text]) -> Bool) -> List<Row> {
   text = decode(bytes)
   separators: List<csv.Separator> = [';', '\t', '|', ',']

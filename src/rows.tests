@@ -1,36 +1,36 @@
 test "blank rows are passed over, and the others keep their line numbers" {
-  expect parse("\u{feff}a;b\r\n\r\n;\r\n c ;4,5\r\n")
+  expect parse("\u{feff}a;b\r\n\r\n;\r\n c ;4,5\r\n").rows
     == [Row { line: 1, cells: ["a", "b"] }, Row { line: 4, cells: ["c", "4,5"] }]
 }
 
 test "semicolons are found among decimal commas" {
-  rows = parse("essay;marker;a;b;c;d\n1;A;1,5;2,5;3,5;4,5\n1;B;1,5;2,5;3,5;4,5\n")
+  rows = parse("essay;marker;a;b;c;d\n1;A;1,5;2,5;3,5;4,5\n1;B;1,5;2,5;3,5;4,5\n").rows
   expect rows[1].cells == ["1", "A", "1,5", "2,5", "3,5", "4,5"]
 }
 
 test "commas in the headings don't hide the semicolons" {
   text = "Päivi;a, b, c, d\nPäivi;4,5" + each("", "\n", ";;\r\n;;\r\n")
-  expect parse(text).map(row => row.cells[1]) == ["a, b, c, d", "4,5"]
+  expect parse(text).rows.map(row => row.cells[1]) == ["a, b, c, d", "4,5"]
 }
 
 test "a semicolon in a name doesn't hide the commas" {
-  expect parse("e,m,c\n1,A,4\n1,B;2,5\n")[2].cells == ["1", "B;2", "5"]
+  expect parse("e,m,c\n1,A,4\n1,B;2,5\n").rows[2].cells == ["1", "B;2", "5"]
 }
 
 test "semicolons in the headings don't hide the commas" {
-  expect parse("e,m,a; b; c; d\n1,A; x,4\n")[1].cells == ["1", "A; x", "4"]
+  expect parse("e,m,a; b; c; d\n1,A; x,4\n").rows[1].cells == ["1", "A; x", "4"]
   expect parse(
     "Ideas; style,\"two\nlines\",c,Ideas; style,\"two\nlines\",Ideas; style\nP,P,4,4,4,4\n"
-  )[1].cells == ["P", "P", "4", "4", "4", "4"]
+  ).rows[1].cells == ["P", "P", "4", "4", "4", "4"]
 }
 
 test "decimal commas don't hide tabs or bars" {
   text = "e;m;a, b\n1;A;4,5\n".replace(";", each("\t", "|"))
-  expect parse(text)[1].cells == ["1", "A", "4,5"]
+  expect parse(text).rows[1].cells == ["1", "A", "4,5"]
 }
 
 test "Latin-1 is read" {
-  expect parse(['P', 0xe4, 'i', 'v', 'i'])[0].cells == ["Päivi"]
+  expect parse(['P', 0xe4, 'i', 'v', 'i']).rows[0].cells == ["Päivi"]
 }
 
 test "other encodings are refused" {
@@ -90,5 +90,5 @@ test "a saved table reads back cell for cell, with its line numbers" (
     copy text.bytes
   }
 
-  expect parse(bytes) == expected
+  expect parse(bytes) == Table { separator: if is_finnish { ';' } else { ',' }, rows: expected }
 }

@@ -1,8 +1,9 @@
 // The scores as they were loaded: essays, each with the readings of two different markers.
 part loading, third_file
 
+import csv
 import unicode
-import ./rows { Problem, Refusal, Row }
+import ./rows { Problem, Refusal, Row, Table }
 import ./score { Points, Score }
 
 // A position in `Sheet.markers`.
@@ -21,6 +22,8 @@ pub type Sheet {
   pub readonly criteria: List<Text>,
   pub readonly markers: List<Text>,
   pub readonly essays: List<Essay>,
+  // What the file was split at.
+  pub readonly separator: csv.Separator,
 }
   // No criterion is a column of totals, which would count every score twice.
   claim every column in 0..@criteria.size { not is_total(column, @criteria.size, @essays) }

@@ -276,3 +276,8 @@ test "third readings with other criteria, or no headings, are told the right one
       + "Content, Structure, Language, Style",
   ]
 }
+
+test "a sheet keeps the separator that its file was split at" {
+  separator = each(",", ";", "\t", "|")
+  expect parse("e,m,c\n1,A,4\n1,B,5\n".replace(",", separator)).separator == separator[0]
+}
