@@ -4,6 +4,7 @@ import ./chains
 import ./due { Due }
 import ./finals { Entry }
 import ./grades { Scale }
+import ./outcomes { Outcome }
 import ./score { Points }
 import ./sheet { Marker, Reading, Thirds }
 import ./slips { Slip }
@@ -267,6 +268,21 @@ pub fn App.new(
   ]
   slip = slips.find(study.sheet.essays)
   App { study: Frozen.of(study), thirds: Frozen.of(thirds), slip, level, other_lists }
+}
+
+// The first level of a list, wherever she is now.
+fn App.top_of(self, list: ListName) -> read Level {
+  if @other_lists.first_where(each => each.list == list) is some(place) {
+    place.above.first() else place.level
+  } else {
+    @above.first() else @level
+  }
+}
+
+// Every essay's outcome, from the rows that the third readings show. It's none without grades.
+pub fn App.outcomes(self) -> List<Outcome>? {
+  :third_readings(list) = @top_of(:third_readings).page else return none
+  outcomes.list(@study.sheet.essays, list.entries, list.scale)
 }
 
 pub fn App.select(edit self, row: Size) { @level.selected = row }

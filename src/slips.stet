@@ -10,7 +10,7 @@ spec fn exact_gap(essay: Essay) -> Int {
 }
 
 // The gap is more than five times the mean of all the gaps.
-spec fn stands_out(essay: Essay, essays: [Essay]) -> Bool {
+pub spec fn stands_out(essay: Essay, essays: [Essay]) -> Bool {
   exact_gap(essay) * essays.size > 5 * essays.sum(each => exact_gap(each))
 }
 
@@ -41,11 +41,16 @@ pub fn sum_of_gaps(essays: [Essay]) -> Int {
   essays.sum(essay => gap_of(essay))
 }
 
+// `all_gaps` is the sum of the gaps of the scores' essays, and `count` their number.
+pub fn is_far_apart(essay: Essay, all_gaps: Int, count: Size) -> Bool {
+  gap_of(essay) * count > 5 * all_gaps
+}
+
 pub fn find(essays: [Essay]) -> Slip? {
   claim is_found(result, essays)
 
   widest = try essays.find_max_by(essay => gap_of(essay))
   all_gaps = sum_of_gaps(essays)
-  count = essays.count(essay => gap_of(essay) * essays.size > 5 * all_gaps)
+  count = essays.count(essay => is_far_apart(essay, all_gaps, essays.size))
   if count == 0 { none } else { Slip { essay: widest, other_count: count - 1 } }
 }
