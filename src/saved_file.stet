@@ -1,0 +1,36 @@
+// The CSV file of grades that --save writes for a spreadsheet.
+import csv
+import ./outcomes { Outcome }
+
+const headings: List<Text> = ["Essay", "First", "Second", "Third", "Final", "Grade", "Note"]
+
+// Without this, a spreadsheet doesn't take the file for UTF-8.
+const byte_order_mark = "\u{feff}"
+
+// `digits` is a Decimal's text.
+fn number(digits: Str, has_decimal_comma: Bool) -> Text {
+  exact = digits.without_trailing_zeros()
+  if has_decimal_comma { exact.replace(".", ",") } else { exact }
+}
+
+fn cells(outcome: Outcome, has_decimal_comma: Bool) -> List<Text> {
+  first = number(outcome.first.text(), has_decimal_comma)
+  second = number(outcome.second.text(), has_decimal_comma)
+  award = outcome.award else return [outcome.id, first, second, "", "", "", "waiting"]
+  third = award.third.map(total => number(total.text(), has_decimal_comma)) else ""
+  final = number(award.mark.text(), has_decimal_comma)
+  note = if award.needs_check { "check" } else { "" }
+  [outcome.id, first, second, third, final, award.grade, note]
+}
+
+pub fn text(all: [Outcome], scores_separator: csv.Separator) -> Text {
+  has_semicolons = scores_separator == ';'
+  separator: csv.Separator = if has_semicolons { ';' } else { ',' }
+  var file = Text(byte_order_mark)
+  csv.add_exact_row(edit file, headings, separator, :lf)
+  for outcome in all {
+    csv.add_exact_row(edit file, cells(outcome, has_semicolons), separator, :lf)
+  }
+
+  file
+}
