@@ -1,4 +1,4 @@
-// strict-markers SCORES --grades FILE --third FILE
+// strict-markers SCORES --grades FILE --third FILE --save FILE
 //
 // Loads the scores of double-marked essays, and shows them on the terminal until the user quits.
 import cli
@@ -11,6 +11,7 @@ import ./app { App }
 import ./borderline { Nearness }
 import ./grades
 import ./rows
+import ./saved_file
 import ./sheet
 import ./study { Study }
 import ./verdict { Minimum }
@@ -21,14 +22,16 @@ data Options {
   scores: cli.File,         // a CSV file with the columns essay, marker and one for each criterion
   grades: cli.File?,        // a CSV file with each grade and the lowest mark that earns it
   third: cli.File?,         // a CSV file of third readings, with the same columns as the scores
+  save: cli.File?,          // write every essay's final grade to this CSV file, replacing it
   near: Nearness = 1,       // count a mark as near a boundary within this many points
   min_shared: Minimum = 5,  // give no verdict on fewer than N shared essays
-}
+} where save is none or grades is not none, "--save needs the grades, so give --grades FILE too"
 
 Options is cli.Cli {
   scores as "SCORES",
   grades as "--grades FILE",
   third as "--third FILE",
+  save as "--save FILE",
   near as "--near POINTS",
   min_shared as "--min-shared N"
 }
@@ -57,6 +60,25 @@ fn load_app(options: Options) -> App {
   App.new(Study.new(scores, options.min_shared), scale, options.near, thirds)
 }
 
+// Why the grades weren't saved, beginning with the file's name.
+type SaveError { reason: Text }
+
+fn save_grades(app: App, file: cli.File, options: Options) {
+  all = app.outcomes() else panic("--save is refused without --grades")
+  inputs: List<cli.File?> = [options.scores, options.grades, options.third]
+  {
+    for input in inputs {
+      if input is some(loaded) and io.is_same_file(file.path(), loaded.path()) {
+        fail SaveError { reason: "{file.text()}: it was loaded, and your files are never changed" }
+      }
+    }
+
+    io.save(file.path(), saved_file.text(all, app.study.sheet.separator))
+  } catch io.Error(e) {
+    fail SaveError { reason: e.unquoted() }
+  }
+}
+
 // How long the program has to finish after a signal such as SIGTERM.
 const time_to_stop = 5s
 
@@ -80,6 +102,12 @@ fn main() -> u8 {
   var app = load_app(options) catch e {
     for line in e.lines { Log.line("strict-markers: {system.unquoted_line(line)}") }
     return 1
+  }
+
+  if options.save is some(file) {
+    save_grades(app, file, options) catch e {
+      return io.report(1, "strict-markers: can't save {system.unquoted_line(e.reason)}")
+    }
   }
 
   ending = run_on_screen(edit app) catch e {

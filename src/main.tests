@@ -1,10 +1,13 @@
 // These tests run the real main on a fake terminal. Time is simulated, so waiting takes no time.
+import file_details
 import sockets { FakeSignals }
 import system { FakeDisk, FakeEnv, FakeLog, FakeStdin, FakeStdout }
 import unix { FakeTerminal }
 import extra/tui
 
 const example_scores: [u8] = embed "../examples/scores.csv"
+const example_grades: [u8] = embed "../examples/grades.csv"
+const example_thirds: [u8] = embed "../examples/third.csv"
 
 fn disk_with_scores() -> FakeDisk {
   var disk = FakeDisk.new()
@@ -14,7 +17,7 @@ fn disk_with_scores() -> FakeDisk {
 }
 
 with Env = FakeEnv { vars: Map(), arguments: ["scores.csv"] },
-  Fs, Disk = disk_with_scores(),
+  Fs, Disk, FileInfo, FileControl = disk_with_scores(),
   Log = FakeLog.new(),
   Signals = FakeSignals.new(),
   Stdin = FakeStdin { input: [], stays_open: true },
@@ -157,4 +160,149 @@ test "wrong third readings are named by their own file, with or without grades" 
     "strict-markers: third.csv, line 5: essay E018 already has a row, on line 4",
     "strict-markers: third.csv, line 6: the score for Structure is missing",
   ]
+}
+
+const third_headings = "Essay,Marker,Content,Structure,Language,Style"
+
+fn put_example(thirds: [u8] = example_thirds) {
+  Fs.files["scores.csv"] = copy example_scores
+  Fs.files["grades.csv"] = copy example_grades
+  Fs.files["third.csv"] = copy thirds
+}
+
+const without_thirds = "scores.csv --grades grades.csv --save final.csv"
+const with_thirds = "scores.csv --grades grades.csv --third third.csv --save final.csv"
+
+// Runs main, and quits if it opens the screen.
+fn run(arguments: Str) -> u8 {
+  Env.arguments = arguments.words().map(word => Text(word))
+  Stdout.out.clear()
+  Stdin.after(1s, "q")
+  main()
+}
+
+// Returns the headings and the rows, having checked how the file begins and how its lines end.
+fn saved_lines() -> List<Text> {
+  text = Fs.files["final.csv"].utf8() else panic("it isn't UTF-8")
+  expect text.starts_with("\u{feff}") and text.ends_with("\n") and not text.has('\r')
+  text.trim_prefix("\u{feff}").lines().map(line => Text(line))
+}
+
+fn count_noted(note: Str) -> Size { saved_lines().count(line => line.ends_with(",{note}")) }
+
+test "--save writes a row for every essay" {
+  run_as_written()
+  put_example()
+  expect run(with_thirds) == 0
+  lines = saved_lines()
+  expect lines.size == 1 + 138 and count_noted("waiting") == 15 and count_noted("check") == 0
+  expect lines[..4] == [
+    "Essay,First,Second,Third,Final,Grade,Note",
+    "E001,30,31,30,30.25,6,",
+    "E002,37,37,,37,7,",
+    "E003,42,39,36,38.25,7,",
+  ]
+  expect [lines[5], lines[18], lines[109], lines[138]] == [
+    "E005,46,45,,45.5,8,",
+    "E018,40,39,,,,waiting",
+    "E109,38,37,40.5,39,8,",
+    "E138,35,36,,35.5,7,",
+  ]
+  expect List.filled_by(6, at => lines.count(line => line.ends_with(",{4 + at},")))
+    == [2, 9, 25, 45, 36, 6]
+}
+
+test "saving again replaces the file" {
+  run_as_written()
+  put_example()
+  expect run(with_thirds) == 0 and run(without_thirds) == 0
+  lines = saved_lines()
+  expect lines.size == 1 + 138 and count_noted("waiting") == 18
+  expect lines.has("E001,30,31,,30.5,6,") and lines.has("E003,42,39,,,,waiting")
+}
+
+test "the saved file has semicolons if the scores do, whatever the other files have" {
+  run_as_written()
+  put_example("{third_headings}\nE109,Sanna,10,10,10,10.49\n")
+  Fs.files["scores.csv"] = example_scores.replace(",", ";")
+  expect run(with_thirds) == 0
+  lines = saved_lines()
+  expect lines[0] == "Essay;First;Second;Third;Final;Grade;Note"
+  expect lines.has("E001;30;31;;30,5;6;") and lines.has("E109;38;37;40,49;38,995;7;")
+}
+
+test "a third total that's far off is saved with check" {
+  run_as_written()
+  put_example("{third_headings}\nE018,Juha,13,13,14,14\n")
+  expect run(with_thirds) == 0
+  expect saved_lines().has("E018,40,39,54,46.75,9,check") and count_noted("waiting") == 17
+}
+
+test "a possible slip is saved with check" {
+  run_as_written()
+  put_example()
+  Fs.files["scores.csv"] = example_scores.replace("E001,Sanna,7,", "E001,Sanna,77,")
+  expect run(without_thirds) == 0
+  expect saved_lines()[1] == "E001,100,31,,65.5,10,check"
+  expect count_noted("check") == 1 and count_noted("waiting") == 20
+}
+
+test "names are saved in UTF-8, and quoted where they need it" {
+  run_as_written()
+  Fs.files["scores.csv"] = copy """
+    Essay,Marker,Score
+    "7B, 12",A,30
+    "7B, 12",B,31
+    "the ""long"" one",B,20.50
+    "the ""long"" one",A,20
+    """.bytes
+  Fs.files["grades.csv"] = concat(["hyv", [0xe4], "ksytty,30\n"])
+  expect run(without_thirds) == 0
+  expect saved_lines()[1..]
+    == [`"7B, 12",30,31,,30.5,hyväksytty,`, `"the ""long"" one",20.5,20,,20.25,none,`]
+}
+
+test "nothing is saved without grades, or if a file is refused" {
+  run_as_written()
+  put_example()
+  expect run(with_thirds) == 0
+  before = copy Fs.files["final.csv"]
+
+  expect run("scores.csv --third third.csv --save final.csv") == 2
+  expect Log.lines.any(line => line.contains("--save needs the grades, so give --grades FILE too"))
+  Fs.files["third.csv"] = copy "{third_headings}\nE999,Juha,9,9,9,9\n".bytes
+  expect run(with_thirds) == 1
+  expect Fs.files["final.csv"] == before
+}
+
+test "a file that can't be written is named, and the screen isn't opened" {
+  run_as_written()
+  put_example()
+  expect run("scores.csv --grades grades.csv --save missing/final.csv") == 1
+  expect Log.lines == ["strict-markers: can't save missing/final.csv: no such file or folder"]
+  expect Stdout.out.is_empty() and not io.exists("missing")
+}
+
+test "a full disk leaves the file as it was last saved" {
+  run_as_written()
+  put_example()
+  expect run(without_thirds) == 0
+  before = copy Fs.files["final.csv"]
+  Fs.free_bytes = 100
+  expect run(with_thirds) == 1 and Stdout.out.is_empty()
+  expect Log.lines.size == 1 and Log.lines[0].contains("can't save final.csv: ")
+  expect Fs.files["final.csv"] == before
+}
+
+test "a file that was loaded is never saved over, under any name" {
+  run_as_written()
+  put_example()
+  input = each("scores.csv", "grades.csv", "third.csv")
+  file_details.make_symlink_below(io.Folder.open_to_edit("."), "link.csv", input)
+  name = each(Text(input), "./{input}", "link.csv")
+  expect run(with_thirds.replace("final.csv", name)) == 1 and Stdout.out.is_empty()
+  expect Log.lines
+    == ["strict-markers: can't save {name}: it was loaded, and your files are never changed"]
+  expect Fs.files["scores.csv"] == example_scores and Fs.files["grades.csv"] == example_grades
+  expect Fs.files["third.csv"] == example_thirds
 }
