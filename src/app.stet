@@ -4,7 +4,7 @@ import ./chains
 import ./due { Due }
 import ./finals { Entry }
 import ./grades { Scale }
-import ./outcomes { Outcome }
+import ./outcomes { Counts, Outcome }
 import ./score { Points }
 import ./sheet { Marker, Reading, Thirds }
 import ./slips { Slip }
@@ -68,6 +68,8 @@ pub type App {
   // The levels that she came down through, from the top.
   pub readonly above: List<Level> = [],
   other_lists: List<Place>,
+  // What was written to the file of grades, if she asked for one.
+  pub saved: Counts? = none,
   pub is_help_open: Bool = false,
 }
   // Whatever keys she presses, each page that she can get to has the study's own answers.

@@ -10,6 +10,7 @@ import extra/term_ui as ui
 import ./app { App }
 import ./borderline { Nearness }
 import ./grades
+import ./outcomes
 import ./rows
 import ./saved_file
 import ./sheet
@@ -63,7 +64,7 @@ fn load_app(options: Options) -> App {
 // Why the grades weren't saved, beginning with the file's name.
 type SaveError { reason: Text }
 
-fn save_grades(app: App, file: cli.File, options: Options) {
+fn save_grades(edit app: App, file: cli.File, options: Options) {
   all = app.outcomes() else panic("--save is refused without --grades")
   inputs: List<cli.File?> = [options.scores, options.grades, options.third]
   {
@@ -77,6 +78,8 @@ fn save_grades(app: App, file: cli.File, options: Options) {
   } catch io.Error(e) {
     fail SaveError { reason: e.unquoted() }
   }
+
+  app.saved = outcomes.count(all)
 }
 
 // How long the program has to finish after a signal such as SIGTERM.
@@ -105,7 +108,7 @@ fn main() -> u8 {
   }
 
   if options.save is some(file) {
-    save_grades(app, file, options) catch e {
+    save_grades(edit app, file, options) catch e {
       return io.report(1, "strict-markers: can't save {system.unquoted_line(e.reason)}")
     }
   }

@@ -306,3 +306,23 @@ test "a file that was loaded is never saved over, under any name" {
   expect Fs.files["scores.csv"] == example_scores and Fs.files["grades.csv"] == example_grades
   expect Fs.files["third.csv"] == example_thirds
 }
+
+test "the markers' page says what was saved, and is otherwise the same at 80 by 24" {
+  run_as_written()
+  put_example()
+  (arguments, score, waiting) = each((with_thirds, 7, 15), (without_thirds, 77, 20))
+  Fs.files["scores.csv"] = example_scores.replace("E001,Sanna,7,", "E001,Sanna,{score},")
+  expect run(arguments.trim_suffix(" --save final.csv")) == 0 and not Fs.files.has("final.csv")
+  usual = last_screen()
+  expect run(arguments) == 0
+  screen = last_screen()
+
+  // The title and the note take the first four lines.
+  expect screen.lines()[4..] == usual.lines()[4..]
+  expect screen.words().list().join(" ") == usual.words()
+    .list()
+    .join(" ")
+    .replace("Markers 138 essays.", "Markers Saved 138 essays, {waiting} of them waiting.")
+  expect screen.contains("Saved") and not usual.contains("Saved")
+  expect screen.contains("The totals of essay E001 are far apart") == (score == 77)
+}

@@ -23,6 +23,12 @@ pub data Outcome {
   award: Award?,
 }
 
+pub data Counts { essays: Size, waiting: Size }
+
+pub fn count(all: [Outcome]) -> Counts {
+  Counts { essays: all.size, waiting: all.count(outcome => outcome.award is none) }
+}
+
 fn own_award(essay: Essay, scale: Scale, stands_out: Bool) -> Award {
   mark = borderline.mark_of(essay)
   Award {

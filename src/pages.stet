@@ -4,6 +4,7 @@ import extra/tui { Run }
 import ./app { App, EssayDetail, Evidence, ScorePair, Shortlist, ThirdList }
 import ./borderline { Case, CrowdedTop }
 import ./finals { Entry }
+import ./outcomes { Counts }
 import ./sheet { Measure, Sheet, Thirds }
 import ./slips { Slip }
 import ./study { Comparison, Standing, Study }
@@ -14,7 +15,7 @@ import ./wording
 pub fn show(app: App) -> Size {
   selected = app.level.selected
   match app.level.page {
-    :markers(standings) => show_markers(app.study.value, standings, app.slip, selected)
+    :markers(standings) => show_markers(app.study.value, standings, app.slip, app.saved, selected)
     :criteria(standings) => show_criteria(app.study.value, standings, selected)
     :colleagues(comparisons) => show_colleagues(app.study.value, comparisons, selected)
     :pairs(evidence) => show_pairs(app.study.value, evidence, selected)
@@ -55,10 +56,21 @@ fn swap_warnings(scores: Sheet, crowded_top: CrowdedTop?) -> List<Text> {
   if crowded_top is some(top) { [wording.warn_of_swap(scores, top)] } else { [] }
 }
 
-fn show_markers(study: Study, standings: [Standing], slip: Slip?, selected: Size) -> Size {
-  note =
-    "{wording.essays(study.sheet.essays.size)}. Gave and Others are the average totals on the same "
-      + "essays. Work and Lean are estimates, in points from the group's average."
+fn show_markers(
+  study: Study,
+  standings: [Standing],
+  slip: Slip?,
+  saved: Counts?,
+  selected: Size,
+) -> Size {
+  count = if saved is some(counts) {
+    wording.count_saved(counts)
+  } else {
+    wording.essays(study.sheet.essays.size)
+  }
+
+  note = "{count}. Gave and Others are the average totals on the same essays. "
+    + "Work and Lean are estimates, in points from the group's average."
   warning = if study.group_count() > 1 {
     " No chain connects the {study.group_count()} groups, so don't compare across them."
   } else {

@@ -3,6 +3,7 @@ import ./app { Evidence, Shortlist, ThirdList }
 import ./borderline { Case, CrowdedTop }
 import ./finals { Entry }
 import ./grades { Mark, Scale }
+import ./outcomes { Counts }
 import ./score { Points }
 import ./sheet { Essay, Reading, Sheet }
 import ./slips { Slip }
@@ -196,6 +197,11 @@ pub fn count_entries(entries: [Entry]) -> Text {
   to_check = entries.count(entry => entry.final is some(final) and final.needs_check)
   "Essays: {entries.size - read_count} waiting, {read_count} read, {changed} changed grade, "
     + "{to_check} to check."
+}
+
+// This is short, so that the example's note takes no more lines from the table at 80 columns.
+pub fn count_saved(saved: Counts) -> Text {
+  "Saved {essays(saved.essays)}, {saved.waiting} of them waiting"
 }
 
 pub fn explain_entry(scores: Sheet, list: ThirdList, entry: Entry) -> Text {
