@@ -201,7 +201,7 @@ pub fn count_entries(entries: [Entry]) -> Text {
 
 // This is short, so that the example's note takes no more lines from the table at 80 columns.
 pub fn count_saved(saved: Counts) -> Text {
-  "Saved {essays(saved.essays)}, {saved.waiting} of them waiting"
+  "Saved {essays(saved.essays)}, {saved.waiting.with_commas()} of them waiting"
 }
 
 pub fn explain_entry(scores: Sheet, list: ThirdList, entry: Entry) -> Text {

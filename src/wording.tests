@@ -125,3 +125,8 @@ test "essays that a thin chain leaves unjudged aren't blamed on too few essays" 
     "61 more near one can't be judged, as a reader has too few shared essays or a thin chain."
   )
 }
+
+test "both counts of what was saved have commas" {
+  expect count_saved(Counts { essays: 20_000, waiting: 1500 })
+    == "Saved 20,000 essays, 1,500 of them waiting"
+}
