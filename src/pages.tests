@@ -3,6 +3,7 @@
 import ./due
 import ./grades
 import ./samples { Drawn, Given, Marking, Paper, School, Seat, load, marker, markings_by, written }
+import ./saved_file
 import ./score { Points }
 import ./sheet
 import ./verdict { Finding }
@@ -432,6 +433,42 @@ test "the third readings have each essay that's due or read, with its own number
   expect essay.rows.map(row => Text(row.words().list()[3]))
     == study.sheet.measures().map(measure => original(markings[id], measure))
   expect essay.explanation.contains("(line {markings.size + 1} of the third readings)")
+}
+
+test "the saved file has each essay once, as its scores and the third readings' page have it" (
+  school: School,
+  spacing: Seat,
+  drawn: List<DrawnThird>,
+  mistyped: List<u8>,
+) {
+  var papers = school.with_verdicts().papers()
+  for at in mistyped.first_items(3) { papers[at % papers.size].first.scores[0] += 70 }
+
+  study = Study.new(load(papers) else return, 5)
+  step = 2 + spacing
+  thirds = sheet.parse_thirds(third_file(third_markings(papers, drawn), school.width), study.sheet)
+  var visit = Visit(study, grades.parse(samples.grades_every(step)), thirds)
+  shown = Map.of(visit.press("t").rows, row => (Text(row.cut(' ').0), row))
+  all_gaps = papers.sum(paper => gap_of(paper))
+
+  var expected = "\u{feff}Essay;First;Second;Third;Final;Grade;Note\n"
+  for paper in papers {
+    both = (paper.first.scores + paper.second.scores).sum().units
+    note = if gap_of(paper) * papers.size > 5 * all_gaps { "check" } else { "" }
+    ending: Text = match (shown.get(paper.id) else "").words().list() {
+      [] => ";{F64(both) / 200.0};{grade_at(both * 5, step)};{note}"
+      [.., "waiting"] => ";;;waiting"
+      [.., third, final, grade, "check"] => "{third};{final};{grade};check"
+      [.., third, final, grade] => "{third};{final};{grade};{note}"
+      else => panic("{paper.id}'s row is cut short")
+    }
+
+    row = "{paper.id};{original(paper.first, :total)};{original(paper.second, :total)};{ending}"
+    expected.add("{row.replace(".", ",")}\n")
+  }
+
+  all = visit.app.outcomes() else panic("there are grades")
+  expect saved_file.text(all, study.sheet.separator) == expected
 }
 
 test "a score isn't cut when the list scrolls to wider ones" {

@@ -37,6 +37,18 @@ fn third_readings() -> Text {
   text
 }
 
+fn check_saved(text: Str) {
+  lines = text.lines()
+  if lines.size != 1 + 100_000 { panic("{lines.size} lines were saved") }
+  for (at, expected) in [
+    (1, "E0,16,16,,16,none,"),
+    (2, "E1,20,28,28.5,26.25,none,check"),
+    (100_000, "E99999,36,36,28.5,32.25,pass,check"),
+  ] {
+    if lines[at] != expected { panic("it saved {lines[at]}, and not {expected}") }
+  }
+}
+
 fn main() {
   program = Env.get("PROGRAM") else panic("PROGRAM isn't set")
   options = exec.Start {
@@ -50,13 +62,16 @@ fn main() {
   io.save("scores.csv", large_sheet())
   io.save("grades.csv", "pass,30\n")
   io.save("third.csv", third_readings())
+  io.save("final.csv", "from an earlier run\n")
   :started(child) = exec.start(
-    "env {exec.any_argument(program)} scores.csv --grades grades.csv --third third.csv",
+    "env {exec.any_argument(program)} scores.csv --grades grades.csv --third third.csv --save final.csv",
     options,
   ) else panic("it didn't start")
   terminal = Exec.stream(child, :input) else panic("it has no terminal")
   var screen = tui.Pane.new(80, 24, 0)
   wait_for(terminal, edit screen, "-4.00 is T0's lean")
+  wait_for(terminal, edit screen, "Saved 100,000 essays, 0 of them waiting")
+  check_saved(io.read_text("final.csv"))
   wait_for(terminal, edit screen, "essay E1 are far apart: 20 (line 4) and 28 (line 5)")
   for (key, expected) in [
     ("\r", "Structure"),
