@@ -283,6 +283,20 @@ fn App.top_of(self, list: ListName) -> read Level {
 
 // Every essay's outcome, from the rows that the third readings show. It's none without grades.
 pub fn App.outcomes(self) -> List<Outcome>? {
+  claim (result is not none) == (@top_of(:third_readings).page is :third_readings(_))
+  claim if result is some(all) and @top_of(:third_readings).page is :third_readings(list) {
+    is_true_third_list(list, @study.value, @thirds.value)
+      and outcomes.lists(all, @study.sheet.essays, list.entries, list.scale)
+  }
+
+  // No essay has a grade while it's due and unread, and no other is left without one.
+  claim if result is some(all) and @top_of(:third_readings).page is :third_readings(list) {
+    every at, essay in @study.sheet.essays {
+      (all[at].award is none)
+        == (due.is_due(essay, list.standings, list.scale) and not @thirds.readings.has(essay.id))
+    }
+  }
+
   :third_readings(list) = @top_of(:third_readings).page else return none
   outcomes.list(@study.sheet.essays, list.entries, list.scale)
 }

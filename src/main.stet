@@ -37,6 +37,10 @@ Options is cli.Cli {
   min_shared as "--min-shared N"
 }
 
+// The one file that's written is saved only once everything has loaded.
+claim before io.save(_, _, _) { load_app returned _ }
+claim never uses files except [files.read, io.save]
+
 // What to tell the user about a file that couldn't be loaded.
 type LoadError { lines: List<Text> }
 
@@ -65,6 +69,12 @@ fn load_app(options: Options) -> App {
 type SaveError { reason: Text }
 
 fn save_grades(edit app: App, file: cli.File, options: Options) {
+  claim before io.save(path, _, _) {
+    every input in [some(options.scores), options.grades, options.third] {
+      if input is some(loaded) { io.is_same_file(path, loaded.path()) returned false }
+    }
+  }
+
   all = app.outcomes() else panic("--save is refused without --grades")
   inputs: List<cli.File?> = [options.scores, options.grades, options.third]
   {

@@ -49,8 +49,51 @@ fn entry_award(entry: Entry, stands_out: Bool) -> Award? {
   }
 }
 
+// The award has the essay's own mark, and the grade that it earns.
+spec fn is_own(award: Award, essay: Essay, essays: [Essay], scale: Scale) -> Bool {
+  award.third is none
+    and award.mark.units == borderline.exact_mark(essay) * 10
+    and grades.earns(borderline.exact_mark(essay), award.grade, scale)
+    and award.needs_check == slips.stands_out(essay, essays)
+}
+
+// There's no award while the entry is waiting, and then it has the entry's final mark and grade.
+spec fn follows(award: Award?, entry: Entry, essay: Essay, essays: [Essay]) -> Bool {
+  some(final) = entry.final else return award is none
+  award is some(given)
+    and given.third is some(total)
+    and total.units == sheet.given(final.third, :total)
+    and given.mark == final.mark
+    and given.grade == final.grade
+    and given.needs_check == (final.needs_check or slips.stands_out(essay, essays))
+}
+
+// There's one outcome for each essay, in order. It follows the essay's entry, if there is one.
+pub spec fn lists(all: [Outcome], essays: [Essay], entries: [Entry], scale: Scale) -> Bool {
+  all.size == essays.size
+    and (every at, essay in essays {
+      all[at].id == essay.id
+        and all[at].first.units == sheet.given(essay.first, :total)
+        and all[at].second.units == sheet.given(essay.second, :total)
+    })
+    and (every entry in entries {
+      entry.essay < essays.size
+        and follows(all[entry.essay].award, entry, essays[entry.essay], essays)
+    })
+    and every at, essay in essays {
+      (any entry in entries { entry.essay == at })
+        or (all[at].award is some(award) and is_own(award, essay, essays, scale))
+    }
+}
+
 // `entries` are the essays that are due a third reading or have one.
 pub fn list(essays: [Essay], entries: [Entry], scale: Scale) -> List<Outcome> {
+  proved require every at, entry in entries {
+    every earlier in 0..at { entries[earlier].essay < entry.essay }
+  }
+
+  claim lists(result, essays, entries, scale)
+
   all_gaps = slips.sum_of_gaps(essays)
   var outcomes = essays.map(essay => Outcome {
     id: essay.id,

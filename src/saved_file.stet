@@ -14,6 +14,13 @@ fn number(digits: Str, has_decimal_comma: Bool) -> Text {
 }
 
 fn cells(outcome: Outcome, has_decimal_comma: Bool) -> List<Text> {
+  claim result.size == headings.size and result[0] == outcome.id
+  claim if outcome.award is some(award) {
+    result[5] == award.grade and result[6] == if award.needs_check { "check" } else { "" }
+  } else {
+    result[3] == "" and result[4] == "" and result[5] == "" and result[6] == "waiting"
+  }
+
   first = number(outcome.first.text(), has_decimal_comma)
   second = number(outcome.second.text(), has_decimal_comma)
   award = outcome.award else return [outcome.id, first, second, "", "", "", "waiting"]
