@@ -149,3 +149,12 @@ pub fn one_strict() -> List<Batch> {
   List.filled_by(20, at => batch(1, "A", 26, "B", 29 + at % 2 * 2))
     + List.filled_by(20, at => batch(1, "B", 30, "N{at / 4}", 33 + at % 2 * 2))
 }
+
+// A agrees with B, and C with D. Only Z's essays link the two teams, and Z is erratic.
+pub fn erratic_link() -> List<Batch> {
+  [("A", "B"), ("C", "D")].flat_map(
+    ((a, b)) => List.filled_by(40, at => batch(1, a, 30 + at % 2, b, 31 - at % 2))
+  )
+    + List.filled_by(10, at => batch(1, "A", 30, "Z", if at % 2 == 0 { 37 } else { 27 }))
+    + List.filled_by(10, at => batch(1, "C", 30, "Z", if at % 2 == 0 { 23 } else { 33 }))
+}

@@ -1,6 +1,6 @@
 // A Session runs the view with no terminal.
 import ./grades
-import ./samples { Batch, batch, one_strict, sheet_of }
+import ./samples { Batch, batch, erratic_link, one_strict, sheet_of }
 import ./sheet
 import ./study { Study }
 
@@ -30,6 +30,35 @@ test "markers are listed by group, with their own averages beside the estimates"
   expect screen.contains("1 Eero 34 28.00 27.94 -7.12 -0.01 ±0.72 weaker work")
   expect screen.contains("generous 2 Linnea") and screen.contains("No chain connects the 2 groups")
   expect screen.contains("No verdict: it takes 5 shared essays, and they have 3.")
+}
+
+test "each of the example's markers has their lean and their verdict" {
+  (name, lean, verdict) = each(
+    ("Venla", "-3.66", "too few"),
+    ("Aino", "-3.40", "strict"),
+    ("Kaisa", "-2.19", "strict"),
+    ("Sanna", "-0.05", "unclear"),
+    ("Eero", "-0.01", "weaker work"),
+    ("Juha", "+0.34", "weaker work"),
+    ("Tuomas", "+0.53", "stronger work"),
+    ("Päivi", "+2.92", "generous"),
+    ("Mikko", "+3.40", "generous"),
+    ("Linnea", "-2.12", "strict"),
+    ("Stig", "+2.12", "generous"),
+  )
+  var app = example(), session = ui.Session.new((80, 24))
+  screen = render(edit session, edit app).text()
+  row = screen.lines().first_where(line => line.contains(name)) else panic("{name} has no row")
+  expect row.contains(" {lean} ±") and row.trim().ends_with(verdict)
+}
+
+test "an erratic colleague who links two teams gets nobody a verdict, and holds up no essay" {
+  app = App.new(Study.new(sheet_of(erratic_link()), 5), grades.parse(example_grades))
+  findings = app.study.standings().map(each => (each.estimate().lean, each.finding.verdict))
+  expect app.study.sheet.markers == ["A", "B", "C", "D", "Z"]
+  expect findings == [(-2, :unclear), (-2, :unclear), (2, :unclear), (2, :unclear), (0, :unclear)]
+  expect screen_after("b", app).starts_with("Borderline essays 0 essays drew")
+  expect screen_after("t", app).starts_with("Third readings Essays: 0 waiting")
 }
 
 test "Enter opens a marker's criteria" {
