@@ -181,3 +181,60 @@ test "margins cover the true lean about 95 times in 100" {
 
   expect 1880 <= covered <= 1950  // of 2,000
 }
+
+test "no margin is narrower than the scatter of the essays, each by its say in the estimate" (
+  drawn: List<(Seat, Seat, i8)>,
+  marker: Seat,
+  colleague: Seat,
+) {
+  essays = connected(drawn + [(0, 2, 1)])
+  (network, fit) = fitted(5, essays)
+  other = if colleague == marker { (marker + 1) % 5 } else { colleague }
+  circle: List<Size> = [marker, other]
+  readers = essays.flat_map(((a, b, _)) => [a, b]).filter(reader => circle.has(reader))
+  misses = essays.map(((a, b, gap)) => F64(gap) - fit.leans[a] + fit.leans[b])
+  for (estimate, say) in [
+    (network.against_group(fit)[marker], says(essays, leans => leans[marker])),
+    (
+      network.against_center(fit, marker, network.center_of(circle)),
+      says(essays, leans => lean_from(readers, leans, marker)),
+    ),
+    (network.between(fit, marker, other), says(essays, leans => leans[marker] - leans[other])),
+  ] {
+    pulls = List.filled_by(essays.size, at => say[at] * misses[at])
+    margin = estimate.margin else panic("one essay is spare")
+    expect F64(margin) > 1.959 * math.dot(pulls, pulls).sqrt() - 0.005
+  }
+}
+
+// Whose essays scatter four times as much as the others'.
+type Erratic = marker(Seat) | pair(Seat)
+
+test "margins cover the true lean 92 times in 100, whichever marker or pair is erratic" {
+  // The markers stand in a line, and the links in its middle have the fewest essays.
+  counts = [40, 12, 12, 40]
+  erratic = if each(true, false) { Erratic.marker(each(0..5)) } else { Erratic.pair(each(0..4)) }
+  var pairs = List<Pair>()
+  for a, count in counts { pairs.grow_by(count, (a, a + 1)) }
+  network = Network.new(5, pairs)
+  circle = network.center_of([0, 1, 2])
+
+  // Nobody leans. The first marker is compared with the group, a circle and each colleague.
+  var rng = random.new(1), missed = List.filled(6, 0)
+  for _ in 0..2000 {
+    var gaps = List<Points>()
+    for (a, b) in pairs {
+      is_erratic = erratic == :marker(a) or erratic == :marker(b) or erratic == :pair(a)
+      gaps.push(rounded(rng.normal() * if is_erratic { 8.0 } else { 2.0 }))
+    }
+
+    fit = network.fit(gaps)
+    estimates = List.filled_by(4, at => network.between(fit, 0, at + 1))
+      + [network.against_group(fit)[0], network.against_center(fit, 0, circle)]
+    for at, estimate in estimates {
+      if estimate.lean.abs() > (estimate.margin else 0) { missed[at] += 1 }
+    }
+  }
+
+  expect missed.all(count => count <= 160)  // of 2,000
+}

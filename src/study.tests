@@ -1,4 +1,5 @@
 import math
+import random
 import ./samples {
   Batch, Drawn, Given, Paper, School, Seat, agreeing, batch, load, marker, markings_by, sheet_of,
   two_teams,
@@ -94,6 +95,77 @@ test "one mistyped score between two teams doesn't brand either team" {
 test "a mistyped score on a newcomer's only essay doesn't brand everyone else" {
   batches = [batch(30, "A", 7, "B", 7), batch(1, "B", 7, "New", 77)]
   expect verdict_on(each("A", "B"), batches) is :unclear
+}
+
+// Returns the verdicts on A to F, who are two teams that only Z links. A score is the essay's worth
+// plus normal noise, and only A may lean.
+fn simulate_school(edit rng: random.Rng, z_noise: F64, a_lean: Int) -> List<verdict.Verdict> {
+  pairings: List<(Str, Str, Int)> = [
+    ("A", "B"),
+    ("A", "C"),
+    ("B", "C"),
+    ("D", "E"),
+    ("D", "F"),
+    ("E", "F"),
+  ].map(((a, b)) => (a, b, 30)) + ["A", "B", "C", "D", "E", "F"].map(name => (name, "Z", 5))
+  var batches = List<Batch>()
+  for (a, b, count) in pairings {
+    for _ in 0..count {
+      worth = 20.0 + 20.0 * rng.float()
+      first = (worth + 1.5 * rng.normal()).round().to_int() else panic("it's finite")
+      noise = if b == "Z" { z_noise } else { 1.5 }
+      second = (worth + noise * rng.normal()).round().to_int() else panic("it's finite")
+      batches.push(batch(1, a, first + if a == "A" { a_lean } else { 0 }, b, second))
+    }
+  }
+
+  copy verdicts(batches)[..6]
+}
+
+test "at most 8% of fair markers get a verdict, however erratic the colleague who links them" {
+  set_time_limit(120s)
+  z_noise = each(1.5, 3.0, 4.5)
+  var rng = random.new(1), branded = 0
+  for _ in 0..1000 {
+    branded += simulate_school(edit rng, z_noise, 0).count(each => each is :strict | :generous)
+  }
+
+  expect branded <= 480  // of 6,000
+}
+
+test "a marker who takes two points off is found in nine schools out of ten" {
+  set_time_limit(120s)
+  var rng = random.new(1), found = 0
+  for _ in 0..1000 {
+    if simulate_school(edit rng, 1.5, -2)[0] is :strict { found += 1 }
+  }
+
+  expect found >= 900
+}
+
+test "the margins of each criterion allow for an erratic link, against the group and a colleague" {
+  // On Steady, Z differs from A and C by as much on average, but by the same every time.
+  var text = "essay,marker,Erratic,Steady\n"
+  for id, each in samples.erratic_link() {
+    steady = if each.second.0 != "Z" {
+      each.second.1
+    } else if each.first.0 == "A" {
+      32
+    } else {
+      28
+    }
+
+    text.add("{id},{each.first.0},{each.first.1},{each.first.1}\n")
+    text.add("{id},{each.second.0},{each.second.1},{steady}\n")
+  }
+
+  study = Study.new(sheet.parse(text), 5)
+  (b, d) = (marker(study.sheet, "B"), marker(study.sheet, "D"))
+  for (measure, is_clear) in [(Measure.criterion(0), false), (Measure.criterion(1), true)] {
+    expect (study.standing(b, measure).finding.verdict is :strict) == is_clear
+    between = study.estimate_between(b, d, measure)
+    expect between.lean == -4 and between.margin is some(margin) and (margin < 4) == is_clear
+  }
 }
 
 test "each criterion is estimated by itself" {
