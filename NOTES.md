@@ -20,6 +20,7 @@
 14. No essay that is due or has a third reading is missing from the page of third readings.
 15. The saved file has every essay just once, and each final mark and grade agrees with the screen.
 16. A waiting essay is never saved with a grade.
+17. A margin allows for the scatter of the essays that its estimate rests on, whoever read them.
 
 ## Other rules
 - A grade boundary applies to the unrounded mean of the two readers' totals. A total is the plain, unweighted sum of the criteria.
@@ -28,7 +29,7 @@
 - Nobody is called stricter than a colleague unless they also gave less on the essays that both read, and likewise for more generous.
 - "Thin chain" means no verdict, because one essay would have more than 1/N of the say in the estimate, where N is the minimum, because no essay can be checked against another, or because it doesn't hold within the marker's circle. A marker with just N essays often gets it.
 - A circle's average reading is that of all its members' readings, whoever the other reader was. Within the circle, a lean only has to be beyond its margin: the limit on one essay's say applies against the group.
-- A margin comes from the group's scatter or the marker's own, whichever is larger. It's also at least about twice as far as any one essay moves the estimate, whoever read it. So one mistyped score doesn't earn a verdict, though it can tip a marker who was close to one, or hide one. If no other essay or chain connects its two readers, its whole gap is taken for a possible mistake.
+- A margin is at least about twice as far as any one essay moves the estimate, whoever read it. So one mistyped score doesn't earn a verdict, though it can tip a marker who was close to one, or hide one.
 - The warning of a slip is on the markers' page, the borderline list and the third readings alone, so not on a page that asks for --grades. It has the essay's name in full. A warning takes its lines from the table, which scrolls. Essays are in the order of their first rows.
 - "Weaker work" and "stronger work" need as many essays as any verdict, and a difference beyond the margin. The Verdict column has them only for a marker with no clear lean.
 - The borderline list goes by the verdicts on the total, and has essays on both sides of a boundary. Those whose grade would change come first. Essays near a boundary whose reader has too few essays, or a thin chain, are only counted.

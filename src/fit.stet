@@ -46,7 +46,8 @@ pub type Center {
 type Scatter {
   // The margin that one essay of each marker's would have by itself.
   spreads: List<F64>,
-  // For each pair, the most that one of their gaps differs from what all the other essays predict.
+  // How far each of a pair's gaps is from what all the other essays predict, added up as the root
+  // of the sum of their squares.
   surprises: Map<Pair, F64>,
 }
 
@@ -125,8 +126,8 @@ fn Network.scatter(self, gaps: [F64], leans: [F64]) -> Scatter? {
     all_squares += square
     own_squares[a] += square
     own_squares[b] += square
-    edit worst = surprises.get_or_insert((a, b), 0.0)
-    worst = max(worst, scale * @surprise(a, b, gaps[at], miss))
+    edit so_far = surprises.get_or_insert((a, b), 0.0)
+    so_far = so_far.hypot(scale * @surprise(a, b, gaps[at], miss))
   }
 
   // A marker's own scatter counts if it's more than the group's.
@@ -172,15 +173,17 @@ fn Network.support(self, influence: [F64]) -> Support {
   Support.from_float(1.0 / heaviest, :half_even) else panic("some essay has a weight")
 }
 
-// `usual` is the margin if no essay stands out. It's widened to about twice the most that one essay
-// moves the estimate, whoever read it, so that one mistyped score can't earn a verdict.
+// `usual` is the margin by the marker's or the group's scatter. Other people's essays may carry
+// the estimate, so it's widened to the margin that follows from how far each essay moves it, as in
+// a jackknife. That's at least about twice any one move, so one mistyped score can't earn a
+// verdict.
 fn Scatter.margin(self, usual: F64, influence: [F64]) -> Points {
-  var widest = usual
+  var squares = 0.0
   for (a, b), surprise in @surprises {
-    widest = max(widest, surprise * (influence[a] - influence[b]).abs())
+    squares += (surprise * (influence[a] - influence[b])).powi(2)
   }
 
-  rounded(widest)
+  rounded(max(usual, squares.sqrt()))
 }
 
 // Puts a margin and a support to a marker's lean from an average reading.

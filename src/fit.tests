@@ -7,18 +7,18 @@ fn fitted(marker_count: Size, essays: [(Size, Size, Int)]) -> (Network, Fit) {
   (network, fit)
 }
 
-test "two markers get the paired t interval" {
-  // The mean is -3, and the margin is 2.776 * sqrt(2.5 / 5).
+test "two markers get the paired t interval, widened for checking each essay against the others" {
+  // The mean is -3, and the margin is 2.776 * sqrt(2.5 / 5) * sqrt(5 / 4).
   (network, fit) = fitted(2, [(0, 1, -1), (0, 1, -2), (1, 0, 3), (0, 1, -4), (1, 0, 5)])
-  expect network.between(fit, 0, 1) == Estimate { lean: -3, margin: 1.96, support: 5 }
-  expect network.against_group(fit)[1] == Estimate { lean: 1.5, margin: 0.98, support: 5 }
+  expect network.between(fit, 0, 1) == Estimate { lean: -3, margin: 2.19, support: 5 }
+  expect network.against_group(fit)[1] == Estimate { lean: 1.5, margin: 1.1, support: 5 }
 }
 
 test "differences add up along a chain, and its support is its weakest link's" {
   (network, fit) = fitted(3, [(0, 1, 1), (0, 1, 3), (1, 2, 4), (1, 2, 5), (1, 2, 6)])
 
-  // The margin is 3.182 * sqrt(2) * sqrt(1/2 + 1/3), by the first marker's own scatter.
-  expect network.between(fit, 0, 2) == Estimate { lean: 7, margin: 4.11, support: 2 }
+  // The essays move it by 2/2, 2/2, 1.5/3, 0 and 1.5/3, so the margin is 3.182 * sqrt(2.5).
+  expect network.between(fit, 0, 2) == Estimate { lean: 7, margin: 5.03, support: 2 }
 }
 
 test "there's no margin if nothing can be checked" {
@@ -101,13 +101,9 @@ fn surprise_of(essays: [(Size, Size, Int)], at: Size) -> F64 {
 
 // The margin of an estimate in which the essays have this much say.
 fn margin_of(essays: [(Size, Size, Int)], say: [F64], spread: F64) -> F64 {
-  var margin = spread * math.dot(say, say).sqrt()
-  for at, weight in say {
-    moved = weight * surprise_of(essays, at)
-    margin = max(margin, critical_value(essays.size - 4) * moved.abs())
-  }
-
-  margin
+  moves = List.filled_by(essays.size, at => say[at] * surprise_of(essays, at))
+  by_essays = critical_value(essays.size - 4) * math.dot(moves, moves).sqrt()
+  max(spread * math.dot(say, say).sqrt(), by_essays)
 }
 
 test "support and margin follow from each essay's say" (

@@ -78,7 +78,7 @@ test "a marker who shares a few essays with each of many is judged against them 
   batches = List.filled_by(21, at => batch(1, "A", 30, "C{at / 3}", 33 + at % 3))
   expect verdicts(batches) == [verdict.Verdict.strict] + List.filled(7, verdict.Verdict.too_few)
   strict = standing_of("A", batches).estimate()
-  expect strict.lean == -2 and strict.margin == 0.23
+  expect strict.lean == -2 and strict.margin == 0.29
 }
 
 test "one mistyped score doesn't brand its marker" {
@@ -509,9 +509,9 @@ test "a comparison agrees with a slow model, on each measure" (school: School, c
 }
 
 test "stronger or weaker work takes a difference beyond the margin" {
-  work = each(-58, -57, 0, 57, 58)
+  work = each(-64, -63, 0, 63, 64)
   standing = standing_of("A", [batch(3, "A", 9, "B", 10), batch(3, "A", 10, "B", 9)])
-  expect standing.estimate().margin == 0.57
-  expected: Pile? = if work < -57 { :weaker } else if work > 57 { :stronger } else { none }
+  expect standing.estimate().margin == 0.63
+  expected: Pile? = if work < -63 { :weaker } else if work > 63 { :stronger } else { none }
   expect Standing { ..standing, work: Points.units(work) }.pile() == expected
 }

@@ -27,7 +27,7 @@ fn screen_after(keys: Str, take app: App = example(), rows: Size = 24) -> Text {
 test "markers are listed by group, with their own averages beside the estimates" {
   screen = screen_after("")
   expect screen.contains("1 Aino 35 32.29 35.71 +0.56 -3.40 ±0.57 strict")
-  expect screen.contains("1 Eero 34 28.00 27.94 -7.12 -0.01 ±0.72 weaker work")
+  expect screen.contains("1 Eero 34 28.00 27.94 -7.12 -0.01 ±0.74 weaker work")
   expect screen.contains("generous 2 Linnea") and screen.contains("No chain connects the 2 groups")
   expect screen.contains("No verdict: it takes 5 shared essays, and they have 3.")
 }
@@ -74,7 +74,7 @@ test "going back returns to the row that was opened" {
 test "a criterion leads to the colleagues, each with the count of shared essays" {
   screen = screen_after(down + "\r" + down.repeat(3) + "\r")
   expect screen.starts_with("Markers › Aino › Language")
-  expect screen.contains("Kaisa 12 7.92 10.17 -1.85 ±0.45 stricter")
+  expect screen.contains("Kaisa 12 7.92 10.17 -1.85 ±0.49 stricter")
   expect screen.contains("Sanna 0 (6.60) (8.90) -2.22 ±0.55 too few")
   expect screen.contains("Stig 0 no chain")
 }
@@ -82,7 +82,7 @@ test "a criterion leads to the colleagues, each with the count of shared essays"
 test "a colleague leads to the pairs of scores, and a pair to the whole essay" {
   to_pairs = down + "\r" + down.repeat(3) + "\r\r"
   pairs = screen_after(to_pairs)
-  expect pairs.contains("share 12 essays. Aino's estimated lean is -1.85 ±0.45 (stricter).")
+  expect pairs.contains("share 12 essays. Aino's estimated lean is -1.85 ±0.49 (stricter).")
   expect pairs.contains("Gap E089 Aino 6 Kaisa 10 -4")
 
   essay = screen_after(to_pairs + "\r")
