@@ -326,3 +326,38 @@ test "the markers' page says what was saved, and is otherwise the same at 80 by 
   expect screen.contains("Saved") and not usual.contains("Saved")
   expect screen.contains("The totals of essay E001 are far apart") == (score == 77)
 }
+
+test "a second --third is refused, so that the first file is neither dropped nor saved over" {
+  run_as_written()
+  put_example()
+  first = "{third_headings}\nE066,Juha,7,7,7,7\n"
+  Fs.files["first.csv"] = copy first.bytes
+  Fs.files["second.csv"] = copy "{third_headings}\nE018,Juha,9,9,9,9\n".bytes
+  target = each("final.csv", "first.csv")
+  expect run("scores.csv --grades grades.csv --third first.csv --third second.csv --save {target}")
+    == 2
+  expect Log.lines.any(line => line.contains("--third was given twice"))
+  expect not Fs.files.has("final.csv") and Fs.files["first.csv"] == first.bytes
+}
+
+test "any option that's given twice is named, even with the same value" {
+  run_as_written()
+  put_example()
+  (option, value) = each(
+    ("--grades", "grades.csv"),
+    ("--third", "third.csv"),
+    ("--save", "final.csv"),
+    ("--near", "1"),
+    ("--min-shared", "5"),
+  )
+  expect run("{with_thirds} --near 1 --min-shared 5 {option}{each(" ", "=")}{value}") == 2
+  expect Log.lines.any(line => line.contains("{option} was given twice"))
+  expect Stdout.out.is_empty() and not Fs.files.has("final.csv")
+}
+
+test "two batches of third readings both count when they're in one file" {
+  run_as_written()
+  put_example("{third_headings}\nE066,Juha,7,7,7,7\nE018,Juha,9,9,9,9\n")
+  expect run(with_thirds) == 0
+  expect saved_lines().has("E066,32,32,28,30,6,") and saved_lines().has("E018,40,39,36,37.75,7,")
+}
