@@ -47,4 +47,4 @@
 - Every essay that stands out is saved with `check`, unless it's waiting: not just the one that the warning names, and even after a third reading that is near its mark.
 - Scores that were split at tabs or bars are saved with commas. A grade's name is saved as it is, even if it looks like a decimal number.
 - A save that fails leaves the old file whole. A file that has been saved stays, even if the terminal then can't be used.
-- It exits with 1 if a file or the terminal can't be used, 2 for a wrong option, and 130 after Ctrl-C.
+- It exits with 1 if a file or the terminal can't be used, 2 for a wrong or repeated option, and 130 after Ctrl-C.

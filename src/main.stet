@@ -111,7 +111,10 @@ fn run_on_screen(edit app: App) -> ui.Ending {
 }
 
 fn main() -> u8 {
-  options = cli.read<Options>("strict-markers") catch e { return cli.report(e) }
+  options = cli.read<Options>("strict-markers", reject_repeats: true) catch e {
+    return cli.report(e)
+  }
+
   var app = load_app(options) catch e {
     for line in e.lines { Log.line("strict-markers: {system.unquoted_line(line)}") }
     return 1
