@@ -361,3 +361,37 @@ test "two batches of third readings both count when they're in one file" {
   expect run(with_thirds) == 0
   expect saved_lines().has("E066,32,32,28,30,6,") and saved_lines().has("E018,40,39,36,37.75,7,")
 }
+
+const saved_headings = "Essay,First,Second,Third,Final,Grade,Note"
+
+test "a file that doesn't hold saved grades is named and left whole, even through a link" {
+  run_as_written()
+  put_example(each(copy example_thirds, copy "{saved_headings},Pupil\nE001,,,,,,,Aino\n".bytes))
+  before = copy Fs.files["third.csv"]
+  file_details.make_symlink_below(io.Folder.open_to_edit("."), "link.csv", "third.csv")
+  name = each("third.csv", "link.csv")
+  expect run(without_thirds.replace("final.csv", name)) == 1 and Stdout.out.is_empty()
+  expect Log.lines == [
+    "strict-markers: can't save {name}: it won't be replaced, since its first line isn't the "
+      + "headings of saved grades",
+  ]
+  expect Fs.files["third.csv"] == before
+}
+
+test "an empty file is replaced, and so are grades that a spreadsheet has saved again" {
+  run_as_written()
+  put_example()
+  Fs.files["final.csv"] = copy each("", "Essay;First;Second;Third;Final;Grade;Note\r\nE1\r\n").bytes
+  expect run(without_thirds) == 0 and saved_lines().size == 1 + 138
+}
+
+test "a file that can't be read isn't replaced" {
+  run_as_written()
+  put_example()
+  Fs.files["final.csv"] = copy saved_headings.bytes
+  file_details.chmod("final.csv", 0x80)  // It may be written, but not read.
+  expect run(without_thirds) == 1 and Stdout.out.is_empty()
+  expect Log.lines.size == 1 and Log.lines[0].contains("can't save final.csv: ")
+  expect Log.lines[0].contains("it won't be replaced, since it can't be read")
+  expect Fs.files["final.csv"] == saved_headings.bytes
+}
