@@ -41,6 +41,13 @@ Options is cli.Cli {
 claim before io.save(_, _, _) { load_app returned _ }
 claim never uses files except [files.read, io.save]
 
+// It's either new, or has been read and holds nothing but saved grades.
+claim before io.save(path, _, _) {
+  io.stat(path) returned none or every contents: List<u8> {
+    if io.holds(path.display(), contents) { saved_file.holds_only_grades(contents) }
+  }
+}
+
 // What to tell the user about a file that couldn't be loaded.
 type LoadError { lines: List<Text> }
 

@@ -395,3 +395,34 @@ test "a file that can't be read isn't replaced" {
   expect Log.lines[0].contains("it won't be replaced, since it can't be read")
   expect Fs.files["final.csv"] == saved_headings.bytes
 }
+
+// So many bytes at this place in a file give way to these.
+data Damage { at: u8, removed: Few, inserted: List<u8> }
+type Few = Int where 0 <= it <= 2
+
+test "a file is replaced exactly when it's empty or its first line is just the headings" (
+  has_mark: Bool,
+  has_semicolons: Bool,
+  damage: Damage?,
+  rest: List<u8>,
+) {
+  run_as_written()
+  Fs.files["grades.csv"] = copy "pass,5\n".bytes
+  line = saved_headings.replace(",", if has_semicolons { ";" } else { "," })
+  var before = concat([if has_mark { "\u{feff}" } else { "" }, line, each("", "\n", "\r\n", "\r")])
+  before.extend(rest)
+  if damage is some(done) {
+    at = done.at % (before.size + 1)
+    before = concat([before[..at], done.inserted, before[min(at + done.removed, before.size)..]])
+  }
+
+  first_line = before.utf8_lossy().cut('\n').0.cut('\r').0.trim_prefix("\u{feff}")
+  Fs.files["final.csv"] = copy before
+  if before.is_empty()
+      or first_line == saved_headings
+      or first_line == saved_headings.replace(",", ";") {
+    expect run(without_thirds) == 0 and saved_lines().size == 1 + 2
+  } else {
+    expect run(without_thirds) == 1 and Fs.files["final.csv"] == before
+  }
+}

@@ -7,6 +7,19 @@ const headings: List<Text> = ["Essay", "First", "Second", "Third", "Final", "Gra
 // Without this, a spreadsheet doesn't take the file for UTF-8.
 const byte_order_mark = "\u{feff}"
 
+spec fn has_first_line(contents: [u8], line: [u8]) -> Bool {
+  contents.starts_with(line) and (contents.size == line.size or contents[line.size] is '\n' | '\r')
+}
+
+// The file is empty, or its first line is the headings and nothing else.
+pub spec fn holds_only_grades(contents: [u8]) -> Bool {
+  contents.is_empty()
+    or has_first_line(contents, "Essay,First,Second,Third,Final,Grade,Note")
+    or has_first_line(contents, "Essay;First;Second;Third;Final;Grade;Note")
+    or has_first_line(contents, "\u{feff}Essay,First,Second,Third,Final,Grade,Note")
+    or has_first_line(contents, "\u{feff}Essay;First;Second;Third;Final;Grade;Note")
+}
+
 // `digits` is a Decimal's text.
 fn number(digits: Str, has_decimal_comma: Bool) -> Text {
   exact = digits.without_trailing_zeros()
