@@ -21,6 +21,7 @@
 15. The saved file has every essay just once, and each final mark and grade agrees with the screen.
 16. A waiting essay is never saved with a grade.
 17. A margin allows for the scatter of the essays that its estimate rests on, whoever read them.
+18. `--save` never replaces a file that holds anything but saved grades, going by its first line.
 
 ## Other rules
 - A grade boundary applies to the unrounded mean of the two readers' totals. A total is the plain, unweighted sum of the criteria.
@@ -43,7 +44,8 @@
 - A score has at most two decimal places, and is within a million of zero. It may be negative. A blank one is refused, and isn't read as 0.
 - A column headed Total, Yhteensä, Summa or the like is refused at once, beside any other criterion. A total that's found by its numbers is reported only when no row is wrong. Both refusals name the headings' line. A real criterion that happens to be the sum of the others is refused too, with no override.
 - A long name, even a grade's, is shortened in the middle, so two may look alike in a table. The sentences below a table have names in full, and are cut off after three lines. If a table's numbers don't fit, it asks for a wider window.
-- `--save` replaces a file without asking, but by rule 1 never the scores, the grades or the third readings of that run, under any name or link. That counts as a file that can't be written.
+- By rule 1, `--save` never replaces the scores, the grades or the third readings of that run, under any name or link, whatever they hold.
+- For `--save`, an empty file has no bytes at all, and the headings have to be exactly as they're saved: not quoted, in another case, with spaces, or after a blank line. A folder, a pipe or a device, even /dev/null, counts as a file that can't be read.
 - Every essay that stands out is saved with `check`, unless it's waiting: not just the one that the warning names, and even after a third reading that is near its mark.
 - Scores that were split at tabs or bars are saved with commas. A grade's name is saved as it is, even if it looks like a decimal number.
 - A save that fails leaves the old file whole. A file that has been saved stays, even if the terminal then can't be used.

@@ -23,7 +23,7 @@ data Options {
   scores: cli.File,         // a CSV file with the columns essay, marker and one for each criterion
   grades: cli.File?,        // a CSV file with each grade and the lowest mark that earns it
   third: cli.File?,         // a CSV file of third readings, with the same columns as the scores
-  save: cli.File?,          // write every essay's final grade to this CSV file, replacing it
+  save: cli.File?,          // write every essay's final grade to this CSV file
   near: Nearness = 1,       // count a mark as near a boundary within this many points
   min_shared: Minimum = 5,  // give no verdict on fewer than N shared essays
 } where save is none or grades is not none, "--save needs the grades, so give --grades FILE too"
@@ -75,6 +75,31 @@ fn load_app(options: Options) -> App {
 // Why the grades weren't saved, beginning with the file's name.
 type SaveError { reason: Text }
 
+// Returns the first bytes of what a save would replace. There are none if the name is free.
+fn read_start(path: Path) -> List<u8> {
+  stat = io.stat(path) else return []
+
+  // Reading a pipe or a terminal could wait forever.
+  if stat.kind is not :file | :folder { fail io.error(path, :not_file) }
+  var start = List.filled(saved_file.bytes_to_check, u8(0))
+  size = io.open(path).read_at(0, edit start)
+  start.truncate(size)
+  start
+}
+
+fn check_replaceable(file: cli.File) {
+  start = read_start(file.path()) catch e {
+    fail SaveError { reason: "{e.unquoted()}, and what can't be read won't be replaced" }
+  }
+
+  if not saved_file.may_be_replaced(start) {
+    fail SaveError {
+      reason: "{file.text()}: it won't be replaced, since its first line isn't the headings of "
+        + "saved grades",
+    }
+  }
+}
+
 fn save_grades(edit app: App, file: cli.File, options: Options) {
   claim before io.save(path, _, _) {
     every input in [some(options.scores), options.grades, options.third] {
@@ -91,6 +116,7 @@ fn save_grades(edit app: App, file: cli.File, options: Options) {
       }
     }
 
+    check_replaceable(file)
     io.save(file.path(), saved_file.text(all, app.study.sheet.separator))
   } catch io.Error(e) {
     fail SaveError { reason: e.unquoted() }

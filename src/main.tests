@@ -391,9 +391,33 @@ test "a file that can't be read isn't replaced" {
   Fs.files["final.csv"] = copy saved_headings.bytes
   file_details.chmod("final.csv", 0x80)  // It may be written, but not read.
   expect run(without_thirds) == 1 and Stdout.out.is_empty()
-  expect Log.lines.size == 1 and Log.lines[0].contains("can't save final.csv: ")
-  expect Log.lines[0].contains("it won't be replaced, since it can't be read")
+  expect Log.lines == [
+    "strict-markers: can't save final.csv: access is denied, and what can't be read won't be replaced",
+  ]
   expect Fs.files["final.csv"] == saved_headings.bytes
+}
+
+test "a folder or a pipe is named, without waiting for anything to be written to it" {
+  run_as_written()
+  put_example()
+  if each(true, false) {
+    io.make_folders("final.csv")
+  } else {
+    file_details.make_pipe("final.csv", 0x180)
+  }
+
+  expect run(without_thirds) == 1 and Stdout.out.is_empty()
+  expect Log.lines.size == 1 and Log.lines[0].contains("can't save final.csv: ")
+  expect Log.lines[0].ends_with("what can't be read won't be replaced")
+}
+
+test "a loaded file is refused as such, even if it begins as saved grades do" {
+  run_as_written()
+  Fs.files["scores.csv"] = copy "{saved_headings}\n1,A,1,1,1,1,1\n1,B,2,2,2,2,2\n".bytes
+  Fs.files["grades.csv"] = copy example_grades
+  expect run("scores.csv --grades grades.csv --save scores.csv") == 1
+  expect Log.lines
+    == ["strict-markers: can't save scores.csv: it was loaded, and your files are never changed"]
 }
 
 // So many bytes at this place in a file give way to these.

@@ -20,6 +20,23 @@ pub spec fn holds_only_grades(contents: [u8]) -> Bool {
     or has_first_line(contents, "\u{feff}Essay;First;Second;Third;Final;Grade;Note")
 }
 
+// This is more than the headings take, with their byte-order mark and line ending.
+pub const bytes_to_check = 64
+
+const comma_headings = headings.join(",")
+const semicolon_headings = headings.join(";")
+
+// `start` is the file's first `bytes_to_check` bytes, or all of a shorter one.
+pub fn may_be_replaced(start: [u8]) -> Bool {
+  claim result == holds_only_grades(start)
+
+  rest = start.strip_prefix(byte_order_mark) else start
+  after = rest.strip_prefix(comma_headings)
+    else rest.strip_prefix(semicolon_headings)
+    else return start.is_empty()
+  after.is_empty() or after[0] is '\n' | '\r'
+}
+
 // `digits` is a Decimal's text.
 fn number(digits: Str, has_decimal_comma: Bool) -> Text {
   exact = digits.without_trailing_zeros()

@@ -62,7 +62,7 @@ fn main() {
   io.save("scores.csv", large_sheet())
   io.save("grades.csv", "pass,30\n")
   io.save("third.csv", third_readings())
-  io.save("final.csv", "from an earlier run\n")
+  io.save("final.csv", "Essay,First,Second,Third,Final,Grade,Note\nfrom an earlier run\n")
   :started(child) = exec.start(
     "env {exec.any_argument(program)} scores.csv --grades grades.csv --third third.csv --save final.csv",
     options,
