@@ -450,3 +450,56 @@ test "a file is replaced exactly when it's empty or its first line is just the h
     expect run(without_thirds) == 1 and Fs.files["final.csv"] == before
   }
 }
+
+// Puts the example's files on the disk, with this in place of Mikko's row for E018.
+fn put_example_with_row(row: Str, thirds: [u8] = example_thirds) {
+  put_example(thirds)
+  Fs.files["scores.csv"] = example_scores.replace("E018,Mikko,12,10,9,9", row)
+}
+
+test "an essay whose reader has too few gets no note if its estimate earns the same grade" {
+  run_as_written()
+  put_example()
+  expect run(without_thirds) == 0
+  expect saved_lines().has("E029,41,37,,39,8,") and count_noted("unjudged") == 0
+  expect not last_screen().contains("unjudged")
+}
+
+test "a mistyped reader's essay is saved as unjudged, and is counted, but doesn't wait" {
+  run_as_written()
+  put_example_with_row("E018,Miko,12,10,9,9")
+  expect run(without_thirds) == 0
+  expect saved_lines().has("E018,40,39,,39.5,8,unjudged") and count_noted("unjudged") == 1
+  expect last_screen().contains("Saved 138 essays, 17 of them waiting and 1 unjudged.")
+
+  Stdin.after(500ms, "t")
+  expect run(without_thirds) == 0
+  expect last_screen().contains("E020") and not last_screen().contains("E018")
+}
+
+test "a third reading or a check takes the place of unjudged" {
+  run_as_written()
+  (row, arguments, saved) = each(
+    ("E018,Miko,12,10,9,9", with_thirds, "E018,40,39,36,37.75,7,"),
+    ("E018,Miko,42,10,9,9", without_thirds, "E018,70,39,,54.5,10,check"),
+  )
+  put_example_with_row(row, "{third_headings}\nE018,Juha,9,9,9,9\n")
+  expect run(arguments) == 0
+  expect saved_lines().has(saved) and count_noted("unjudged") == 0
+}
+
+test "when one essay between two teams takes away their verdicts, their essays are unjudged" {
+  run_as_written()
+  put_example()
+  var scores = example_scores.utf8_lossy()
+  for line in example_scores.utf8_lossy().lines()[1..] {
+    cells = line.split(',').list()
+    scores.add("{cells[0]}b,{cells[1]}2,{cells[2..].join(",")}\n")
+  }
+
+  Fs.files["scores.csv"] = "{scores}X,Sanna,8,8,8,8\nX,Sanna2,8,8,8,8\n".into_bytes()
+  expect run(without_thirds) == 0
+  lines = saved_lines()
+  expect lines.size == 1 + 277 and count_noted("waiting") == 0 and count_noted("unjudged") == 40
+  expect lines.has("E018,40,39,,39.5,8,unjudged") and lines.has("E121,35,35,,35,7,unjudged")
+}
