@@ -297,6 +297,15 @@ pub fn App.outcomes(self) -> List<Outcome>? {
     }
   }
 
+  // A grade that's in doubt, with a reader who can't be judged, never passes for a settled one.
+  claim if result is some(all) and @top_of(:third_readings).page is :third_readings(list) {
+    every at, essay in @study.sheet.essays {
+      if outcomes.is_in_doubt(essay, list.standings, list.scale) {
+        all[at].award is some(award) and (award.third is not none or award.note is not none)
+      }
+    }
+  }
+
   :third_readings(list) = @top_of(:third_readings).page else return none
   outcomes.list(@study.sheet.essays, list.entries, list.scale)
 }

@@ -193,7 +193,7 @@ pub proof fn a_changed_grade_is_borderline(
   claim if grade != fair_grade { is_borderline(essay, standings, scale, nearness) }
 }
 
-spec fn has_no_verdict(marker: Marker, standings: [Standing]) -> Bool {
+pub spec fn has_no_verdict(marker: Marker, standings: [Standing]) -> Bool {
   standings.get(marker) is some(standing) and standing.finding.verdict is :too_few | :thin_chain
 }
 

@@ -5,14 +5,19 @@ import ./grades { Scale }
 import ./score { Points }
 import ./sheet { Essay }
 import ./slips
+import ./study { Standing }
+
+// Why a grade may not be settled.
+pub type Note =
+  | check     // The essay stands out as a possible slip, or its third total does.
+  | unjudged  // A reader has no verdict, and the estimate earns another grade.
 
 pub data Award {
   // The third reader's total, if there was one.
   third: Points?,
   mark: FinalMark,
   grade: Text,
-  // The essay stands out as a possible slip, or its third total does.
-  needs_check: Bool,
+  note: Note?,
 }
 
 pub data Outcome {
@@ -35,7 +40,7 @@ fn own_award(essay: Essay, scale: Scale, stands_out: Bool) -> Award {
     third: none,
     mark: FinalMark.units(mark.units * 10),
     grade: scale.grade(mark),
-    needs_check: stands_out,
+    note: if stands_out { :check } else { none },
   }
 }
 
@@ -45,8 +50,16 @@ fn entry_award(entry: Entry, stands_out: Bool) -> Award? {
     third: final.third.points(:total),
     mark: final.mark,
     grade: final.grade,
-    needs_check: stands_out or final.needs_check,
+    note: if stands_out or final.needs_check { :check } else { none },
   }
+}
+
+// One of its readers can't be judged, and its estimate earns another grade than its mark does.
+pub spec fn is_in_doubt(essay: Essay, standings: [Standing], scale: Scale) -> Bool {
+  (borderline.has_no_verdict(essay.first.marker, standings)
+      or borderline.has_no_verdict(essay.second.marker, standings))
+    and grades.earned(borderline.exact_mark(essay), scale)
+      != grades.earned(borderline.exact_estimate(essay, standings), scale)
 }
 
 // The award has the essay's own mark, and the grade that it earns.
@@ -54,7 +67,7 @@ spec fn is_own(award: Award, essay: Essay, essays: [Essay], scale: Scale) -> Boo
   award.third is none
     and award.mark.units == borderline.exact_mark(essay) * 10
     and grades.earns(borderline.exact_mark(essay), award.grade, scale)
-    and award.needs_check == slips.stands_out(essay, essays)
+    and (award.note == :check) == slips.stands_out(essay, essays)
 }
 
 // There's no award while the entry is waiting, and then it has the entry's final mark and grade.
@@ -65,7 +78,7 @@ spec fn follows(award: Award?, entry: Entry, essay: Essay, essays: [Essay]) -> B
     and total.units == sheet.given(final.third, :total)
     and given.mark == final.mark
     and given.grade == final.grade
-    and given.needs_check == (final.needs_check or slips.stands_out(essay, essays))
+    and (given.note == :check) == (final.needs_check or slips.stands_out(essay, essays))
 }
 
 // There's one outcome for each essay, in order. It follows the essay's entry, if there is one.

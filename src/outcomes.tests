@@ -17,21 +17,21 @@ fn awards_of(batches: [Batch], third_rows: Str = "") -> List<Award?> {
 test "an essay has its own mark, waits for a third reading, or has its final mark" {
   awards = awards_of(one_strict(), "4,C,32")
   expect awards.size == 40 and awards.count(award => award is none) == 9
-  expect awards[0] == Award { third: none, mark: 27.5, grade: "fail", needs_check: false }
+  expect awards[0] == Award { third: none, mark: 27.5, grade: "fail", note: none }
   expect awards[1] is none
-  expect awards[3] == Award { third: 32, mark: 30.25, grade: "pass", needs_check: false }
+  expect awards[3] == Award { third: 32, mark: 30.25, grade: "pass", note: none }
 }
 
 test "every essay that stands out is to be checked, even after a third reading near its mark" {
   batches = [batch(1, "A", 10, "B", 30), batch(1, "A", 31, "B", 10), batch(20, "A", 10, "B", 10)]
   awards = awards_of(batches, each("", "1,C,20"))
-  expect awards.map(award => award?.needs_check == true) == List.filled_by(22, at => at < 2)
+  expect awards.map(award => award?.note == :check) == List.filled_by(22, at => at < 2)
 }
 
 test "a gap of exactly five times the mean isn't to be checked" {
   gap = each(9, 10)
   awards = awards_of([batch(1, "A", 20, "B", 20 - gap), batch(9, "A", 20, "B", 21)])
-  expect awards[0]?.needs_check == (gap == 10)
+  expect (awards[0]?.note == :check) == (gap == 10)
 }
 
 test "an essay that stands out still waits, if it's due" {

@@ -435,14 +435,26 @@ test "the third readings have each essay that's due or read, with its own number
   expect essay.explanation.contains("(line {markings.size + 1} of the third readings)")
 }
 
+// A reader has too few essays or a thin chain, and the estimate earns another grade than the mark.
+fn is_unjudged(study: Study, paper: Paper, step: Int) -> Bool {
+  readers =
+    [paper.first, paper.second].map(each => study.standing(marker(study.sheet, each.name), :total))
+  mark = (paper.first.scores + paper.second.scores).sum().units * 5
+  estimate = mark - readers.sum(each => each.estimate().lean.units) * 5
+  readers.any(each => wording.standing_label(each) is "too few" | "thin chain")
+    and grade_at(mark, step) != grade_at(estimate, step)
+}
+
 test "the saved file has each essay once, as its scores and the third readings' page have it" (
   school: School,
   spacing: Seat,
   drawn: List<DrawnThird>,
   mistyped: List<u8>,
+  misnamed: List<u8>,
 ) {
   var papers = school.with_verdicts().papers()
   for at in mistyped.first_items(3) { papers[at % papers.size].first.scores[0] += 70 }
+  for at in misnamed.first_items(3) { papers[at % papers.size].second.name = "Miko" }
 
   study = Study.new(load(papers) else return, 5)
   step = 2 + spacing
@@ -455,8 +467,9 @@ test "the saved file has each essay once, as its scores and the third readings' 
   for paper in papers {
     both = (paper.first.scores + paper.second.scores).sum().units
     note = if gap_of(paper) * papers.size > 5 * all_gaps { "check" } else { "" }
+    own_note = if note.is_empty() and is_unjudged(study, paper, step) { "unjudged" } else { note }
     ending: Text = match (shown.get(paper.id) else "").words().list() {
-      [] => ";{F64(both) / 200.0};{grade_at(both * 5, step)};{note}"
+      [] => ";{F64(both) / 200.0};{grade_at(both * 5, step)};{own_note}"
       [.., "waiting"] => ";;;waiting"
       [.., third, final, grade, "check"] => "{third};{final};{grade};check"
       [.., third, final, grade] => "{third};{final};{grade};{note}"

@@ -46,7 +46,12 @@ fn number(digits: Str, has_decimal_comma: Bool) -> Text {
 fn cells(outcome: Outcome, has_decimal_comma: Bool) -> List<Text> {
   claim result.size == headings.size and result[0] == outcome.id
   claim if outcome.award is some(award) {
-    result[5] == award.grade and result[6] == if award.needs_check { "check" } else { "" }
+    result[5] == award.grade
+      and result[6] == match award.note {
+        none => ""
+        some(:check) => "check"
+        some(:unjudged) => "unjudged"
+      }
   } else {
     result[3] == "" and result[4] == "" and result[5] == "" and result[6] == "waiting"
   }
@@ -56,8 +61,7 @@ fn cells(outcome: Outcome, has_decimal_comma: Bool) -> List<Text> {
   award = outcome.award else return [outcome.id, first, second, "", "", "", "waiting"]
   third = award.third.map(total => number(total.text(), has_decimal_comma)) else ""
   final = number(award.mark.text(), has_decimal_comma)
-  note = if award.needs_check { "check" } else { "" }
-  [outcome.id, first, second, third, final, award.grade, note]
+  [outcome.id, first, second, third, final, award.grade, award.note?.name else ""]
 }
 
 pub fn text(all: [Outcome], scores_separator: csv.Separator) -> Text {

@@ -5,7 +5,7 @@ fn graded(id: Str, grade: Str) -> Outcome {
     id,
     first: 30,
     second: 20.5,
-    award: Award { third: none, mark: 25.25, grade, needs_check: false },
+    award: Award { third: none, mark: 25.25, grade, note: none },
   }
 }
 
@@ -17,7 +17,7 @@ fn three_kinds() -> List<Outcome> {
       id: "3",
       first: 0,
       second: -0.01,
-      award: Award { third: -0.1, mark: -0.0525, grade: "8,5", needs_check: true },
+      award: Award { third: -0.1, mark: -0.0525, grade: "8,5", note: :check },
     },
   ]
 }
