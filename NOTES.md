@@ -22,6 +22,7 @@
 16. A waiting essay is never saved with a grade.
 17. A margin allows for the scatter of the essays that its estimate rests on, whoever read them.
 18. `--save` never replaces a file that holds anything but saved grades, going by its first line.
+19. An essay whose reader can't be judged, and whose estimate earns another grade, is always saved with a third reading or a note.
 
 ## Other rules
 - A grade boundary applies to the unrounded mean of the two readers' totals. A total is the plain, unweighted sum of the criteria.

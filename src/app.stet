@@ -286,7 +286,7 @@ pub fn App.outcomes(self) -> List<Outcome>? {
   claim (result is not none) == (@top_of(:third_readings).page is :third_readings(_))
   claim if result is some(all) and @top_of(:third_readings).page is :third_readings(list) {
     is_true_third_list(list, @study.value, @thirds.value)
-      and outcomes.lists(all, @study.sheet.essays, list.entries, list.scale)
+      and outcomes.lists(all, @study.sheet.essays, list.entries, list.standings, list.scale)
   }
 
   // No essay has a grade while it's due and unread, and no other is left without one.
@@ -307,7 +307,7 @@ pub fn App.outcomes(self) -> List<Outcome>? {
   }
 
   :third_readings(list) = @top_of(:third_readings).page else return none
-  outcomes.list(@study.sheet.essays, list.entries, list.scale)
+  outcomes.list(@study.sheet.essays, list.entries, list.standings, list.scale)
 }
 
 pub fn App.select(edit self, row: Size) { @level.selected = row }

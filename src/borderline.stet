@@ -207,6 +207,12 @@ pub spec fn is_unknown(
     and any boundary in scale.boundaries { is_within(nearness, boundary, exact_mark(essay)) }
 }
 
+pub fn has_unjudged_reader(essay: Essay, standings: [Standing]) -> Bool {
+  [essay.first.marker, essay.second.marker].any(
+    marker => standings[marker].finding.verdict is :too_few | :thin_chain
+  )
+}
+
 // Counts the essays near a boundary that can't be assessed, for too few essays or a thin chain.
 pub fn count_unknown(
   essays: [Essay],
@@ -217,9 +223,8 @@ pub fn count_unknown(
   claim result == essays.count(essay => is_unknown(essay, standings, scale, nearness))
 
   essays.count(essay => {
-    [essay.first.marker, essay.second.marker].any(
-      marker => standings[marker].finding.verdict is :too_few | :thin_chain
-    ) and scale.boundaries.any(each => is_near(mark_of(essay), each, nearness))
+    has_unjudged_reader(essay, standings)
+      and scale.boundaries.any(each => is_near(mark_of(essay), each, nearness))
   })
 }
 

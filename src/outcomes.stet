@@ -28,19 +28,34 @@ pub data Outcome {
   award: Award?,
 }
 
-pub data Counts { essays: Size, waiting: Size }
+pub data Counts { essays: Size, waiting: Size, unjudged: Size }
 
 pub fn count(all: [Outcome]) -> Counts {
-  Counts { essays: all.size, waiting: all.count(outcome => outcome.award is none) }
+  Counts {
+    essays: all.size,
+    waiting: all.count(outcome => outcome.award is none),
+    unjudged: all.count(outcome => outcome.award?.note == :unjudged),
+  }
 }
 
-fn own_award(essay: Essay, scale: Scale, stands_out: Bool) -> Award {
+fn own_note(essay: Essay, standings: [Standing], scale: Scale, stands_out: Bool) -> Note? {
+  claim (result == :check) == stands_out
+  claim (result == :unjudged) == (not stands_out and is_in_doubt(essay, standings, scale))
+
+  if stands_out { return :check }
+  if not borderline.has_unjudged_reader(essay, standings) { return none }
+
+  (mark, estimate) = (borderline.mark_of(essay), borderline.estimate_of(essay, standings))
+  if scale.grade(mark) == scale.grade(estimate) { none } else { :unjudged }
+}
+
+fn own_award(essay: Essay, standings: [Standing], scale: Scale, stands_out: Bool) -> Award {
   mark = borderline.mark_of(essay)
   Award {
     third: none,
     mark: FinalMark.units(mark.units * 10),
     grade: scale.grade(mark),
-    note: if stands_out { :check } else { none },
+    note: own_note(essay, standings, scale, stands_out),
   }
 }
 
@@ -63,11 +78,19 @@ pub spec fn is_in_doubt(essay: Essay, standings: [Standing], scale: Scale) -> Bo
 }
 
 // The award has the essay's own mark, and the grade that it earns.
-spec fn is_own(award: Award, essay: Essay, essays: [Essay], scale: Scale) -> Bool {
+spec fn is_own(
+  award: Award,
+  essay: Essay,
+  essays: [Essay],
+  standings: [Standing],
+  scale: Scale,
+) -> Bool {
   award.third is none
     and award.mark.units == borderline.exact_mark(essay) * 10
     and grades.earns(borderline.exact_mark(essay), award.grade, scale)
     and (award.note == :check) == slips.stands_out(essay, essays)
+    and (award.note == :unjudged)
+      == (not slips.stands_out(essay, essays) and is_in_doubt(essay, standings, scale))
 }
 
 // There's no award while the entry is waiting, and then it has the entry's final mark and grade.
@@ -79,10 +102,17 @@ spec fn follows(award: Award?, entry: Entry, essay: Essay, essays: [Essay]) -> B
     and given.mark == final.mark
     and given.grade == final.grade
     and (given.note == :check) == (final.needs_check or slips.stands_out(essay, essays))
+    and given.note != :unjudged
 }
 
 // There's one outcome for each essay, in order. It follows the essay's entry, if there is one.
-pub spec fn lists(all: [Outcome], essays: [Essay], entries: [Entry], scale: Scale) -> Bool {
+pub spec fn lists(
+  all: [Outcome],
+  essays: [Essay],
+  entries: [Entry],
+  standings: [Standing],
+  scale: Scale,
+) -> Bool {
   all.size == essays.size
     and (every at, essay in essays {
       all[at].id == essay.id
@@ -95,24 +125,30 @@ pub spec fn lists(all: [Outcome], essays: [Essay], entries: [Entry], scale: Scal
     })
     and every at, essay in essays {
       (any entry in entries { entry.essay == at })
-        or (all[at].award is some(award) and is_own(award, essay, essays, scale))
+        or (all[at].award is some(award) and is_own(award, essay, essays, standings, scale))
     }
 }
 
-// `entries` are the essays that are due a third reading or have one.
-pub fn list(essays: [Essay], entries: [Entry], scale: Scale) -> List<Outcome> {
+// `entries` are the essays that are due a third reading or have one. `standings` are on the total,
+// and in the order of the sheet's markers.
+pub fn list(
+  essays: [Essay],
+  entries: [Entry],
+  standings: [Standing],
+  scale: Scale,
+) -> List<Outcome> {
   proved require every at, entry in entries {
     every earlier in 0..at { entries[earlier].essay < entry.essay }
   }
 
-  claim lists(result, essays, entries, scale)
+  claim lists(result, essays, entries, standings, scale)
 
   all_gaps = slips.sum_of_gaps(essays)
   var outcomes = essays.map(essay => Outcome {
     id: essay.id,
     first: essay.first.points(:total),
     second: essay.second.points(:total),
-    award: own_award(essay, scale, slips.is_far_apart(essay, all_gaps, essays.size)),
+    award: own_award(essay, standings, scale, slips.is_far_apart(essay, all_gaps, essays.size)),
   })
 
   for entry in entries {

@@ -201,7 +201,8 @@ pub fn count_entries(entries: [Entry]) -> Text {
 
 // This is short, so that the example's note takes no more lines from the table at 80 columns.
 pub fn count_saved(saved: Counts) -> Text {
-  "Saved {essays(saved.essays)}, {saved.waiting.with_commas()} of them waiting"
+  counts = "Saved {essays(saved.essays)}, {saved.waiting.with_commas()} of them waiting"
+  if saved.unjudged == 0 { counts } else { "{counts} and {saved.unjudged.with_commas()} unjudged" }
 }
 
 pub fn explain_entry(scores: Sheet, list: ThirdList, entry: Entry) -> Text {

@@ -126,7 +126,9 @@ test "essays that a thin chain leaves unjudged aren't blamed on too few essays" 
   )
 }
 
-test "both counts of what was saved have commas" {
-  expect count_saved(Counts { essays: 20_000, waiting: 1500 })
+test "the counts of what was saved have commas" {
+  expect count_saved(Counts { essays: 20_000, waiting: 1500, unjudged: 0 })
     == "Saved 20,000 essays, 1,500 of them waiting"
+  expect count_saved(Counts { essays: 20_000, waiting: 0, unjudged: 1200 })
+    == "Saved 20,000 essays, 0 of them waiting and 1,200 unjudged"
 }
