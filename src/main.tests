@@ -503,3 +503,25 @@ test "when one essay between two teams takes away their verdicts, their essays a
   expect lines.size == 1 + 277 and count_noted("waiting") == 0 and count_noted("unjudged") == 40
   expect lines.has("E018,40,39,,39.5,8,unjudged") and lines.has("E121,35,35,,35,7,unjudged")
 }
+
+fn last_words() -> Text { last_screen().words().list().join(" ") }
+
+test "grades with their columns swapped are saved, but the markers' page then warns of them" {
+  run_as_written()
+  put_example()
+  Fs.files["grades.csv"] = copy "From,Grade\n0,4\n18,5\n25,6\n32,7\n39,8\n46,9\n53,10\n".bytes
+  expect run("scores.csv --grades grades.csv") == 0
+  expect not last_words().contains("highest") and not last_words().contains("headings")
+
+  expect run(without_thirds) == 0 and saved_lines()[1] == "E001,30,31,,30.5,53,"
+  expect last_words().contains("Saved 138 essays, 0 of them waiting.")
+  expect last_words().contains("138 of 138 essays reach the highest boundary, grade 53 from 10.")
+}
+
+test "after a save, the markers' page quotes a top grade that was read as headings" {
+  run_as_written()
+  put_example()
+  Fs.files["grades.csv"] = copy "E,\nM,39\nC,32\nB,25\nA,18\nI,0\n".bytes
+  expect run(without_thirds) == 0
+  expect last_words().contains("Line 1 of the grades (E) was read as headings.")
+}
