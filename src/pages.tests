@@ -2,6 +2,7 @@
 // study.tests checks the averages and the estimates themselves.
 import ./due
 import ./grades
+import ./outcomes
 import ./samples { Drawn, Given, Marking, Paper, School, Seat, load, marker, markings_by, written }
 import ./saved_file
 import ./score { Points }
@@ -350,6 +351,29 @@ test "the grades are queried exactly when nine essays in ten reach the highest o
   } else {
     expect not note.contains("highest")
   }
+}
+
+test "after a save, the markers' page has every doubt that the borderline list has" (
+  school: School,
+  starts: [Given; 3],
+) {
+  marks = Set.of(starts).keys()
+  if marks == [0] { return }  // Such a file is refused, as it has no boundary.
+
+  top_row = each("", "Grade,From\n", "Top,\n")
+  scale = grades.parse(top_row + marks.map(mark => "G{mark},{mark}").join("\n"))
+  var visit = Visit(Study.new(load(school.papers()) else return, 3), scale)
+  before = visit.press("").note
+  expect not before.contains("headings") and not before.contains("highest")
+
+  visit.app.saved = outcomes.count(visit.app.outcomes() else panic("there are grades"))
+
+  // The borderline list opens with its own counts, and the markers' page with its own note.
+  doubts = visit.press("b").note.cut_text("average readers.").1 else panic("it has its count")
+  expected = (doubts.cut_text("a thin chain.").1 else doubts).trim()
+  note = visit.press(each("m", "+m", "\rm", "tm")).note
+  own = note.cut_text("from the group's average.").1 else panic("it has its note")
+  expect (own.cut_text("across them.").1 else own).trim() == expected
 }
 
 // Someone who hasn't read the essay gives it about what its first reader did, or else far from it.
