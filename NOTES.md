@@ -1,7 +1,7 @@
 # Notes
 
 ## Open questions
-- Should `--save` protect names from the spreadsheet? They're saved exactly, since a cell is only to be quoted where CSV needs it. So a spreadsheet may show the essay 007 as 7, or run a name that starts with = as a formula.
+None.
 
 ## Rules that must always hold
 1. The scores that teachers gave are shown as they gave them, beside any estimate. My files are never changed.
@@ -48,6 +48,7 @@
 - By rule 1, `--save` never replaces the scores, the grades or the third readings of that run, under any name or link, whatever they hold.
 - For `--save`, an empty file has no bytes at all, and the headings have to be exactly as they're saved: not quoted, in another case, with spaces, or after a blank line. A folder, a pipe or a device, even /dev/null, counts as a file that can't be read.
 - Every essay that stands out is saved with `check`, unless it's waiting: not just the one that the warning names, and even after a third reading that is near its mark.
+- Names stay exact in the saved file, so that they match my own lists, whatever a spreadsheet makes of them.
 - Scores that were split at tabs or bars are saved with commas. A grade's name is saved as it is, even if it looks like a decimal number.
 - A save that fails leaves the old file whole. A file that has been saved stays, even if the terminal then can't be used.
 - It exits with 1 if a file or the terminal can't be used, 2 for a wrong or repeated option, and 130 after Ctrl-C.

@@ -310,6 +310,17 @@ pub fn App.outcomes(self) -> List<Outcome>? {
   outcomes.list(@study.sheet.essays, list.entries, list.standings, list.scale)
 }
 
+// The borderline list, if the grades were saved. She may quit without opening it, so the markers'
+// page repeats what it says about the grades.
+pub fn App.shortlist_if_saved(self) -> read Shortlist? {
+  claim (result is not none) == (@saved is not none and @top_of(:borderline).page is :borderline(_))
+  claim if result is some(list) { is_true_shortlist(list, @study.value) }
+
+  if @saved is none { return none }
+  :borderline(list) = @top_of(:borderline).page else return none
+  list
+}
+
 pub fn App.select(edit self, row: Size) { @level.selected = row }
 
 // Returns the title and the page of the essay at this position, with its first reader first.

@@ -310,6 +310,7 @@ test "a file that was loaded is never saved over, under any name" {
 test "the markers' page says what was saved, and is otherwise the same at 80 by 24" {
   run_as_written()
   put_example()
+  Fs.files["grades.csv"] = example_grades.replace("Grade,From\n", "")  // Headings would be quoted.
   (arguments, score, waiting) = each((with_thirds, 7, 15), (without_thirds, 77, 20))
   Fs.files["scores.csv"] = example_scores.replace("E001,Sanna,7,", "E001,Sanna,{score},")
   expect run(arguments.trim_suffix(" --save final.csv")) == 0 and not Fs.files.has("final.csv")
@@ -524,4 +525,20 @@ test "after a save, the markers' page quotes a top grade that was read as headin
   Fs.files["grades.csv"] = copy "E,\nM,39\nC,32\nB,25\nA,18\nI,0\n".bytes
   expect run(without_thirds) == 0
   expect last_words().contains("Line 1 of the grades (E) was read as headings.")
+}
+
+test "the example's headings are quoted after a save, and any slip is still warned of, at 80 by 24" {
+  run_as_written()
+  put_example()
+  score = each(7, 77)
+  Fs.files["scores.csv"] = example_scores.replace("E001,Sanna,7,", "E001,Sanna,{score},")
+  expect run(without_thirds) == 0
+  screen = last_words()
+  expect screen.starts_with("Markers Saved 138 essays") and screen.ends_with("q quit")
+  expect screen.contains("across them. Line 1 of the grades (Grade, From) was read as headings.")
+  expect screen.contains("Verdict 1 Venla") and screen.contains("2 Linnea 12")
+
+  // The warning takes the last row's line, and the table then scrolls.
+  expect screen.contains("The totals of essay E001 are far apart") == (score == 77)
+  expect screen.contains("2 Stig 12") == (score == 7)
 }

@@ -4,7 +4,6 @@ import extra/tui { Run }
 import ./app { App, EssayDetail, Evidence, ScorePair, Shortlist, ThirdList }
 import ./borderline { Case, CrowdedTop }
 import ./finals { Entry }
-import ./outcomes { Counts }
 import ./sheet { Measure, Sheet, Thirds }
 import ./slips { Slip }
 import ./study { Comparison, Standing, Study }
@@ -15,7 +14,7 @@ import ./wording
 pub fn show(app: App) -> Size {
   selected = app.level.selected
   match app.level.page {
-    :markers(standings) => show_markers(app.study.value, standings, app.slip, app.saved, selected)
+    :markers(standings) => show_markers(app, standings, selected)
     :criteria(standings) => show_criteria(app.study.value, standings, selected)
     :colleagues(comparisons) => show_colleagues(app.study.value, comparisons, selected)
     :pairs(evidence) => show_pairs(app.study.value, evidence, selected)
@@ -56,36 +55,35 @@ fn swap_warnings(scores: Sheet, crowded_top: CrowdedTop?) -> List<Text> {
   if crowded_top is some(top) { [wording.warn_of_swap(scores, top)] } else { [] }
 }
 
-fn show_markers(
-  study: Study,
-  standings: [Standing],
-  slip: Slip?,
-  saved: Counts?,
-  selected: Size,
-) -> Size {
-  count = if saved is some(counts) {
+fn show_markers(app: App, standings: [Standing], selected: Size) -> Size {
+  study = app.study.value
+  count = if app.saved is some(counts) {
     wording.count_saved(counts)
   } else {
     wording.essays(study.sheet.essays.size)
   }
 
-  note = "{count}. Gave and Others are the average totals on the same essays. "
+  var note = "{count}. Gave and Others are the average totals on the same essays. "
     + "Work and Lean are estimates, in points from the group's average."
-  warning = if study.group_count() > 1 {
-    " No chain connects the {study.group_count()} groups, so don't compare across them."
-  } else {
-    ""
+  if study.group_count() > 1 {
+    note.add(" No chain connects the {study.group_count()} groups, so don't compare across them.")
+  }
+
+  var warnings = slip_warnings(study.sheet, app.slip)
+  if app.shortlist_if_saved() is some(shortlist) {
+    if wording.explain_headings(shortlist.scale) is some(sentence) { note.add(" {sentence}") }
+    warnings = swap_warnings(study.sheet, shortlist.crowded_top) + warnings
   }
 
   tables.show(
-    note + warning,
+    note,
     [number_column("Group"), name_column("Marker")] + standing_columns(),
     standings,
     selected,
     standing => [plain("{standing.group + 1}"), plain(study.sheet.markers[standing.marker])]
       + standing_cells(standing),
     standing => wording.explain_standing(study, standing),
-    warnings: slip_warnings(study.sheet, slip),
+    warnings: warnings,
   )
 }
 

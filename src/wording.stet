@@ -199,7 +199,6 @@ pub fn count_entries(entries: [Entry]) -> Text {
     + "{to_check} to check."
 }
 
-// This is short, so that the example's note takes no more lines from the table at 80 columns.
 pub fn count_saved(saved: Counts) -> Text {
   counts = "Saved {essays(saved.essays)}, {saved.waiting.with_commas()} of them waiting"
   if saved.unjudged == 0 { counts } else { "{counts} and {saved.unjudged.with_commas()} unjudged" }
