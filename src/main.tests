@@ -2,6 +2,7 @@
 import file_details
 import sockets { FakeSignals }
 import system { FakeDisk, FakeEnv, FakeLog, FakeStdin, FakeStdout }
+import tasks
 import unix { FakeTerminal }
 import extra/tui
 
@@ -69,6 +70,37 @@ test "one essay is never enough" {
   run_as_written()
   Env.arguments = ["scores.csv", "--min-shared", "1"]
   expect main() == 2
+}
+
+test "--help names the scores and every option" {
+  run_as_written()
+  Env.arguments = ["--help"]
+  tasks.each_index(1, _ => { _ = main() })  // The help ends the program, so it needs its own task.
+  expect tasks.Exit.quit.calls.map(call => call.args.code) == [0]
+  for name in ["SCORES", "--grades", "--third", "--save", "--near", "--min-shared"] {
+    expect Stdout.out.contains(name)
+  }
+}
+
+test "the scores have to be given" {
+  run_as_written()
+  expect run("") == 2
+}
+
+test "--near can't be negative, or finer than a score" {
+  run_as_written()
+  expect run("scores.csv --near {each("-1", "0.125")}") == 2
+  expect Log.lines[0].contains("--near")
+}
+
+test "essays' names have to match in case" {
+  run_as_written()
+  Fs.files["scores.csv"] = example_scores.replace("E001,Eero", "e001,Eero")
+  expect run("scores.csv") == 1 and Stdout.out.is_empty()
+  expect Log.lines == [
+    "strict-markers: scores.csv, line 2: essay E001 has 1 reading, but needs two",
+    "strict-markers: scores.csv, line 3: essay e001 has 1 reading, but needs two",
+  ]
 }
 
 test "a file's problems are listed, and the screen isn't opened" {
@@ -541,4 +573,56 @@ test "the example's headings are quoted after a save, and any slip is still warn
   // The warning takes the last row's line, and the table then scrolls.
   expect screen.contains("The totals of essay E001 are far apart") == (score == 77)
   expect screen.contains("2 Stig 12") == (score == 7)
+}
+
+test "the file is saved even if there's no terminal" {
+  run_as_written()
+  put_example()
+  Terminal.attached = false
+  expect run(without_thirds) == 1 and Log.lines.any(line => line.contains("can't use the terminal"))
+  expect saved_lines().size == 1 + 138 and count_noted("waiting") == 18
+}
+
+test "a blank line isn't an empty file, and headings in lower case or quotes aren't the saved ones" {
+  run_as_written()
+  put_example()
+  quoted = "\"{saved_headings.replace(",", "\",\"")}\""
+  before = each("", saved_headings.lower_ascii(), quoted) + "\n"
+  Fs.files["final.csv"] = copy before.bytes
+  expect run(without_thirds) == 1 and Fs.files["final.csv"] == before.bytes
+  expect Log.lines.size == 1 and Log.lines[0].contains("can't save final.csv: it won't be replaced")
+}
+
+test "what counts as near has no part in the saved file" {
+  run_as_written()
+  put_example()
+  expect run("scores.csv --grades grades.csv --near 0 --save narrow.csv") == 0
+  expect run("scores.csv --grades grades.csv --near 9 --save wide.csv") == 0
+  expect Fs.files["narrow.csv"] == Fs.files["wide.csv"]
+}
+
+test "while a large slip hides the verdicts, essays that would wait are saved with their own grades" {
+  run_as_written()
+  put_example()
+  Fs.files["scores.csv"] = example_scores.replace("E001,Sanna,7,", "E001,Sanna,777,")
+  expect run(without_thirds) == 0
+  expect last_words().contains("Saved 138 essays, 0 of them waiting and 3 unjudged.")
+  expect last_words().contains("The totals of essay E001 are far apart")
+
+  lines = saved_lines()
+  expect lines.filter(line => line.ends_with(",unjudged")).map(line => Text(line[..4]))
+    == ["E011", "E029", "E033"]
+  expect lines.has("E001,800,31,,415.5,10,check") and lines.has("E018,40,39,,39.5,8,")
+}
+
+test "numbered grades that don't rise with their marks are saved with no warning" {
+  run_as_written()
+  put_example()
+  Fs.files["grades.csv"] = example_grades.replace("8,39", "8,93")
+  expect run(without_thirds) == 0 and Log.lines.is_empty()
+  expect not last_words().contains("highest") and not last_words().contains("slip")
+
+  lines = saved_lines()
+  expect [8, 7].map(grade => lines.count(line => line.split(',').get(5) == "{grade}")) == [0, 86]
+  expect count_noted("waiting") == 11 and lines.has("E005,46,45,,45.5,7,")
 }

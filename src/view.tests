@@ -125,6 +125,15 @@ test "+ and - change what's near, which stops at zero" {
   expect screen_after("b----").starts_with("Borderline essays 8 essays drew")
 }
 
+test "a wider borderline list starts at its first row again, and stays wider" {
+  keys = "b" + down + down + "+"
+  screen = screen_after(keys)
+  expect screen.starts_with("Borderline essays 15 essays drew")
+  expect screen.contains("within 1.5 of") and screen.contains("2 more near one can't be judged")
+  expect screen.contains("Estimate E018") and screen.contains("the grade of E018 would be 7.")
+  expect screen_after(keys + "mb") == screen
+}
+
 test "each list keeps its place while the other is shown" {
   expect screen_after(down + "\rb\rm") == screen_after(down + "\r")
   expect screen_after("b" + down + "mb") == screen_after("b" + down)
