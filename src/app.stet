@@ -1,9 +1,9 @@
 // Where the user is, and the rows that she sees there. This module knows nothing about the screen.
-import ./borderline { Case, CrowdedTop, Nearness }
+import ./borderline { Case, Nearness }
 import ./chains
-import ./due { Due }
-import ./finals { Entry }
+import ./due
 import ./grades { Scale }
+import ./grading { Grading }
 import ./outcomes { Counts, Outcome }
 import ./score { Points }
 import ./sheet { Marker, Reading, Thirds }
@@ -19,24 +19,7 @@ pub data Evidence { comparison: Comparison, link_sizes: List<Size>, pairs: List<
 // One essay, with the standings of its two readers on each measure, and any third reading.
 pub data EssayDetail { essay: Size, readers: List<(Standing, Standing)>, third: Reading? }
 
-pub data Shortlist {
-  scale: Scale,
-  nearness: Nearness,
-  standings: List<Standing>,
-  cases: List<Case>,
-  unknown_count: Size,
-  crowded_top: CrowdedTop?,
-}
-
-// The essays that are due a third reading, or have one.
-pub data ThirdList {
-  scale: Scale,
-  standings: List<Standing>,
-  // Every essay's proposal, which was made without the third readings.
-  dues: ProofOnly<List<Due?>>,
-  entries: List<Entry>,
-  crowded_top: CrowdedTop?,
-}
+pub data Shortlist { nearness: Nearness, cases: List<Case>, unknown_count: Size }
 
 pub type Page =
   | markers(List<Standing>)
@@ -45,8 +28,8 @@ pub type Page =
   | pairs(Evidence)
   | essay(EssayDetail)
   | borderline(Shortlist)
-  | third_readings(ThirdList)
-  | no_grades
+  | third_readings  // Its rows are the grading's entries.
+  | no_grades       // This stands in for both of those lists if there's no grading.
 
 // The state is copied for each key, so whatever may be large is Frozen.
 pub data Level { title: Text, page: Frozen<Page>, selected: Size = 0 }
@@ -61,6 +44,8 @@ pub type App {
   pub readonly study: Frozen<Study>,
   // These have no part in the study.
   pub readonly thirds: Frozen<Thirds>,
+  // This is none without grades. No key changes it.
+  pub readonly grading: Frozen<Grading>?,
   // Each list warns of it. It has no part in any estimate or verdict.
   pub readonly slip: Slip?,
   pub readonly list: ListName = :markers,
@@ -72,18 +57,27 @@ pub type App {
   pub saved: Counts? = none,
   pub is_help_open: Bool = false,
 }
-  // Whatever keys she presses, each page that she can get to has the study's own answers.
-  claim are_true(@level, @above, @study.value, @thirds.value) and every each in @other_lists {
-    are_true(each.level, each.above, @study.value, @thirds.value)
-  }
+  claim if @grading is some(graded) { grading.is_true(graded.value, @study.value, @thirds.value) }
   claim slips.is_found(@slip, @study.sheet.essays)
 
-spec fn are_true(level: Level, above: [Level], study: Study, thirds: Thirds) -> Bool {
-  is_true(level.page.value, study, thirds)
-    and every each in above { is_true(each.page.value, study, thirds) }
+  // Whatever keys she presses, each page that she can get to has the study's own answers.
+  claim are_true(@level, @above, @study.value, @thirds.value, @grading)
+    and every each in @other_lists {
+      are_true(each.level, each.above, @study.value, @thirds.value, @grading)
+    }
+
+spec fn are_true(
+  level: Level,
+  above: [Level],
+  study: Study,
+  thirds: Thirds,
+  graded: Frozen<Grading>?,
+) -> Bool {
+  is_true(level.page.value, study, thirds, graded)
+    and every each in above { is_true(each.page.value, study, thirds, graded) }
 }
 
-spec fn is_true(page: Page, study: Study, thirds: Thirds) -> Bool {
+spec fn is_true(page: Page, study: Study, thirds: Thirds, graded: Frozen<Grading>?) -> Bool {
   match page {
     :markers(rows) => study.standings() returns _
       and is_permutation(rows, study.standings())
@@ -93,14 +87,11 @@ spec fn is_true(page: Page, study: Study, thirds: Thirds) -> Bool {
     :criteria(rows) => every row in rows { is_true_standing(row, study) }
     :colleagues(rows) => every row in rows { is_true_comparison(row, study) }
     :pairs(evidence) => is_true_comparison(evidence.comparison, study)
-    :essay(detail) => study.sheet.essays.get(detail.essay) is some(essay)
-      and detail.third == thirds.readings.get(essay.id)
-      and every (ours, theirs) in detail.readers {
-        is_true_standing(ours, study) and is_true_standing(theirs, study)
-      }
-    :borderline(shortlist) => is_true_shortlist(shortlist, study)
-    :third_readings(list) => is_true_third_list(list, study, thirds)
-    :no_grades => true
+    :essay(detail) => is_true_essay(detail, study, thirds)
+    :borderline(shortlist) =>
+      graded is some(given) and is_true_shortlist(shortlist, study, given.value)
+    :third_readings => graded is not none
+    :no_grades => graded is none
   }
 }
 
@@ -114,24 +105,20 @@ spec fn is_true_comparison(row: Comparison, study: Study) -> Bool {
     and study.comparisons(row.marker, row.measure).has(row)
 }
 
-spec fn is_true_shortlist(list: Shortlist, study: Study) -> Bool {
-  essays = study.sheet.essays
-  study.standings() returns _
-    and list.standings == study.standings()
-    and borderline.lists(list.cases, essays, list.standings, list.scale, list.nearness)
-    and list.unknown_count == essays.count(
-      essay => borderline.is_unknown(essay, list.standings, list.scale, list.nearness)
-    )
-    and borderline.is_crowded_top(list.crowded_top, essays, list.scale)
+spec fn is_true_essay(detail: EssayDetail, study: Study, thirds: Thirds) -> Bool {
+  study.sheet.essays.get(detail.essay) is some(essay)
+    and detail.third == thirds.readings.get(essay.id)
+    and every (ours, theirs) in detail.readers {
+      is_true_standing(ours, study) and is_true_standing(theirs, study)
+    }
 }
 
-spec fn is_true_third_list(list: ThirdList, study: Study, thirds: Thirds) -> Bool {
+spec fn is_true_shortlist(list: Shortlist, study: Study, graded: Grading) -> Bool {
   essays = study.sheet.essays
-  study.standings() returns _
-    and list.standings == study.standings()
-    and due.are_found(list.dues, essays, list.standings, list.scale)
-    and finals.lists(list.entries, essays, list.dues, thirds, list.scale)
-    and borderline.is_crowded_top(list.crowded_top, essays, list.scale)
+  borderline.lists(list.cases, essays, graded.standings, graded.scale, list.nearness)
+    and list.unknown_count == essays.count(
+      essay => borderline.is_unknown(essay, graded.standings, graded.scale, list.nearness)
+    )
 }
 
 // Groups are kept apart, with the strictest marker first in each.
@@ -171,7 +158,7 @@ fn pairs_page(study: Study, comparison: Comparison) -> Page? {
 }
 
 fn essay_page(study: Study, thirds: Thirds, pair: ScorePair) -> Page {
-  claim is_true(result, study, thirds)
+  claim result is :essay(detail) and is_true_essay(detail, study, thirds)
   claim result is :essay(detail)
     and detail.essay == pair.essay
     and detail.readers.size == study.sheet.criteria.size + 1
@@ -189,45 +176,16 @@ fn essay_page(study: Study, thirds: Thirds, pair: ScorePair) -> Page {
 }
 
 // Essays whose grade would change come first, and then the nearest to a boundary.
-fn borderline_page(study: Study, standings: [Standing], scale: Scale, nearness: Nearness) -> Page {
-  proved require study.standings() returns _ and standings == study.standings()
-
+fn borderline_page(study: Study, graded: Grading, nearness: Nearness) -> Page {
   claim result is :borderline(list)
-    and list.scale == scale
     and list.nearness == nearness
-    and is_true_shortlist(list, study)
+    and is_true_shortlist(list, study, graded)
 
   essays = study.sheet.essays
-  cases = borderline.find(essays, standings, scale, nearness)
+  cases = borderline.find(essays, graded.standings, graded.scale, nearness)
     .sorted_by(case => (not case.changes_grade(), (case.mark - case.boundary.mark()).abs()))
-  unknown_count = borderline.count_unknown(essays, standings, scale, nearness)
-  crowded_top = borderline.find_crowded_top(essays, scale)
-  :borderline(Shortlist {
-    scale,
-    nearness,
-    standings: copy standings,
-    cases,
-    unknown_count,
-    crowded_top,
-  })
-}
-
-fn third_page(study: Study, standings: [Standing], scale: Scale, thirds: Thirds) -> Page {
-  proved require study.standings() returns _ and standings == study.standings()
-
-  claim result is :third_readings(list)
-    and list.scale == scale
-    and is_true_third_list(list, study, thirds)
-
-  essays = study.sheet.essays
-  dues = due.find(essays, standings, scale)
-  :third_readings(ThirdList {
-    scale,
-    standings: copy standings,
-    dues: proof_only(dues),
-    entries: finals.list(essays, dues, thirds, scale),
-    crowded_top: borderline.find_crowded_top(essays, scale),
-  })
+  unknown_count = borderline.count_unknown(essays, graded.standings, graded.scale, nearness)
+  :borderline(Shortlist { nearness, cases, unknown_count })
 }
 
 pub fn App.new(
@@ -238,22 +196,19 @@ pub fn App.new(
 ) -> App {
   claim identical(result.study.value, old study) and result.level.page is :markers(_)
   claim identical(result.thirds.value, old thirds)
-  claim if scale is some(given) {
+  claim result.grading?.scale == scale
+  claim if scale is not none {
     result.other_lists is [second, third]
       and second.level.page is :borderline(list)
-      and list.scale == given
       and list.nearness == nearness
-      and third.level.page is :third_readings(third_list)
-      and third_list.scale == given
+      and third.level.page is :third_readings
   }
 
   standings = study.standings()
+  graded = scale.map(given => Frozen.of(Grading.new(study, standings, given, thirds)))
   level = Level { title: "Markers", page: Frozen.of(markers_page(standings)) }
-  (second, third) = if scale is some(given) {
-    (
-      borderline_page(study, standings, given, nearness),
-      third_page(study, standings, given, thirds),
-    )
+  (second, third) = if graded is some(given) {
+    (borderline_page(study, given.value, nearness), Page.third_readings)
   } else {
     (Page.no_grades, Page.no_grades)
   }
@@ -269,56 +224,60 @@ pub fn App.new(
     },
   ]
   slip = slips.find(study.sheet.essays)
-  App { study: Frozen.of(study), thirds: Frozen.of(thirds), slip, level, other_lists }
-}
-
-// The first level of a list, wherever she is now.
-fn App.top_of(self, list: ListName) -> read Level {
-  if @other_lists.first_where(each => each.list == list) is some(place) {
-    place.above.first() else place.level
-  } else {
-    @above.first() else @level
+  App {
+    study: Frozen.of(study),
+    thirds: Frozen.of(thirds),
+    grading: graded,
+    slip,
+    level,
+    other_lists,
   }
 }
 
-// Every essay's outcome, from the rows that the third readings show. It's none without grades.
+// Every essay's outcome. It's none without grades.
 pub fn App.outcomes(self) -> List<Outcome>? {
-  claim (result is not none) == (@top_of(:third_readings).page is :third_readings(_))
-  claim if result is some(all) and @top_of(:third_readings).page is :third_readings(list) {
-    is_true_third_list(list, @study.value, @thirds.value)
-      and outcomes.lists(all, @study.sheet.essays, list.entries, list.standings, list.scale)
+  claim (result is not none) == (@grading is not none)
+  claim if result is some(all) and @grading is some(graded) {
+    outcomes.lists(all, @study.sheet.essays, graded.entries, graded.standings, graded.scale)
   }
 
   // No essay has a grade while it's due and unread, and no other is left without one.
-  claim if result is some(all) and @top_of(:third_readings).page is :third_readings(list) {
+  claim if result is some(all) and @grading is some(graded) {
     every at, essay in @study.sheet.essays {
       (all[at].award is none)
-        == (due.is_due(essay, list.standings, list.scale) and not @thirds.readings.has(essay.id))
+        == (due.is_due(essay, graded.standings, graded.scale)
+          and not @thirds.readings.has(essay.id))
     }
   }
 
   // A grade that's in doubt, with a reader who can't be judged, never passes for a settled one.
-  claim if result is some(all) and @top_of(:third_readings).page is :third_readings(list) {
+  claim if result is some(all) and @grading is some(graded) {
     every at, essay in @study.sheet.essays {
-      if outcomes.is_in_doubt(essay, list.standings, list.scale) {
+      if outcomes.is_in_doubt(essay, graded.standings, graded.scale) {
         all[at].award is some(award) and (award.third is not none or award.note is not none)
       }
     }
   }
 
-  :third_readings(list) = @top_of(:third_readings).page else return none
-  outcomes.list(@study.sheet.essays, list.entries, list.standings, list.scale)
+  graded = try @grading
+  outcomes.list(@study.sheet.essays, graded.entries, graded.standings, graded.scale)
 }
 
-// The borderline list, if the grades were saved. She may quit without opening it, so the markers'
-// page repeats what it says about the grades.
-pub fn App.shortlist_if_saved(self) -> read Shortlist? {
-  claim (result is not none) == (@saved is not none and @top_of(:borderline).page is :borderline(_))
-  claim if result is some(list) { is_true_shortlist(list, @study.value) }
+// She may save and quit without opening the other lists, so the markers' page then repeats what
+// they say about the grades.
+pub fn App.grading_if_saved(self) -> read Grading? {
+  claim (result is not none) == (@saved is not none and @grading is not none)
+  claim if result is some(found) and @grading is some(graded) { identical(found, graded.value) }
 
   if @saved is none { return none }
-  :borderline(list) = @top_of(:borderline).page else return none
-  list
+  graded = try @grading
+  graded.value
+}
+
+// The grading behind the borderline list and the third readings.
+pub fn App.listed_grading(self) -> read Grading {
+  graded = @grading else panic("without grades, :no_grades stands in for those lists")
+  graded.value
 }
 
 pub fn App.select(edit self, row: Size) { @level.selected = row }
@@ -334,7 +293,7 @@ fn App.whole_essay(self, at: Size) -> (Text, Page) {
 
 // Returns the title and the page that the selected row leads to, if it leads anywhere.
 fn App.below(self) -> (Text, Page)? {
-  claim if result is some((_, page)) { is_true(page, @study.value, @thirds.value) }
+  claim if result is some((_, page)) { is_true(page, @study.value, @thirds.value, @grading) }
 
   selected = @level.selected
   scores = @study.sheet
@@ -359,7 +318,7 @@ fn App.below(self) -> (Text, Page)? {
       (scores.essays[chosen.essay].id, essay_page(@study.value, @thirds.value, chosen))
     }
     :borderline(shortlist) => @whole_essay((try shortlist.cases.get(selected)).essay)
-    :third_readings(list) => @whole_essay((try list.entries.get(selected)).essay)
+    :third_readings => @whole_essay((try @listed_grading().entries.get(selected)).essay)
     :essay(_) | :no_grades => none
   }
 }
@@ -369,7 +328,7 @@ pub fn App.can_descend(self) -> Bool {
     :markers(_) | :criteria(_) | :pairs(_) => true
     :colleagues(comparisons) => comparisons[@level.selected].finding.verdict is not :no_chain
     :borderline(shortlist) => not shortlist.cases.is_empty()
-    :third_readings(list) => not list.entries.is_empty()
+    :third_readings => not @listed_grading().entries.is_empty()
     :essay(_) | :no_grades => false
   }
 }
@@ -399,6 +358,6 @@ pub fn App.go_to_top(edit self) {
 pub fn App.change_nearness(edit self, step: Points) {
   :borderline(shortlist) = @level.page else return
   nearness = Nearness.of(shortlist.nearness + step) else return
-  page = borderline_page(@study.value, shortlist.standings, shortlist.scale, nearness)
+  page = borderline_page(@study.value, @listed_grading(), nearness)
   @level = Level { title: @level.title, page: Frozen.of(page) }
 }

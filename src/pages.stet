@@ -1,9 +1,10 @@
 // The columns and the notes of each page.
 import extra/term_ui as ui
 import extra/tui { Run }
-import ./app { App, EssayDetail, Evidence, ScorePair, Shortlist, ThirdList }
+import ./app { App, EssayDetail, Evidence, ScorePair, Shortlist }
 import ./borderline { Case, CrowdedTop }
 import ./finals { Entry }
+import ./grades { Scale }
 import ./sheet { Measure, Sheet, Thirds }
 import ./slips { Slip }
 import ./study { Comparison, Standing, Study }
@@ -19,9 +20,8 @@ pub fn show(app: App) -> Size {
     :colleagues(comparisons) => show_colleagues(app.study.value, comparisons, selected)
     :pairs(evidence) => show_pairs(app.study.value, evidence, selected)
     :essay(detail) => show_essay(app.study.value, app.thirds.value, detail, selected)
-    :borderline(shortlist) => show_borderline(app.study.sheet, shortlist, app.slip, selected)
-    :third_readings(list) =>
-      show_thirds(app.study.sheet, app.thirds.value, list, app.slip, selected)
+    :borderline(shortlist) => show_borderline(app, shortlist, selected)
+    :third_readings => show_thirds(app, selected)
     :no_grades => {
       ui.text(
         "To see this list, start the program with --grades FILE. That's a CSV file with a row for "
@@ -70,9 +70,9 @@ fn show_markers(app: App, standings: [Standing], selected: Size) -> Size {
   }
 
   var warnings = slip_warnings(study.sheet, app.slip)
-  if app.shortlist_if_saved() is some(shortlist) {
-    if wording.explain_headings(shortlist.scale) is some(sentence) { note.add(" {sentence}") }
-    warnings = swap_warnings(study.sheet, shortlist.crowded_top) + warnings
+  if app.grading_if_saved() is some(graded) {
+    if wording.explain_headings(graded.scale) is some(sentence) { note.add(" {sentence}") }
+    warnings = swap_warnings(study.sheet, graded.crowded_top) + warnings
   }
 
   tables.show(
@@ -209,9 +209,9 @@ fn show_essay(study: Study, thirds: Thirds, detail: EssayDetail, selected: Size)
 
 fn grade_column() -> tables.Column { tables.Column { ..name_column("Grade"), align: :right } }
 
-fn case_cells(scores: Sheet, shortlist: Shortlist, case: Case) -> List<Run> {
+fn case_cells(scores: Sheet, scale: Scale, case: Case) -> List<Run> {
   essay = scores.essays[case.essay]
-  grade = shortlist.scale.grade(case.mark)
+  grade = scale.grade(case.mark)
   [
     plain(essay.id),
     plain(essay.first.original(:total)),
@@ -221,13 +221,15 @@ fn case_cells(scores: Sheet, shortlist: Shortlist, case: Case) -> List<Run> {
     plain(wording.mark(case.boundary.mark())),
     tables.verdict_cell(case.readers, "both {wording.label(case.readers)}"),
     estimate(wording.estimated_mark(case.estimate)),
-    estimate(if case.changes_grade() { "→ {shortlist.scale.grade(case.estimate)}" } else { "" }),
+    estimate(if case.changes_grade() { "→ {scale.grade(case.estimate)}" } else { "" }),
   ]
 }
 
-fn show_borderline(scores: Sheet, shortlist: Shortlist, slip: Slip?, selected: Size) -> Size {
+fn show_borderline(app: App, shortlist: Shortlist, selected: Size) -> Size {
+  scores = app.study.sheet
+  graded = app.listed_grading()
   var note = wording.explain_shortlist(shortlist)
-  if wording.explain_headings(shortlist.scale) is some(sentence) { note.add(" {sentence}") }
+  if wording.explain_headings(graded.scale) is some(sentence) { note.add(" {sentence}") }
   tables.show(
     note,
     [name_column("Essay")]
@@ -236,9 +238,9 @@ fn show_borderline(scores: Sheet, shortlist: Shortlist, slip: Slip?, selected: S
       + [text_column("Readers"), number_column("Estimate"), name_column("")],
     shortlist.cases,
     selected,
-    case => case_cells(scores, shortlist, case),
-    case => wording.explain_case(scores, shortlist, case),
-    warnings: swap_warnings(scores, shortlist.crowded_top) + slip_warnings(scores, slip),
+    case => case_cells(scores, graded.scale, case),
+    case => wording.explain_case(scores, graded, case),
+    warnings: swap_warnings(scores, graded.crowded_top) + slip_warnings(scores, app.slip),
   )
 }
 
@@ -266,25 +268,21 @@ fn entry_cells(scores: Sheet, thirds: Thirds, entry: Entry) -> List<Run> {
   ]
 }
 
-fn show_thirds(
-  scores: Sheet,
-  thirds: Thirds,
-  list: ThirdList,
-  slip: Slip?,
-  selected: Size,
-) -> Size {
-  var note = wording.count_entries(list.entries)
-  if wording.explain_headings(list.scale) is some(sentence) { note.add(" {sentence}") }
+fn show_thirds(app: App, selected: Size) -> Size {
+  scores = app.study.sheet
+  graded = app.listed_grading()
+  var note = wording.count_entries(graded.entries)
+  if wording.explain_headings(graded.scale) is some(sentence) { note.add(" {sentence}") }
   tables.show(
     note,
     [name_column("Essay")]
       + ["First", "Second", "Mark"].map(title => number_column(title))
       + [grade_column(), name_column("Reader"), number_column("Third"), number_column("Final")]
       + [grade_column(), text_column("")],
-    list.entries,
+    graded.entries,
     selected,
-    entry => entry_cells(scores, thirds, entry),
-    entry => wording.explain_entry(scores, list, entry),
-    warnings: swap_warnings(scores, list.crowded_top) + slip_warnings(scores, slip),
+    entry => entry_cells(scores, app.thirds.value, entry),
+    entry => wording.explain_entry(scores, graded, entry),
+    warnings: swap_warnings(scores, graded.crowded_top) + slip_warnings(scores, app.slip),
   )
 }

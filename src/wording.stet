@@ -1,8 +1,9 @@
 // How numbers and verdicts are put into words.
-import ./app { Evidence, Shortlist, ThirdList }
+import ./app { Evidence, Shortlist }
 import ./borderline { Case, CrowdedTop }
 import ./finals { Entry }
 import ./grades { Mark, Scale }
+import ./grading { Grading }
 import ./outcomes { Counts }
 import ./score { Points }
 import ./sheet { Essay, Reading, Sheet }
@@ -184,11 +185,11 @@ fn explain_readers(scores: Sheet, standings: [Standing], essay: Essay) -> Text {
   "{readings.join(" and ")}."
 }
 
-pub fn explain_case(scores: Sheet, shortlist: Shortlist, case: Case) -> Text {
+pub fn explain_case(scores: Sheet, graded: Grading, case: Case) -> Text {
   essay = scores.essays[case.essay]
   outcome = if case.changes_grade() { "would be" } else { "would still be" }
-  "{explain_readers(scores, shortlist.standings, essay)} With average readers, the grade of "
-    + "{essay.id} {outcome} {shortlist.scale.grade(case.estimate)}."
+  "{explain_readers(scores, graded.standings, essay)} With average readers, the grade of "
+    + "{essay.id} {outcome} {graded.scale.grade(case.estimate)}."
 }
 
 pub fn count_entries(entries: [Entry]) -> Text {
@@ -204,11 +205,11 @@ pub fn count_saved(saved: Counts) -> Text {
   if saved.unjudged == 0 { counts } else { "{counts} and {saved.unjudged.with_commas()} unjudged" }
 }
 
-pub fn explain_entry(scores: Sheet, list: ThirdList, entry: Entry) -> Text {
+pub fn explain_entry(scores: Sheet, graded: Grading, entry: Entry) -> Text {
   due = entry.due else return "{explain_essay(scores, entry.essay)} It wasn't due a third reading."
   essay = scores.essays[entry.essay]
-  "{explain_readers(scores, list.standings, essay)} With average readers, {essay.id} would get an "
-    + "estimated {estimated_mark(due.estimate)}, which is grade {list.scale.grade(due.estimate)}."
+  "{explain_readers(scores, graded.standings, essay)} With average readers, {essay.id} would get an "
+    + "estimated {estimated_mark(due.estimate)}, which is grade {graded.scale.grade(due.estimate)}."
 }
 
 // With these, the help fills a screen of 80 by 24.

@@ -104,7 +104,7 @@ test "a borderline essay is told the grade that average readers would give" {
   var state = App.new(Study.new(scores, 5), grades.parse("fail,0\npass,20"))
   state.switch_to(:borderline)
   :borderline(shortlist) = state.level.page else panic("there are grades")
-  expect shortlist.cases.map(case => explain_case(scores, shortlist, case)) == [
+  expect shortlist.cases.map(case => explain_case(scores, state.listed_grading(), case)) == [
     "S1 gave 19 (lean -1.98, 42 shared essays) and S2 gave 19 (lean -1.98, 41 shared essays). "
       + "With average readers, the grade of 121 would be pass.",
     "S1 gave 20 (lean -1.98, 42 shared essays) and S2 gave 20 (lean -1.98, 41 shared essays). "

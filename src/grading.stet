@@ -1,0 +1,44 @@
+// What follows once there are grades. It's worked out once, from the loaded files alone, and both
+// the screen and the saved file go by it.
+import ./borderline { CrowdedTop }
+import ./due { Due }
+import ./finals { Entry }
+import ./grades { Scale }
+import ./sheet { Thirds }
+import ./study { Standing, Study }
+
+pub type Grading {
+  pub readonly scale: Scale,
+  // These are on the total, and in the order of the sheet's markers.
+  pub readonly standings: List<Standing>,
+  // Every essay's proposal, which was made without the third readings.
+  pub readonly dues: ProofOnly<List<Due?>>,
+  // The essays that are due a third reading, or have one.
+  pub readonly entries: List<Entry>,
+  pub readonly crowded_top: CrowdedTop?,
+}
+
+pub spec fn is_true(grading: Grading, study: Study, thirds: Thirds) -> Bool {
+  essays = study.sheet.essays
+  study.standings() returns _
+    and grading.standings == study.standings()
+    and due.are_found(grading.dues, essays, grading.standings, grading.scale)
+    and finals.lists(grading.entries, essays, grading.dues, thirds, grading.scale)
+    and borderline.is_crowded_top(grading.crowded_top, essays, grading.scale)
+}
+
+pub fn Grading.new(study: Study, standings: [Standing], scale: Scale, thirds: Thirds) -> Grading {
+  proved require study.standings() returns _ and standings == study.standings()
+
+  claim result.scale == scale and is_true(result, study, thirds)
+
+  essays = study.sheet.essays
+  dues = due.find(essays, standings, scale)
+  Grading {
+    scale,
+    standings: copy standings,
+    dues: proof_only(dues),
+    entries: finals.list(essays, dues, thirds, scale),
+    crowded_top: borderline.find_crowded_top(essays, scale),
+  }
+}
