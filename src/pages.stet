@@ -2,11 +2,11 @@
 import extra/term_ui as ui
 import extra/tui { Run }
 import ./app { App, EssayDetail, Evidence, ScorePair, Shortlist }
-import ./borderline { Case, CrowdedTop }
+import ./borderline { Case }
 import ./finals { Entry }
-import ./grades { Scale }
-import ./sheet { Measure, Sheet, Thirds }
-import ./slips { Slip }
+import ./grades { Mark, Scale }
+import ./grading { Grading }
+import ./sheet { Essay, Measure, Sheet, Thirds }
 import ./study { Comparison, Standing, Study }
 import ./tables { estimate, name_column, number_column, plain, text_column }
 import ./wording
@@ -47,12 +47,21 @@ fn standing_cells(standing: Standing) -> List<Run> {
   ] + tables.finding_cells(standing.finding, wording.standing_label(standing))
 }
 
-fn slip_warnings(scores: Sheet, slip: Slip?) -> List<Text> {
-  if slip is some(found) { [wording.warn_of_slip(scores, found)] } else { [] }
-}
+// What each of the three lists has above its table.
+data Preface { note: Text, warnings: List<Text> }
 
-fn swap_warnings(scores: Sheet, crowded_top: CrowdedTop?) -> List<Text> {
-  if crowded_top is some(top) { [wording.warn_of_swap(scores, top)] } else { [] }
+// Adds whatever is doubtful about the files to a list's own note. The grades are only mentioned if
+// `graded` is given.
+fn preface(app: App, take note: Text, graded: read Grading?) -> Preface {
+  scores = app.study.sheet
+  var warnings = List<Text>()
+  if graded is some(given) {
+    if wording.explain_headings(given.scale) is some(sentence) { note.add(" {sentence}") }
+    if given.crowded_top is some(top) { warnings.push(wording.warn_of_swap(scores, top)) }
+  }
+
+  if app.slip is some(slip) { warnings.push(wording.warn_of_slip(scores, slip)) }
+  Preface { note, warnings }
 }
 
 fn show_markers(app: App, standings: [Standing], selected: Size) -> Size {
@@ -69,21 +78,16 @@ fn show_markers(app: App, standings: [Standing], selected: Size) -> Size {
     note.add(" No chain connects the {study.group_count()} groups, so don't compare across them.")
   }
 
-  var warnings = slip_warnings(study.sheet, app.slip)
-  if app.grading_if_saved() is some(graded) {
-    if wording.explain_headings(graded.scale) is some(sentence) { note.add(" {sentence}") }
-    warnings = swap_warnings(study.sheet, graded.crowded_top) + warnings
-  }
-
+  top = preface(app, note, app.grading_if_saved())
   tables.show(
-    note,
+    top.note,
     [number_column("Group"), name_column("Marker")] + standing_columns(),
     standings,
     selected,
     standing => [plain("{standing.group + 1}"), plain(study.sheet.markers[standing.marker])]
       + standing_cells(standing),
     standing => wording.explain_standing(study, standing),
-    warnings: warnings,
+    warnings: top.warnings,
   )
 }
 
@@ -209,15 +213,25 @@ fn show_essay(study: Study, thirds: Thirds, detail: EssayDetail, selected: Size)
 
 fn grade_column() -> tables.Column { tables.Column { ..name_column("Grade"), align: :right } }
 
-fn case_cells(scores: Sheet, scale: Scale, case: Case) -> List<Run> {
-  essay = scores.essays[case.essay]
-  grade = scale.grade(case.mark)
+// The borderline list and the third readings both begin with these.
+fn mark_columns() -> List<tables.Column> {
+  [name_column("Essay")]
+    + ["First", "Second", "Mark"].map(title => number_column(title))
+    + [grade_column()]
+}
+
+fn mark_cells(essay: Essay, mark: Mark, grade: Str) -> List<Run> {
   [
     plain(essay.id),
     plain(essay.first.original(:total)),
     plain(essay.second.original(:total)),
-    plain(wording.mark(case.mark)),
+    plain(wording.mark(mark)),
     plain(grade),
+  ]
+}
+
+fn case_cells(scores: Sheet, scale: Scale, case: Case) -> List<Run> {
+  mark_cells(scores.essays[case.essay], case.mark, scale.grade(case.mark)) + [
     plain(wording.mark(case.boundary.mark())),
     tables.verdict_cell(case.readers, "both {wording.label(case.readers)}"),
     estimate(wording.estimated_mark(case.estimate)),
@@ -228,32 +242,22 @@ fn case_cells(scores: Sheet, scale: Scale, case: Case) -> List<Run> {
 fn show_borderline(app: App, shortlist: Shortlist, selected: Size) -> Size {
   scores = app.study.sheet
   graded = app.listed_grading()
-  var note = wording.explain_shortlist(shortlist)
-  if wording.explain_headings(graded.scale) is some(sentence) { note.add(" {sentence}") }
+  top = preface(app, wording.explain_shortlist(shortlist), graded)
   tables.show(
-    note,
-    [name_column("Essay")]
-      + ["First", "Second", "Mark"].map(title => number_column(title))
-      + [grade_column(), number_column("Boundary")]
-      + [text_column("Readers"), number_column("Estimate"), name_column("")],
+    top.note,
+    mark_columns()
+      + [number_column("Boundary"), text_column("Readers")]
+      + [number_column("Estimate"), name_column("")],
     shortlist.cases,
     selected,
     case => case_cells(scores, graded.scale, case),
     case => wording.explain_case(scores, graded, case),
-    warnings: swap_warnings(scores, graded.crowded_top) + slip_warnings(scores, app.slip),
+    warnings: top.warnings,
   )
 }
 
 fn entry_cells(scores: Sheet, thirds: Thirds, entry: Entry) -> List<Run> {
-  essay = scores.essays[entry.essay]
-  cells: List<Run> = [
-    plain(essay.id),
-    plain(essay.first.original(:total)),
-    plain(essay.second.original(:total)),
-    plain(wording.mark(entry.mark)),
-    plain(entry.grade),
-  ]
-
+  cells = mark_cells(scores.essays[entry.essay], entry.mark, entry.grade)
   final = entry.final else {
     reader = if entry.due?.reader is some(marker) { scores.markers[marker] } else { "nobody" }
     return cells + [plain(reader), plain("waiting"), plain(""), plain(""), plain("")]
@@ -271,18 +275,16 @@ fn entry_cells(scores: Sheet, thirds: Thirds, entry: Entry) -> List<Run> {
 fn show_thirds(app: App, selected: Size) -> Size {
   scores = app.study.sheet
   graded = app.listed_grading()
-  var note = wording.count_entries(graded.entries)
-  if wording.explain_headings(graded.scale) is some(sentence) { note.add(" {sentence}") }
+  top = preface(app, wording.count_entries(graded.entries), graded)
   tables.show(
-    note,
-    [name_column("Essay")]
-      + ["First", "Second", "Mark"].map(title => number_column(title))
-      + [grade_column(), name_column("Reader"), number_column("Third"), number_column("Final")]
+    top.note,
+    mark_columns()
+      + [name_column("Reader"), number_column("Third"), number_column("Final")]
       + [grade_column(), text_column("")],
     graded.entries,
     selected,
     entry => entry_cells(scores, app.thirds.value, entry),
     entry => wording.explain_entry(scores, graded, entry),
-    warnings: swap_warnings(scores, graded.crowded_top) + slip_warnings(scores, app.slip),
+    warnings: top.warnings,
   )
 }
