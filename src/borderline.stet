@@ -227,35 +227,3 @@ pub fn count_unknown(
       and scale.boundaries.any(each => is_near(mark_of(essay), each, nearness))
   })
 }
-
-// The highest boundary, and how many essays reach it, where that's nearly all of them.
-pub data CrowdedTop { boundary: Boundary, count: Size }
-
-spec fn count_reaching(essays: [Essay], boundary: Boundary) -> Int {
-  essays.count(essay => exact_mark(essay) >= boundary.from.units * 10)
-}
-
-spec fn is_highest(boundary: Boundary, scale: Scale) -> Bool {
-  scale.boundaries.has(boundary) and every each in scale.boundaries { each.from <= boundary.from }
-}
-
-// There is one exactly when nine essays in ten reach the highest of two or more boundaries.
-pub spec fn is_crowded_top(found: CrowdedTop?, essays: [Essay], scale: Scale) -> Bool {
-  (found is not none)
-      == (scale.boundaries.size >= 2 and any each in scale.boundaries {
-        is_highest(each, scale) and count_reaching(essays, each) * 10 >= essays.size * 9
-      })
-    and if found is some(top) {
-      is_highest(top.boundary, scale) and top.count == count_reaching(essays, top.boundary)
-    }
-}
-
-// A grades file with its columns swapped has this sign, since grades are smaller than marks.
-pub fn find_crowded_top(essays: [Essay], scale: Scale) -> CrowdedTop? {
-  claim is_crowded_top(result, essays, scale)
-
-  if scale.boundaries.size < 2 { return none }
-  boundary = scale.boundaries[scale.boundaries.size - 1]
-  count = essays.count(essay => mark_of(essay) >= boundary.mark())
-  if count * 10 >= essays.size * 9 { CrowdedTop { boundary, count } } else { none }
-}

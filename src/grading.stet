@@ -1,11 +1,11 @@
 // What follows once there are grades. It's worked out once, from the loaded files alone, and both
 // the screen and the saved file go by it.
-import ./borderline { CrowdedTop }
 import ./due { Due }
 import ./finals { Entry }
 import ./grades { Scale }
 import ./sheet { Thirds }
 import ./study { Standing, Study }
+import ./swaps { Swap }
 
 pub type Grading {
   pub readonly scale: Scale,
@@ -15,7 +15,8 @@ pub type Grading {
   pub readonly dues: ProofOnly<List<Due?>>,
   // The essays that are due a third reading, or have one.
   pub readonly entries: List<Entry>,
-  pub readonly crowded_top: CrowdedTop?,
+  // This is only warned of, and changes nothing else.
+  pub readonly swap: Swap?,
 }
 
 pub spec fn is_true(grading: Grading, study: Study, thirds: Thirds) -> Bool {
@@ -24,7 +25,7 @@ pub spec fn is_true(grading: Grading, study: Study, thirds: Thirds) -> Bool {
     and grading.standings == study.standings()
     and due.are_found(grading.dues, essays, grading.standings, grading.scale)
     and finals.lists(grading.entries, essays, grading.dues, thirds, grading.scale)
-    and borderline.is_crowded_top(grading.crowded_top, essays, grading.scale)
+    and swaps.is_found(grading.swap, essays, grading.scale)
 }
 
 pub fn Grading.new(study: Study, standings: [Standing], scale: Scale, thirds: Thirds) -> Grading {
@@ -39,6 +40,6 @@ pub fn Grading.new(study: Study, standings: [Standing], scale: Scale, thirds: Th
     standings: copy standings,
     dues: proof_only(dues),
     entries: finals.list(essays, dues, thirds, scale),
-    crowded_top: borderline.find_crowded_top(essays, scale),
+    swap: swaps.find(essays, scale),
   }
 }

@@ -57,7 +57,7 @@ fn preface(app: App, take note: Text, graded: read Grading?) -> Preface {
   var warnings = List<Text>()
   if graded is some(given) {
     if wording.explain_headings(given.scale) is some(sentence) { note.add(" {sentence}") }
-    if given.crowded_top is some(top) { warnings.push(wording.warn_of_swap(scores, top)) }
+    if given.swap is some(sign) { warnings.push(wording.warn_of_swap(scores, sign)) }
   }
 
   if app.slip is some(slip) { warnings.push(wording.warn_of_slip(scores, slip)) }

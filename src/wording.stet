@@ -1,6 +1,6 @@
 // How numbers and verdicts are put into words.
 import ./app { Evidence, Shortlist }
-import ./borderline { Case, CrowdedTop }
+import ./borderline { Case }
 import ./finals { Entry }
 import ./grades { Mark, Scale }
 import ./grading { Grading }
@@ -9,6 +9,7 @@ import ./score { Points }
 import ./sheet { Essay, Reading, Sheet }
 import ./slips { Slip }
 import ./study { Comparison, Standing, Study }
+import ./swaps { Swap }
 import ./verdict { Finding, Verdict }
 
 pub fn signed(points: Points) -> Text {
@@ -154,10 +155,11 @@ pub fn explain_headings(scale: Scale) -> Text? {
   "Line {row.line} of the grades ({cells.join(", ")}) was read as headings."
 }
 
-pub fn warn_of_swap(scores: Sheet, top: CrowdedTop) -> Text {
+pub fn warn_of_swap(scores: Sheet, sign: Swap) -> Text {
   all = scores.essays.size.with_noun("essay reaches", "essays reach")
-  "{top.count.with_commas()} of {all} the highest boundary, grade {top.boundary.grade} from "
-    + "{mark(top.boundary.mark())}. Check that the grade comes first in the file, and then its lowest mark."
+  "{sign.count.with_commas()} of {all} the highest boundary, grade {sign.boundary.grade} from "
+    + "{mark(sign.boundary.mark())}. Check that the grade comes first in the file, and then its "
+    + "lowest mark."
 }
 
 // At 80 columns this takes two lines, which is all that the example's markers leave free.
