@@ -19,7 +19,7 @@ pub data Evidence { comparison: Comparison, link_sizes: List<Size>, pairs: List<
 // One essay, with the standings of its two readers on each measure, and any third reading.
 pub data EssayDetail { essay: Size, readers: List<(Standing, Standing)>, third: Reading? }
 
-pub data Shortlist { nearness: Nearness, cases: List<Case>, unknown_count: Size }
+pub data Shortlist { nearness: Nearness, cases: List<Case>, near_unjudged_count: Size }
 
 pub type Page =
   | markers(List<Standing>)
@@ -116,8 +116,10 @@ spec fn is_true_essay(detail: EssayDetail, study: Study, thirds: Thirds) -> Bool
 spec fn is_true_shortlist(list: Shortlist, study: Study, graded: Grading) -> Bool {
   essays = study.sheet.essays
   borderline.lists(list.cases, essays, graded.standings, graded.scale, list.nearness)
-    and list.unknown_count == essays.count(
-      essay => borderline.is_unknown(essay, graded.standings, graded.scale, list.nearness)
+    and list.near_unjudged_count == essays.count(
+      essay => borderline.is_near_with_unjudged_reader(
+        essay, graded.standings, graded.scale, list.nearness,
+      )
     )
 }
 
@@ -184,8 +186,8 @@ fn borderline_page(study: Study, graded: Grading, nearness: Nearness) -> Page {
   essays = study.sheet.essays
   cases = borderline.find(essays, graded.standings, graded.scale, nearness)
     .sorted_by(case => (not case.changes_grade(), (case.mark - case.boundary.mark()).abs()))
-  unknown_count = borderline.count_unknown(essays, graded.standings, graded.scale, nearness)
-  :borderline(Shortlist { nearness, cases, unknown_count })
+  unknown_count = borderline.count_near_unjudged(essays, graded.standings, graded.scale, nearness)
+  :borderline(Shortlist { nearness, cases, near_unjudged_count: unknown_count })
 }
 
 pub fn App.new(
@@ -253,7 +255,7 @@ pub fn App.outcomes(self) -> List<Outcome>? {
   // A grade that's in doubt, with a reader who can't be judged, never passes for a settled one.
   claim if result is some(all) and @grading is some(graded) {
     every at, essay in @study.sheet.essays {
-      if outcomes.is_in_doubt(essay, graded.standings, graded.scale) {
+      if outcomes.changes_grade_with_unjudged_reader(essay, graded.standings, graded.scale) {
         all[at].award is some(award) and (award.third is not none or award.note is not none)
       }
     }

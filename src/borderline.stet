@@ -1,7 +1,8 @@
 // Essays near a grade boundary that drew two strict or two generous readers.
 import ./grades { Boundary, Mark, Scale }
+import ./marks
 import ./score { Points }
-import ./sheet { Essay, Marker }
+import ./sheet { Essay }
 import ./study { Standing }
 import ./verdict { Verdict }
 
@@ -17,21 +18,6 @@ pub data Case {
   // The mark that two average readers would have given.
   estimate: Mark,
   boundary: Boundary,
-}
-
-fn mean(a: Points, b: Points) -> Mark {
-  claim result.units * 2 == (a.units + b.units) * 10
-
-  Mark.units((a + b).units * 5)
-}
-
-pub fn mark_of(essay: Essay) -> Mark {
-  mean(essay.first.points(:total), essay.second.points(:total))
-}
-
-pub fn estimate_of(essay: Essay, standings: [Standing]) -> Mark {
-  (first, second) = (standings[essay.first.marker], standings[essay.second.marker])
-  mark_of(essay) - mean(first.estimate().lean, second.estimate().lean)
 }
 
 fn is_near(mark: Mark, boundary: Boundary, nearness: Nearness) -> Bool {
@@ -53,22 +39,6 @@ spec fn drew_two(essay: Essay, standings: [Standing], verdict: Verdict) -> Bool 
     and standings.get(essay.second.marker)?.finding.verdict == verdict
 }
 
-// The mean of the two totals, which is a whole number of thousandths.
-pub spec fn exact_mark(essay: Essay) -> Int {
-  (sheet.given(essay.first, :total) + sheet.given(essay.second, :total)) * 10 / 2
-}
-
-// The same, once each reader's lean has been taken from their own total.
-pub spec fn exact_estimate(essay: Essay, standings: [Standing]) -> Int {
-  first = sheet.given(essay.first, :total) - lean_of(essay.first.marker, standings)
-  second = sheet.given(essay.second, :total) - lean_of(essay.second.marker, standings)
-  (first + second) * 10 / 2
-}
-
-pub spec fn lean_of(marker: Marker, standings: [Standing]) -> Int {
-  standings.get(marker)?.finding.estimate?.lean.units else 0
-}
-
 spec fn is_within(nearness: Nearness, boundary: Boundary, mark: Int) -> Bool {
   from = boundary.from.units * 10
   from - nearness.units * 10 <= mark <= from + nearness.units * 10
@@ -86,7 +56,7 @@ pub spec fn is_borderline(
   scale: Scale,
   nearness: Nearness,
 ) -> Bool {
-  (mark, estimate) = (exact_mark(essay), exact_estimate(essay, standings))
+  (mark, estimate) = (marks.exact_mark(essay), marks.exact_estimate(essay, standings))
   (drew_two(essay, standings, :strict) or drew_two(essay, standings, :generous))
     and any boundary in scale.boundaries {
       is_within(nearness, boundary, mark) or is_crossed(boundary, mark, estimate)
@@ -101,7 +71,7 @@ spec fn describes(
   scale: Scale,
   nearness: Nearness,
 ) -> Bool {
-  (mark, estimate) = (exact_mark(essay), exact_estimate(essay, standings))
+  (mark, estimate) = (marks.exact_mark(essay), marks.exact_estimate(essay, standings))
   drew_two(essay, standings, case.readers)
     and case.mark.units == mark
     and case.estimate.units == estimate
@@ -146,7 +116,7 @@ fn assess(
   if readers is not :strict | :generous { return none }
   if standings[essay.second.marker].finding.verdict != readers { return none }
 
-  (mark, estimate) = (mark_of(essay), estimate_of(essay, standings))
+  (mark, estimate) = (marks.mark_of(essay), marks.estimate_of(essay, standings))
   at_stake = scale.boundaries.filter(
     each => is_near(mark, each, nearness) or is_between(each, mark, estimate)
   )
@@ -187,43 +157,35 @@ pub proof fn a_changed_grade_is_borderline(
   fair_grade: Str,
 ) {
   require drew_two(essay, standings, :strict) or drew_two(essay, standings, :generous)
-  require grades.earns(exact_mark(essay), grade, scale)
-  require grades.earns(exact_estimate(essay, standings), fair_grade, scale)
+  require grades.earns(marks.exact_mark(essay), grade, scale)
+  require grades.earns(marks.exact_estimate(essay, standings), fair_grade, scale)
 
   claim if grade != fair_grade { is_borderline(essay, standings, scale, nearness) }
 }
 
-pub spec fn has_no_verdict(marker: Marker, standings: [Standing]) -> Bool {
-  standings.get(marker) is some(standing) and standing.finding.verdict is :too_few | :thin_chain
-}
-
-pub spec fn is_unknown(
+pub spec fn is_near_with_unjudged_reader(
   essay: Essay,
   standings: [Standing],
   scale: Scale,
   nearness: Nearness,
 ) -> Bool {
-  (has_no_verdict(essay.first.marker, standings) or has_no_verdict(essay.second.marker, standings))
-    and any boundary in scale.boundaries { is_within(nearness, boundary, exact_mark(essay)) }
-}
-
-pub fn has_unjudged_reader(essay: Essay, standings: [Standing]) -> Bool {
-  [essay.first.marker, essay.second.marker].any(
-    marker => standings[marker].finding.verdict is :too_few | :thin_chain
-  )
+  (marks.is_unjudged_marker(essay.first.marker, standings)
+      or marks.is_unjudged_marker(essay.second.marker, standings))
+    and any boundary in scale.boundaries { is_within(nearness, boundary, marks.exact_mark(essay)) }
 }
 
 // Counts the essays near a boundary that can't be assessed, for too few essays or a thin chain.
-pub fn count_unknown(
+pub fn count_near_unjudged(
   essays: [Essay],
   standings: [Standing],
   scale: Scale,
   nearness: Nearness,
 ) -> Size {
-  claim result == essays.count(essay => is_unknown(essay, standings, scale, nearness))
+  claim result
+    == essays.count(essay => is_near_with_unjudged_reader(essay, standings, scale, nearness))
 
   essays.count(essay => {
-    has_unjudged_reader(essay, standings)
-      and scale.boundaries.any(each => is_near(mark_of(essay), each, nearness))
+    marks.has_unjudged_reader(essay, standings)
+      and scale.boundaries.any(each => is_near(marks.mark_of(essay), each, nearness))
   })
 }

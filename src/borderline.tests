@@ -41,7 +41,7 @@ test "mixed readers aren't listed, and those with too few essays are counted" {
   )
   (standings, scale) = (Study.new(scores, 5).standings(), grades.parse("pass,20"))
   expect find(scores.essays, standings, scale, 1).is_empty()
-  expect count_unknown(scores.essays, standings, scale, 1) == 2
+  expect count_near_unjudged(scores.essays, standings, scale, 1) == 2
 }
 
 test "the boundary that's shown is one that the lean crosses, even if another is nearer" {
@@ -54,7 +54,10 @@ test "the boundary that's shown is one that the lean crosses, even if another is
 fn counts_for(batches: [Batch]) -> (Size, Size) {
   scores = sheet_of(batches)
   (standings, scale) = (Study.new(scores, 5).standings(), grades.parse("fail,0\npass,30"))
-  (find(scores.essays, standings, scale, 1).size, count_unknown(scores.essays, standings, scale, 1))
+  (
+    find(scores.essays, standings, scale, 1).size,
+    count_near_unjudged(scores.essays, standings, scale, 1),
+  )
 }
 
 test "no essay is listed for verdicts that would hang on three essays" {

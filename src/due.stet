@@ -1,7 +1,7 @@
 // The essays that are due a third reading, and who should read them. Third readings that have come
 // back have no part in this.
-import ./borderline
 import ./grades { Mark, Scale }
+import ./marks
 import ./score { Points }
 import ./sheet { Essay, Marker }
 import ./study { Standing }
@@ -27,8 +27,8 @@ spec fn leans(essay: Essay, standings: [Standing], way: Verdict) -> Bool {
 
 pub spec fn is_due(essay: Essay, standings: [Standing], scale: Scale) -> Bool {
   (leans(essay, standings, :strict) or leans(essay, standings, :generous))
-    and grades.earned(borderline.exact_mark(essay), scale)
-      != grades.earned(borderline.exact_estimate(essay, standings), scale)
+    and grades.earned(marks.exact_mark(essay), scale)
+      != grades.earned(marks.exact_estimate(essay, standings), scale)
 }
 
 // Which way an essay's two readers lean together, if they do.
@@ -47,7 +47,7 @@ fn due_for(essay: Essay, standings: [Standing], scale: Scale) -> Verdict? {
 
   (first, second) = (standings[essay.first.marker], standings[essay.second.marker])
   way = try joint_lean(first.finding.verdict, second.finding.verdict)
-  (mark, estimate) = (borderline.mark_of(essay), borderline.estimate_of(essay, standings))
+  (mark, estimate) = (marks.mark_of(essay), marks.estimate_of(essay, standings))
   if scale.grade(mark) == scale.grade(estimate) { none } else { way }
 }
 
@@ -81,7 +81,7 @@ spec fn goes_first(
   b_count: Int,
   standings: [Standing],
 ) -> Bool {
-  (ours, theirs) = (borderline.lean_of(a, standings).abs(), borderline.lean_of(b, standings).abs())
+  (ours, theirs) = (marks.lean_of(a, standings).abs(), marks.lean_of(b, standings).abs())
   a_count < b_count or (a_count == b_count and (ours < theirs or (ours == theirs and a <= b)))
 }
 
@@ -135,7 +135,7 @@ fn first_free(verdict: Verdict, essay: Essay, standings: [Standing], counts: [Si
     // `best` is the answer for the markers so far, with what it's ranked by.
     invariant is_first_free(best?.2, marker, verdict, essay, standings, counts)
     invariant if best is some((count, lean, who)) {
-      counts.get(who) == count and lean.units == borderline.lean_of(who, standings).abs()
+      counts.get(who) == count and lean.units == marks.lean_of(who, standings).abs()
     }
 
     if standing.group != group or standing.finding.verdict != verdict { continue }
@@ -176,7 +176,7 @@ pub spec fn are_found(found: [Due?], essays: [Essay], standings: [Standing], sca
   found.size == essays.size and every at, essay in essays {
     (found[at] is not none) == is_due(essay, standings, scale)
       and if found[at] is some(due) {
-        due.estimate.units == borderline.exact_estimate(essay, standings)
+        due.estimate.units == marks.exact_estimate(essay, standings)
           and is_chosen(due.reader, essay, standings, found[..at])
       }
   }
@@ -215,7 +215,7 @@ pub fn find(essays: [Essay], standings: [Standing], scale: Scale) -> List<Due?> 
 
     reader = choose(essay, way, standings, counts, proof_only(found))
     if reader is some(marker) { counts[marker] += 1 }
-    found.push(Due { estimate: borderline.estimate_of(essay, standings), reader })
+    found.push(Due { estimate: marks.estimate_of(essay, standings), reader })
   }
 
   found

@@ -1,3 +1,4 @@
+import ./borderline
 import ./samples { Batch, School, Seat, batch, load, one_strict, sheet_of, two_of_each }
 import ./sheet { Sheet }
 import ./study { Study }
@@ -41,7 +42,7 @@ test "one reader who leans is enough, and nobody with too few essays is proposed
 
 test "an essay isn't due if its other reader has no verdict" {
   scores = sheet_of(two_of_each() + [batch(1, "A", 29, "New", 30)])
-  estimate = borderline.estimate_of(scores.essays[70], Study.new(scores, 5).standings())
+  estimate = marks.estimate_of(scores.essays[70], Study.new(scores, 5).standings())
   expect estimate >= 30 and not listed(scores).contains("71")
 }
 

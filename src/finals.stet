@@ -1,7 +1,7 @@
 // The essays that are due a third reading or have one, and the final marks of those that have.
-import ./borderline
 import ./due { Due }
 import ./grades { Mark, Scale }
+import ./marks
 import ./sheet { Essay, Reading, Thirds }
 import ./slips
 
@@ -37,7 +37,7 @@ fn for_grading(mark: FinalMark) -> Mark {
 
 // `all_gaps` is the sum of the gaps of the scores' essays, in hundredths, and `count` their number.
 spec fn is_final(final: Final, essay: Essay, scale: Scale, all_gaps: Int, count: Int) -> Bool {
-  (mark, total) = (borderline.exact_mark(essay), sheet.given(final.third, :total) * 10)
+  (mark, total) = (marks.exact_mark(essay), sheet.given(final.third, :total) * 10)
   final.mark.units * 2 == (mark + total) * 10
     and grades.earns(final.mark.units.floor_div(10), final.grade, scale)
     and final.needs_check == ((total - mark).abs() * count > 5 * all_gaps * 10)
@@ -46,7 +46,7 @@ spec fn is_final(final: Final, essay: Essay, scale: Scale, all_gaps: Int, count:
 fn finalize(essay: Essay, third: Reading, scale: Scale, all_gaps: Int, count: Size) -> Final {
   claim result.third == third and is_final(result, essay, scale, all_gaps, count)
 
-  (mark, total) = (borderline.mark_of(essay), Mark.units(third.points(:total).units * 10))
+  (mark, total) = (marks.mark_of(essay), Mark.units(third.points(:total).units * 10))
   halfway = FinalMark.units((mark + total).units * 5)
   Final {
     third,
@@ -65,7 +65,7 @@ spec fn describes(
   scale: Scale,
 ) -> Bool {
   essays.get(entry.essay) is some(essay)
-    and entry.mark.units == borderline.exact_mark(essay)
+    and entry.mark.units == marks.exact_mark(essay)
     and grades.earns(entry.mark.units, entry.grade, scale)
     and entry.essay < dues.size
     and entry.due == dues[entry.essay]
@@ -109,7 +109,7 @@ pub fn list(essays: [Essay], dues: [Due?], thirds: Thirds, scale: Scale) -> List
       .map(third => finalize(essay, third, scale, all_gaps, essays.size))
     if dues[at] is none and final is none { continue }
 
-    mark = borderline.mark_of(essay)
+    mark = marks.mark_of(essay)
     entries.push(Entry { essay: at, mark, grade: scale.grade(mark), due: dues[at], final })
   }
 

@@ -1,7 +1,7 @@
 // What every essay ends up with, whether or not it has a third reading.
-import ./borderline
 import ./finals { Entry, FinalMark }
 import ./grades { Scale }
+import ./marks
 import ./score { Points }
 import ./sheet { Essay }
 import ./slips
@@ -40,17 +40,18 @@ pub fn count(all: [Outcome]) -> Counts {
 
 fn own_note(essay: Essay, standings: [Standing], scale: Scale, stands_out: Bool) -> Note? {
   claim (result == :check) == stands_out
-  claim (result == :unjudged) == (not stands_out and is_in_doubt(essay, standings, scale))
+  claim (result == :unjudged)
+    == (not stands_out and changes_grade_with_unjudged_reader(essay, standings, scale))
 
   if stands_out { return :check }
-  if not borderline.has_unjudged_reader(essay, standings) { return none }
+  if not marks.has_unjudged_reader(essay, standings) { return none }
 
-  (mark, estimate) = (borderline.mark_of(essay), borderline.estimate_of(essay, standings))
+  (mark, estimate) = (marks.mark_of(essay), marks.estimate_of(essay, standings))
   if scale.grade(mark) == scale.grade(estimate) { none } else { :unjudged }
 }
 
 fn own_award(essay: Essay, standings: [Standing], scale: Scale, stands_out: Bool) -> Award {
-  mark = borderline.mark_of(essay)
+  mark = marks.mark_of(essay)
   Award {
     third: none,
     mark: FinalMark.units(mark.units * 10),
@@ -70,11 +71,15 @@ fn entry_award(entry: Entry, stands_out: Bool) -> Award? {
 }
 
 // One of its readers can't be judged, and its estimate earns another grade than its mark does.
-pub spec fn is_in_doubt(essay: Essay, standings: [Standing], scale: Scale) -> Bool {
-  (borderline.has_no_verdict(essay.first.marker, standings)
-      or borderline.has_no_verdict(essay.second.marker, standings))
-    and grades.earned(borderline.exact_mark(essay), scale)
-      != grades.earned(borderline.exact_estimate(essay, standings), scale)
+pub spec fn changes_grade_with_unjudged_reader(
+  essay: Essay,
+  standings: [Standing],
+  scale: Scale,
+) -> Bool {
+  (marks.is_unjudged_marker(essay.first.marker, standings)
+      or marks.is_unjudged_marker(essay.second.marker, standings))
+    and grades.earned(marks.exact_mark(essay), scale)
+      != grades.earned(marks.exact_estimate(essay, standings), scale)
 }
 
 // The award has the essay's own mark, and the grade that it earns.
@@ -86,11 +91,12 @@ spec fn is_own(
   scale: Scale,
 ) -> Bool {
   award.third is none
-    and award.mark.units == borderline.exact_mark(essay) * 10
-    and grades.earns(borderline.exact_mark(essay), award.grade, scale)
+    and award.mark.units == marks.exact_mark(essay) * 10
+    and grades.earns(marks.exact_mark(essay), award.grade, scale)
     and (award.note == :check) == slips.stands_out(essay, essays)
     and (award.note == :unjudged)
-      == (not slips.stands_out(essay, essays) and is_in_doubt(essay, standings, scale))
+      == (not slips.stands_out(essay, essays)
+        and changes_grade_with_unjudged_reader(essay, standings, scale))
 }
 
 // There's no award while the entry is waiting, and then it has the entry's final mark and grade.

@@ -1,14 +1,14 @@
 // A grades file whose two columns may have been swapped. Grades are smaller numbers than marks, so
 // nearly every essay then reaches the highest boundary.
-import ./borderline
 import ./grades { Boundary, Scale }
+import ./marks
 import ./sheet { Essay }
 
 // The sign of a possible swap: the highest boundary, and how many essays reach it.
 pub data Swap { boundary: Boundary, count: Size }
 
 spec fn count_reaching(essays: [Essay], boundary: Boundary) -> Int {
-  essays.count(essay => borderline.exact_mark(essay) >= boundary.from.units * 10)
+  essays.count(essay => marks.exact_mark(essay) >= boundary.from.units * 10)
 }
 
 spec fn is_highest(boundary: Boundary, scale: Scale) -> Bool {
@@ -31,6 +31,6 @@ pub fn find(essays: [Essay], scale: Scale) -> Swap? {
 
   if scale.boundaries.size < 2 { return none }
   boundary = scale.boundaries[scale.boundaries.size - 1]
-  count = essays.count(essay => borderline.mark_of(essay) >= boundary.mark())
+  count = essays.count(essay => marks.mark_of(essay) >= boundary.mark())
   if count * 10 >= essays.size * 9 { Swap { boundary, count } } else { none }
 }

@@ -142,9 +142,9 @@ pub fn explain_shortlist(shortlist: Shortlist) -> Text {
   found = "{essays(shortlist.cases.size)} drew two strict or two generous readers, and came within "
     + "{score.exact_text(shortlist.nearness)} of a boundary or would cross one with average "
     + "readers."
-  if shortlist.unknown_count == 0 { return found }
+  if shortlist.near_unjudged_count == 0 { return found }
 
-  "{found} {shortlist.unknown_count} more near one can't be judged, as a reader has too few shared "
+  "{found} {shortlist.near_unjudged_count} more near one can't be judged, as a reader has too few shared "
     + "essays or a thin chain."
 }
 
