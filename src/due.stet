@@ -27,8 +27,7 @@ spec fn leans(essay: Essay, standings: [Standing], way: Verdict) -> Bool {
 
 pub spec fn is_due(essay: Essay, standings: [Standing], scale: Scale) -> Bool {
   (leans(essay, standings, :strict) or leans(essay, standings, :generous))
-    and grades.earned(marks.exact_mark(essay), scale)
-      != grades.earned(marks.exact_estimate(essay, standings), scale)
+    and marks.exact_grades_differ(essay, standings, scale)
 }
 
 // Which way an essay's two readers lean together, if they do.
@@ -47,8 +46,7 @@ fn due_for(essay: Essay, standings: [Standing], scale: Scale) -> Verdict? {
 
   (first, second) = (standings[essay.first.marker], standings[essay.second.marker])
   way = try joint_lean(first.finding.verdict, second.finding.verdict)
-  (mark, estimate) = (marks.mark_of(essay), marks.estimate_of(essay, standings))
-  if scale.grade(mark) == scale.grade(estimate) { none } else { way }
+  if marks.estimate_changes_grade(essay, standings, scale) { way } else { none }
 }
 
 // The marker is in the essay's group, hasn't read it, and has this verdict.

@@ -21,6 +21,10 @@ pub spec fn lean_of(marker: Marker, standings: [Standing]) -> Int {
   standings.get(marker)?.finding.estimate?.lean.units else 0
 }
 
+pub spec fn exact_grades_differ(essay: Essay, standings: [Standing], scale: Scale) -> Bool {
+  grades.earned(exact_mark(essay), scale) != grades.earned(exact_estimate(essay, standings), scale)
+}
+
 pub spec fn is_unjudged_marker(marker: Marker, standings: [Standing]) -> Bool {
   standings.get(marker) is some(standing) and standing.finding.verdict is :too_few | :thin_chain
 }
@@ -38,6 +42,12 @@ pub fn mark_of(essay: Essay) -> Mark {
 pub fn estimate_of(essay: Essay, standings: [Standing]) -> Mark {
   (first, second) = (standings[essay.first.marker], standings[essay.second.marker])
   mark_of(essay) - mean(first.estimate().lean, second.estimate().lean)
+}
+
+pub fn estimate_changes_grade(essay: Essay, standings: [Standing], scale: Scale) -> Bool {
+  claim result == exact_grades_differ(essay, standings, scale)
+
+  scale.grade(mark_of(essay)) != scale.grade(estimate_of(essay, standings))
 }
 
 pub fn has_unjudged_reader(essay: Essay, standings: [Standing]) -> Bool {

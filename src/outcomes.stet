@@ -45,9 +45,7 @@ fn own_note(essay: Essay, standings: [Standing], scale: Scale, stands_out: Bool)
 
   if stands_out { return :check }
   if not marks.has_unjudged_reader(essay, standings) { return none }
-
-  (mark, estimate) = (marks.mark_of(essay), marks.estimate_of(essay, standings))
-  if scale.grade(mark) == scale.grade(estimate) { none } else { :unjudged }
+  if marks.estimate_changes_grade(essay, standings, scale) { :unjudged } else { none }
 }
 
 fn own_award(essay: Essay, standings: [Standing], scale: Scale, stands_out: Bool) -> Award {
@@ -78,8 +76,7 @@ pub spec fn changes_grade_with_unjudged_reader(
 ) -> Bool {
   (marks.is_unjudged_marker(essay.first.marker, standings)
       or marks.is_unjudged_marker(essay.second.marker, standings))
-    and grades.earned(marks.exact_mark(essay), scale)
-      != grades.earned(marks.exact_estimate(essay, standings), scale)
+    and marks.exact_grades_differ(essay, standings, scale)
 }
 
 // The award has the essay's own mark, and the grade that it earns.
