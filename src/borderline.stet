@@ -1,5 +1,6 @@
 // Essays near a grade boundary that drew two strict or two generous readers.
-import ./grades { Boundary, Mark, Scale }
+import ./decimals { Mark }
+import ./grades { Boundary, Scale }
 import ./marks
 import ./score { Points }
 import ./sheet { Essay }
@@ -21,7 +22,7 @@ pub data Case {
 }
 
 fn is_near(mark: Mark, boundary: Boundary, nearness: Nearness) -> Bool {
-  (mark - boundary.mark()).abs() <= Mark.units(nearness.units * 10)
+  (mark - boundary.mark()).abs() <= decimals.as_mark(nearness)
 }
 
 fn is_between(boundary: Boundary, mark: Mark, estimate: Mark) -> Bool {

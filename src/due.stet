@@ -1,6 +1,7 @@
 // The essays that are due a third reading, and who should read them. Third readings that have come
 // back have no part in this.
-import ./grades { Mark, Scale }
+import ./decimals { Mark }
+import ./grades { Scale }
 import ./marks
 import ./score { Points }
 import ./sheet { Essay, Marker }

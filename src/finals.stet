@@ -1,12 +1,10 @@
 // The essays that are due a third reading or have one, and the final marks of those that have.
+import ./decimals { FinalMark, Mark }
 import ./due { Due }
-import ./grades { Mark, Scale }
+import ./grades { Scale }
 import ./marks
 import ./sheet { Essay, Reading, Thirds }
 import ./slips
-
-// Halfway between a mark and a total. It has one more place than a mark does, so that it's exact.
-pub type FinalMark = Decimal(4)
 
 pub data Final {
   third: Reading,
@@ -28,13 +26,6 @@ pub data Entry {
 
 pub fn Entry.changes_grade(self) -> Bool { @final is some(final) and final.grade != @grade }
 
-// Boundaries are whole hundredths, so rounding down to thousandths never takes a mark across one.
-fn for_grading(mark: FinalMark) -> Mark {
-  claim every from: Int { (result.units >= from * 10) == (mark.units >= from * 100) }
-
-  Mark.units(mark.units.floor_div(10))
-}
-
 // `all_gaps` is the sum of the gaps of the scores' essays, in hundredths, and `count` their number.
 spec fn is_final(final: Final, essay: Essay, scale: Scale, all_gaps: Int, count: Int) -> Bool {
   (mark, total) = (marks.exact_mark(essay), sheet.given(final.third, :total) * 10)
@@ -46,12 +37,12 @@ spec fn is_final(final: Final, essay: Essay, scale: Scale, all_gaps: Int, count:
 fn finalize(essay: Essay, third: Reading, scale: Scale, all_gaps: Int, count: Size) -> Final {
   claim result.third == third and is_final(result, essay, scale, all_gaps, count)
 
-  (mark, total) = (marks.mark_of(essay), Mark.units(third.points(:total).units * 10))
-  halfway = FinalMark.units((mark + total).units * 5)
+  (mark, total) = (marks.mark_of(essay), decimals.as_mark(third.points(:total)))
+  halfway = decimals.halfway(mark, total)
   Final {
     third,
     mark: halfway,
-    grade: scale.grade(for_grading(halfway)),
+    grade: scale.grade(decimals.floor_to_mark(halfway)),
     needs_check: (total - mark).abs().units * count > 50 * all_gaps,
   }
 }

@@ -1,9 +1,7 @@
 // The grades, and the marks at which they start.
+import ./decimals { Mark }
 import ./rows { Problem, Refusal, Row, Table }
 import ./score { Amount }
-
-// The mean of two totals. It has one more place than they do, so that it's exact.
-pub type Mark = Decimal(3)
 
 // The lowest mark that earns a grade.
 pub data Boundary { grade: Text, from: Amount }
@@ -42,7 +40,7 @@ pub spec fn earned(mark: Int, scale: Scale) -> Str {
   }
 }
 
-pub fn Boundary.mark(self) -> Mark { Mark.units(@from.units * 10) }
+pub fn Boundary.mark(self) -> Mark { decimals.as_mark(@from) }
 
 pub fn Scale.grade(self, mark: Mark) -> Str {
   claim earns(mark.units, result, self) and result == earned(mark.units, self)

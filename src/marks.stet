@@ -1,7 +1,7 @@
 // An essay's mark, the estimate of what two average readers would have given it, and whether its
 // readers can be judged. `standings` are always on the total, in the order of the sheet's markers.
-import ./grades { Mark, Scale }
-import ./score { Points }
+import ./decimals { Mark }
+import ./grades { Scale }
 import ./sheet { Essay, Marker }
 import ./study { Standing }
 
@@ -29,19 +29,13 @@ pub spec fn is_unjudged_marker(marker: Marker, standings: [Standing]) -> Bool {
   standings.get(marker) is some(standing) and standing.finding.verdict is :too_few | :thin_chain
 }
 
-fn mean(a: Points, b: Points) -> Mark {
-  claim result.units * 2 == (a.units + b.units) * 10
-
-  Mark.units((a + b).units * 5)
-}
-
 pub fn mark_of(essay: Essay) -> Mark {
-  mean(essay.first.points(:total), essay.second.points(:total))
+  decimals.mean(essay.first.points(:total), essay.second.points(:total))
 }
 
 pub fn estimate_of(essay: Essay, standings: [Standing]) -> Mark {
   (first, second) = (standings[essay.first.marker], standings[essay.second.marker])
-  mark_of(essay) - mean(first.estimate().lean, second.estimate().lean)
+  mark_of(essay) - decimals.mean(first.estimate().lean, second.estimate().lean)
 }
 
 pub fn estimate_changes_grade(essay: Essay, standings: [Standing], scale: Scale) -> Bool {

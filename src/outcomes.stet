@@ -1,5 +1,6 @@
 // What every essay ends up with, whether or not it has a third reading.
-import ./finals { Entry, FinalMark }
+import ./decimals { FinalMark }
+import ./finals { Entry }
 import ./grades { Scale }
 import ./marks
 import ./score { Points }
@@ -52,7 +53,7 @@ fn own_award(essay: Essay, standings: [Standing], scale: Scale, stands_out: Bool
   mark = marks.mark_of(essay)
   Award {
     third: none,
-    mark: FinalMark.units(mark.units * 10),
+    mark: decimals.as_final_mark(mark),
     grade: scale.grade(mark),
     note: own_note(essay, standings, scale, stands_out),
   }

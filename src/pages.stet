@@ -3,8 +3,9 @@ import extra/term_ui as ui
 import extra/tui { Run }
 import ./app { App, EssayDetail, Evidence, ScorePair, Shortlist }
 import ./borderline { Case }
+import ./decimals { Mark }
 import ./finals { Entry }
-import ./grades { Mark, Scale }
+import ./grades { Scale }
 import ./grading { Grading }
 import ./sheet { Essay, Measure, Sheet, Thirds }
 import ./study { Comparison, Standing, Study }

@@ -233,7 +233,7 @@ fn borderline_row(study: Study, paper: Paper, step: Int) -> Text? {
   boundary = try at_stake.min_by(each => (each - mark).abs())
   change = if grade == fair_grade { "" } else { " → {fair_grade}" }
   "{paper.id} {original(paper.first, :total)} {original(paper.second, :total)} "
-    + "{grades.Mark.units(mark).text().without_trailing_zeros()} {grade} {boundary / 1000} "
+    + "{Mark.units(mark).text().without_trailing_zeros()} {grade} {boundary / 1000} "
     + "both {readers.name} {Points.units(estimate.floor_div(10))}{change}"
 }
 

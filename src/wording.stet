@@ -1,8 +1,9 @@
 // How numbers and verdicts are put into words.
 import ./app { Evidence, Shortlist }
 import ./borderline { Case }
+import ./decimals { Mark }
 import ./finals { Entry }
-import ./grades { Mark, Scale }
+import ./grades { Scale }
 import ./grading { Grading }
 import ./outcomes { Counts }
 import ./score { Points }
@@ -24,7 +25,7 @@ pub fn gap(points: Points) -> Text {
 pub fn mark(exact: Mark) -> Text { exact.text().without_trailing_zeros() }
 
 // This rounds down, so that an estimate just below a boundary never looks as if it reached it.
-pub fn estimated_mark(estimate: Mark) -> Text { Points.units(estimate.units.floor_div(10)).text() }
+pub fn estimated_mark(estimate: Mark) -> Text { decimals.floor_to_points(estimate).text() }
 
 pub fn essays(count: Size) -> Text { count.with_noun("essay", "essays") }
 
