@@ -7,7 +7,7 @@ import ./grading { Grading }
 import ./outcomes { Counts, Outcome }
 import ./score { Points }
 import ./sheet { Marker, Reading, Thirds }
-import ./slips { Slip }
+import ./slips { MeanGap, Slip }
 import ./study { Comparison, Standing, Study }
 
 // An essay, as a position in the sheet, and the reader whose score is shown first.
@@ -207,7 +207,8 @@ pub fn App.new(
   }
 
   standings = study.standings()
-  graded = scale.map(given => Frozen.of(Grading.new(study, standings, given, thirds)))
+  mean_gap = MeanGap.new(study.sheet.essays)
+  graded = scale.map(given => Frozen.of(Grading.new(study, standings, mean_gap, given, thirds)))
   level = Level { title: "Markers", page: Frozen.of(markers_page(standings)) }
   (second, third) = if graded is some(given) {
     (borderline_page(study, given.value, nearness), Page.third_readings)
@@ -225,7 +226,7 @@ pub fn App.new(
       level: Level { title: "Third readings", page: Frozen.of(third) },
     },
   ]
-  slip = slips.find(study.sheet.essays)
+  slip = slips.find(study.sheet.essays, mean_gap)
   App {
     study: Frozen.of(study),
     thirds: Frozen.of(thirds),
@@ -262,7 +263,9 @@ pub fn App.outcomes(self) -> List<Outcome>? {
   }
 
   graded = try @grading
-  outcomes.list(@study.sheet.essays, graded.entries, graded.standings, graded.scale)
+  outcomes.list(
+    @study.sheet.essays, graded.entries, graded.standings, graded.scale, graded.mean_gap,
+  )
 }
 
 // She may save and quit without opening the other lists, so the markers' page then repeats what

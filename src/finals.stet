@@ -4,7 +4,7 @@ import ./due { Due }
 import ./grades { Scale }
 import ./marks
 import ./sheet { Essay, Reading, Thirds }
-import ./slips
+import ./slips { MeanGap }
 
 pub data Final {
   third: Reading,
@@ -34,8 +34,8 @@ spec fn is_final(final: Final, essay: Essay, scale: Scale, all_gaps: Int, count:
     and final.needs_check == ((total - mark).abs() * count > 5 * all_gaps * 10)
 }
 
-fn finalize(essay: Essay, third: Reading, scale: Scale, all_gaps: Int, count: Size) -> Final {
-  claim result.third == third and is_final(result, essay, scale, all_gaps, count)
+fn finalize(essay: Essay, third: Reading, scale: Scale, mean_gap: MeanGap) -> Final {
+  claim result.third == third and is_final(result, essay, scale, mean_gap.sum.units, mean_gap.count)
 
   (mark, total) = (marks.mark_of(essay), decimals.as_mark(third.points(:total)))
   halfway = decimals.halfway(mark, total)
@@ -43,7 +43,7 @@ fn finalize(essay: Essay, third: Reading, scale: Scale, all_gaps: Int, count: Si
     third,
     mark: halfway,
     grade: scale.grade(decimals.floor_to_mark(halfway)),
-    needs_check: (total - mark).abs().units * count > 50 * all_gaps,
+    needs_check: mean_gap.is_too_far((total - mark).abs()),
   }
 }
 
@@ -88,16 +88,21 @@ pub spec fn lists(
 }
 
 // `dues` has an answer for each essay.
-pub fn list(essays: [Essay], dues: [Due?], thirds: Thirds, scale: Scale) -> List<Entry> {
+pub fn list(
+  essays: [Essay],
+  dues: [Due?],
+  thirds: Thirds,
+  scale: Scale,
+  mean_gap: MeanGap,
+) -> List<Entry> {
   require dues.size == essays.size
+  proved require slips.is_mean_gap(mean_gap, essays)
 
   claim lists(result, essays, dues, thirds, scale)
 
-  all_gaps = slips.sum_of_gaps(essays)
   var entries = List<Entry>()
   for at, essay in essays {
-    final = thirds.readings.get(essay.id)
-      .map(third => finalize(essay, third, scale, all_gaps, essays.size))
+    final = thirds.readings.get(essay.id).map(third => finalize(essay, third, scale, mean_gap))
     if dues[at] is none and final is none { continue }
 
     mark = marks.mark_of(essay)

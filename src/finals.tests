@@ -10,7 +10,8 @@ const example_thirds: [u8] = embed "../examples/third.csv"
 fn outcome(scores: Sheet, grades_file: [u8], thirds_file: [u8]) -> (List<Text>, Size) {
   scale = grades.parse(grades_file)
   dues = due.find(scores.essays, Study.new(scores, 5).standings(), scale)
-  entries = list(scores.essays, dues, sheet.parse_thirds(thirds_file, scores), scale)
+  thirds = sheet.parse_thirds(thirds_file, scores)
+  entries = list(scores.essays, dues, thirds, scale, MeanGap.new(scores.essays))
   lines = entries.filter_map(entry => {
     final = try entry.final
     check = if final.needs_check { " check" } else { "" }

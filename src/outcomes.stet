@@ -5,7 +5,7 @@ import ./grades { Scale }
 import ./marks
 import ./score { Points }
 import ./sheet { Essay }
-import ./slips
+import ./slips { MeanGap }
 import ./study { Standing }
 
 // Why a grade may not be settled.
@@ -140,23 +140,24 @@ pub fn list(
   entries: [Entry],
   standings: [Standing],
   scale: Scale,
+  mean_gap: MeanGap,
 ) -> List<Outcome> {
+  proved require slips.is_mean_gap(mean_gap, essays)
   proved require every at, entry in entries {
     every earlier in 0..at { entries[earlier].essay < entry.essay }
   }
 
   claim lists(result, essays, entries, standings, scale)
 
-  all_gaps = slips.sum_of_gaps(essays)
   var outcomes = essays.map(essay => Outcome {
     id: essay.id,
     first: essay.first.points(:total),
     second: essay.second.points(:total),
-    award: own_award(essay, standings, scale, slips.is_far_apart(essay, all_gaps, essays.size)),
+    award: own_award(essay, standings, scale, slips.is_far_apart(essay, mean_gap)),
   })
 
   for entry in entries {
-    stands_out = slips.is_far_apart(essays[entry.essay], all_gaps, essays.size)
+    stands_out = slips.is_far_apart(essays[entry.essay], mean_gap)
     outcomes[entry.essay].award = entry_award(entry, stands_out)
   }
 

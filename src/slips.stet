@@ -1,4 +1,6 @@
 // Essays whose two totals are so far apart that a score may have been mistyped.
+import ./decimals { Mark }
+import ./score { Points }
 import ./sheet { Essay }
 
 // The widest of the essays that stand out, as a position in the sheet, and how many others do.
@@ -26,31 +28,43 @@ pub spec fn is_found(slip: Slip?, essays: [Essay]) -> Bool {
     and found.other_count + 1 == essays.count(essay => stands_out(essay, essays))
 }
 
-fn gap_of(essay: Essay) -> Int {
-  claim result == exact_gap(essay)
+fn gap_of(essay: Essay) -> Points {
+  claim result.units == exact_gap(essay)
 
-  (essay.first.points(:total) - essay.second.points(:total)).units.abs()
+  (essay.first.points(:total) - essay.second.points(:total)).abs()
 }
+
+// The mean gap of the scores' essays. It's left undivided, so that comparing with it is exact.
+pub type MeanGap { pub readonly sum: Points, pub readonly count: Size }
 
 pub spec fn exact_sum_of_gaps(essays: [Essay]) -> Int { essays.sum(each => exact_gap(each)) }
 
-// In hundredths of a point.
-pub fn sum_of_gaps(essays: [Essay]) -> Int {
-  claim result == exact_sum_of_gaps(essays)
-
-  essays.sum(essay => gap_of(essay))
+pub spec fn is_mean_gap(mean_gap: MeanGap, essays: [Essay]) -> Bool {
+  mean_gap.sum.units == exact_sum_of_gaps(essays) and mean_gap.count == essays.size
 }
 
-// `all_gaps` is the sum of the gaps of the scores' essays, and `count` their number.
-pub fn is_far_apart(essay: Essay, all_gaps: Int, count: Size) -> Bool {
-  gap_of(essay) * count > 5 * all_gaps
+pub fn MeanGap.new(essays: [Essay]) -> MeanGap {
+  claim is_mean_gap(result, essays)
+
+  MeanGap { sum: essays.sum(essay => gap_of(essay)), count: essays.size }
 }
 
-pub fn find(essays: [Essay]) -> Slip? {
+// More than five times the mean gap may be a slip, whether it's between an essay's two totals or
+// between its mark and its third total.
+pub fn MeanGap.is_too_far(self, distance: Mark) -> Bool {
+  distance * @count > decimals.as_mark(@sum) * 5
+}
+
+pub fn is_far_apart(essay: Essay, mean_gap: MeanGap) -> Bool {
+  mean_gap.is_too_far(decimals.as_mark(gap_of(essay)))
+}
+
+pub fn find(essays: [Essay], mean_gap: MeanGap) -> Slip? {
+  proved require is_mean_gap(mean_gap, essays)
+
   claim is_found(result, essays)
 
   widest = try essays.find_max_by(essay => gap_of(essay))
-  all_gaps = sum_of_gaps(essays)
-  count = essays.count(essay => is_far_apart(essay, all_gaps, essays.size))
+  count = essays.count(essay => is_far_apart(essay, mean_gap))
   if count == 0 { none } else { Slip { essay: widest, other_count: count - 1 } }
 }
