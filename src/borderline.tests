@@ -1,4 +1,4 @@
-import ./samples { Batch, agreeing, batch, sheet_of, two_teams }
+import ./samples { Batch, agreeing, batch, pass_at_30, sheet_of, two_teams }
 import ./study { Study }
 
 // The S markers lean by -2, the G markers by +2, and Fair by nothing.
@@ -53,7 +53,7 @@ test "the boundary that's shown is one that the lean crosses, even if another is
 // Returns how many essays are listed, and how many can't be judged. It takes 30 to pass.
 fn counts_for(batches: [Batch]) -> (Size, Size) {
   scores = sheet_of(batches)
-  (standings, scale) = (Study.new(scores, 5).standings(), grades.parse("fail,0\npass,30"))
+  (standings, scale) = (Study.new(scores, 5).standings(), grades.parse(pass_at_30))
   (
     find(scores.essays, standings, scale, 1).size,
     count_near_unjudged(scores.essays, standings, scale, 1),

@@ -1,11 +1,8 @@
 import ./borderline
-import ./samples { Batch, School, Seat, batch, load, one_strict, sheet_of, two_of_each }
+import ./example
+import ./samples { Batch, School, Seat, batch, load, one_strict, pass_at_30, sheet_of, two_of_each }
 import ./sheet { Sheet }
 import ./study { Study }
-
-const example_scores: [u8] = embed "../examples/scores.csv"
-const example_grades: [u8] = embed "../examples/grades.csv"
-const pass_at_30 = "fail,0\npass,30"
 
 fn listed(scores: Sheet, grades_file: [u8] = pass_at_30) -> Text {
   found = find(scores.essays, Study.new(scores, 5).standings(), grades.parse(grades_file))
@@ -20,7 +17,7 @@ fn listed(scores: Sheet, grades_file: [u8] = pass_at_30) -> Text {
 }
 
 test "the example's 18 due essays are shared among its unclear markers" {
-  expect listed(sheet.parse(example_scores), example_grades)
+  expect listed(sheet.parse(example.scores), example.grades)
     == "E003 Eero, E015 Sanna, E018 Juha, E020 Eero, E022 Tuomas, E025 Sanna, E034 Juha, "
       + "E048 Tuomas, E050 Eero, E058 Sanna, E062 Juha, E067 Eero, E078 Tuomas, E109 Sanna, "
       + "E110 Juha, E113 Tuomas, E114 Eero, E121 Sanna"

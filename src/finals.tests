@@ -1,10 +1,7 @@
+import ./example
 import ./samples { batch, sheet_of }
 import ./sheet { Sheet }
 import ./study { Study }
-
-const example_scores: [u8] = embed "../examples/scores.csv"
-const example_grades: [u8] = embed "../examples/grades.csv"
-const example_thirds: [u8] = embed "../examples/third.csv"
 
 // Describes each essay that has been read, and gives the number that are waiting.
 fn outcome(scores: Sheet, grades_file: [u8], thirds_file: [u8]) -> (List<Text>, Size) {
@@ -22,12 +19,11 @@ fn outcome(scores: Sheet, grades_file: [u8], thirds_file: [u8]) -> (List<Text>, 
 }
 
 fn in_example(row: Str) -> List<Text> {
-  headings = "Essay,Marker,Content,Structure,Language,Style"
-  outcome(sheet.parse(example_scores), example_grades, "{headings}\n{row}").0
+  outcome(sheet.parse(example.scores), example.grades, "{example.headings}\n{row}").0
 }
 
 test "a final mark is halfway to the third total, whether or not the essay was due" {
-  (lines, waiting) = outcome(sheet.parse(example_scores), example_grades, example_thirds)
+  (lines, waiting) = outcome(sheet.parse(example.scores), example.grades, example.thirds)
   expect waiting == 15
   expect lines == [
     "E001 30.500 (6) to 30.2500 (6)",

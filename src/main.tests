@@ -5,10 +5,7 @@ import system { FakeDisk, FakeEnv, FakeLog, FakeStdin, FakeStdout }
 import tasks
 import unix { FakeTerminal }
 import extra/tui
-
-const example_scores: [u8] = embed "../examples/scores.csv"
-const example_grades: [u8] = embed "../examples/grades.csv"
-const example_thirds: [u8] = embed "../examples/third.csv"
+import ./example
 
 fn disk_with_scores() -> FakeDisk {
   var disk = FakeDisk.new()
@@ -95,7 +92,7 @@ test "--near can't be negative, or finer than a score" {
 
 test "essays' names have to match in case" {
   run_as_written()
-  Fs.files["scores.csv"] = example_scores.replace("E001,Eero", "e001,Eero")
+  Fs.files["scores.csv"] = example.scores.replace("E001,Eero", "e001,Eero")
   expect run("scores.csv") == 1 and Stdout.out.is_empty()
   expect Log.lines == [
     "strict-markers: scores.csv, line 2: essay E001 has 1 reading, but needs two",
@@ -115,7 +112,7 @@ test "a file's problems are listed, and the screen isn't opened" {
 
 // Returns the example scores, with a last column that holds each row's sum.
 fn example_with_totals(heading: Str) -> Text {
-  lines = example_scores.utf8_lossy().lines().map(line => Text(line))
+  lines = example.scores.utf8_lossy().lines().map(line => Text(line))
   var text = "{lines[0]},{heading}\n"
   for line in lines[1..] {
     total = line.split(',').list()[2..].sum(cell => cell.to_int() else panic("scores are whole"))
@@ -172,7 +169,7 @@ test "--third reaches the page of third readings" {
 
 test "wrong third readings are named by their own file, with or without grades" {
   run_as_written()
-  Fs.files["scores.csv"] = copy example_scores
+  Fs.files["scores.csv"] = copy example.scores
   Fs.files["grades.csv"] = copy "pass,5\n".bytes
   Fs.files["third.csv"] = copy """
     Essay,Marker,Content,Structure,Language,Style
@@ -194,11 +191,9 @@ test "wrong third readings are named by their own file, with or without grades" 
   ]
 }
 
-const third_headings = "Essay,Marker,Content,Structure,Language,Style"
-
-fn put_example(thirds: [u8] = example_thirds) {
-  Fs.files["scores.csv"] = copy example_scores
-  Fs.files["grades.csv"] = copy example_grades
+fn put_example(thirds: [u8] = example.thirds) {
+  Fs.files["scores.csv"] = copy example.scores
+  Fs.files["grades.csv"] = copy example.grades
   Fs.files["third.csv"] = copy thirds
 }
 
@@ -255,8 +250,8 @@ test "saving again replaces the file" {
 
 test "the saved file has semicolons if the scores do, whatever the other files have" {
   run_as_written()
-  put_example("{third_headings}\nE109,Sanna,10,10,10,10.49\n")
-  Fs.files["scores.csv"] = example_scores.replace(",", ";")
+  put_example("{example.headings}\nE109,Sanna,10,10,10,10.49\n")
+  Fs.files["scores.csv"] = example.scores.replace(",", ";")
   expect run(with_thirds) == 0
   lines = saved_lines()
   expect lines[0] == "Essay;First;Second;Third;Final;Grade;Note"
@@ -265,7 +260,7 @@ test "the saved file has semicolons if the scores do, whatever the other files h
 
 test "a third total that's far off is saved with check" {
   run_as_written()
-  put_example("{third_headings}\nE018,Juha,13,13,14,14\n")
+  put_example("{example.headings}\nE018,Juha,13,13,14,14\n")
   expect run(with_thirds) == 0
   expect saved_lines().has("E018,40,39,54,46.75,9,check") and count_noted("waiting") == 17
 }
@@ -273,7 +268,7 @@ test "a third total that's far off is saved with check" {
 test "a possible slip is saved with check" {
   run_as_written()
   put_example()
-  Fs.files["scores.csv"] = example_scores.replace("E001,Sanna,7,", "E001,Sanna,77,")
+  Fs.files["scores.csv"] = example.with_first_score(77)
   expect run(without_thirds) == 0
   expect saved_lines()[1] == "E001,100,31,,65.5,10,check"
   expect count_noted("check") == 1 and count_noted("waiting") == 20
@@ -302,7 +297,7 @@ test "nothing is saved without grades, or if a file is refused" {
 
   expect run("scores.csv --third third.csv --save final.csv") == 2
   expect Log.lines.any(line => line.contains("--save needs the grades, so give --grades FILE too"))
-  Fs.files["third.csv"] = copy "{third_headings}\nE999,Juha,9,9,9,9\n".bytes
+  Fs.files["third.csv"] = copy "{example.headings}\nE999,Juha,9,9,9,9\n".bytes
   expect run(with_thirds) == 1
   expect Fs.files["final.csv"] == before
 }
@@ -335,16 +330,16 @@ test "a file that was loaded is never saved over, under any name" {
   expect run(with_thirds.replace("final.csv", name)) == 1 and Stdout.out.is_empty()
   expect Log.lines
     == ["strict-markers: can't save {name}: it was loaded, and your files are never changed"]
-  expect Fs.files["scores.csv"] == example_scores and Fs.files["grades.csv"] == example_grades
-  expect Fs.files["third.csv"] == example_thirds
+  expect Fs.files["scores.csv"] == example.scores and Fs.files["grades.csv"] == example.grades
+  expect Fs.files["third.csv"] == example.thirds
 }
 
 test "the markers' page says what was saved, and is otherwise the same at 80 by 24" {
   run_as_written()
   put_example()
-  Fs.files["grades.csv"] = example_grades.replace("Grade,From\n", "")  // Headings would be quoted.
+  Fs.files["grades.csv"] = example.grades.replace("Grade,From\n", "")  // Headings would be quoted.
   (arguments, score, waiting) = each((with_thirds, 7, 15), (without_thirds, 77, 20))
-  Fs.files["scores.csv"] = example_scores.replace("E001,Sanna,7,", "E001,Sanna,{score},")
+  Fs.files["scores.csv"] = example.with_first_score(score)
   expect run(arguments.trim_suffix(" --save final.csv")) == 0 and not Fs.files.has("final.csv")
   usual = last_screen()
   expect run(arguments) == 0
@@ -363,9 +358,9 @@ test "the markers' page says what was saved, and is otherwise the same at 80 by 
 test "a second --third is refused, so that the first file is neither dropped nor saved over" {
   run_as_written()
   put_example()
-  first = "{third_headings}\nE066,Juha,7,7,7,7\n"
+  first = "{example.headings}\nE066,Juha,7,7,7,7\n"
   Fs.files["first.csv"] = copy first.bytes
-  Fs.files["second.csv"] = copy "{third_headings}\nE018,Juha,9,9,9,9\n".bytes
+  Fs.files["second.csv"] = copy "{example.headings}\nE018,Juha,9,9,9,9\n".bytes
   target = each("final.csv", "first.csv")
   expect run("scores.csv --grades grades.csv --third first.csv --third second.csv --save {target}")
     == 2
@@ -390,7 +385,7 @@ test "any option that's given twice is named, even with the same value" {
 
 test "two batches of third readings both count when they're in one file" {
   run_as_written()
-  put_example("{third_headings}\nE066,Juha,7,7,7,7\nE018,Juha,9,9,9,9\n")
+  put_example("{example.headings}\nE066,Juha,7,7,7,7\nE018,Juha,9,9,9,9\n")
   expect run(with_thirds) == 0
   expect saved_lines().has("E066,32,32,28,30,6,") and saved_lines().has("E018,40,39,36,37.75,7,")
 }
@@ -399,7 +394,7 @@ const saved_headings = "Essay,First,Second,Third,Final,Grade,Note"
 
 test "a file that doesn't hold saved grades is named and left whole, even through a link" {
   run_as_written()
-  put_example(each(copy example_thirds, copy "{saved_headings},Pupil\nE001,,,,,,,Aino\n".bytes))
+  put_example(each(copy example.thirds, copy "{saved_headings},Pupil\nE001,,,,,,,Aino\n".bytes))
   before = copy Fs.files["third.csv"]
   file_details.make_symlink_below(io.Folder.open_to_edit("."), "link.csv", "third.csv")
   name = each("third.csv", "link.csv")
@@ -447,7 +442,7 @@ test "a folder or a pipe is named, without waiting for anything to be written to
 test "a loaded file is refused as such, even if it begins as saved grades do" {
   run_as_written()
   Fs.files["scores.csv"] = copy "{saved_headings}\n1,A,1,1,1,1,1\n1,B,2,2,2,2,2\n".bytes
-  Fs.files["grades.csv"] = copy example_grades
+  Fs.files["grades.csv"] = copy example.grades
   expect run("scores.csv --grades grades.csv --save scores.csv") == 1
   expect Log.lines
     == ["strict-markers: can't save scores.csv: it was loaded, and your files are never changed"]
@@ -485,9 +480,9 @@ test "a file is replaced exactly when it's empty or its first line is just the h
 }
 
 // Puts the example's files on the disk, with this in place of Mikko's row for E018.
-fn put_example_with_row(row: Str, thirds: [u8] = example_thirds) {
+fn put_example_with_row(row: Str, thirds: [u8] = example.thirds) {
   put_example(thirds)
-  Fs.files["scores.csv"] = example_scores.replace("E018,Mikko,12,10,9,9", row)
+  Fs.files["scores.csv"] = example.scores.replace("E018,Mikko,12,10,9,9", row)
 }
 
 test "an essay whose reader has too few gets no note if its estimate earns the same grade" {
@@ -516,7 +511,7 @@ test "a third reading or a check takes the place of unjudged" {
     ("E018,Miko,12,10,9,9", with_thirds, "E018,40,39,36,37.75,7,"),
     ("E018,Miko,42,10,9,9", without_thirds, "E018,70,39,,54.5,10,check"),
   )
-  put_example_with_row(row, "{third_headings}\nE018,Juha,9,9,9,9\n")
+  put_example_with_row(row, "{example.headings}\nE018,Juha,9,9,9,9\n")
   expect run(arguments) == 0
   expect saved_lines().has(saved) and count_noted("unjudged") == 0
 }
@@ -524,8 +519,8 @@ test "a third reading or a check takes the place of unjudged" {
 test "when one essay between two teams takes away their verdicts, their essays are unjudged" {
   run_as_written()
   put_example()
-  var scores = example_scores.utf8_lossy()
-  for line in example_scores.utf8_lossy().lines()[1..] {
+  var scores = example.scores.utf8_lossy()
+  for line in example.scores.utf8_lossy().lines()[1..] {
     cells = line.split(',').list()
     scores.add("{cells[0]}b,{cells[1]}2,{cells[2..].join(",")}\n")
   }
@@ -542,7 +537,7 @@ fn last_words() -> Text { last_screen().words().list().join(" ") }
 test "grades with their columns swapped are saved, but the markers' page then warns of them" {
   run_as_written()
   put_example()
-  Fs.files["grades.csv"] = copy "From,Grade\n0,4\n18,5\n25,6\n32,7\n39,8\n46,9\n53,10\n".bytes
+  Fs.files["grades.csv"] = copy example.swapped_grades.bytes
   expect run("scores.csv --grades grades.csv") == 0
   expect not last_words().contains("highest") and not last_words().contains("headings")
 
@@ -563,7 +558,7 @@ test "the example's headings are quoted after a save, and any slip is still warn
   run_as_written()
   put_example()
   score = each(7, 77)
-  Fs.files["scores.csv"] = example_scores.replace("E001,Sanna,7,", "E001,Sanna,{score},")
+  Fs.files["scores.csv"] = example.with_first_score(score)
   expect run(without_thirds) == 0
   screen = last_words()
   expect screen.starts_with("Markers Saved 138 essays") and screen.ends_with("q quit")
@@ -604,7 +599,7 @@ test "what counts as near has no part in the saved file" {
 test "while a large slip hides the verdicts, essays that would wait are saved with their own grades" {
   run_as_written()
   put_example()
-  Fs.files["scores.csv"] = example_scores.replace("E001,Sanna,7,", "E001,Sanna,777,")
+  Fs.files["scores.csv"] = example.with_first_score(777)
   expect run(without_thirds) == 0
   expect last_words().contains("Saved 138 essays, 0 of them waiting and 3 unjudged.")
   expect last_words().contains("The totals of essay E001 are far apart")
@@ -618,7 +613,7 @@ test "while a large slip hides the verdicts, essays that would wait are saved wi
 test "numbered grades that don't rise with their marks are saved with no warning" {
   run_as_written()
   put_example()
-  Fs.files["grades.csv"] = example_grades.replace("8,39", "8,93")
+  Fs.files["grades.csv"] = example.grades.replace("8,39", "8,93")
   expect run(without_thirds) == 0 and Log.lines.is_empty()
   expect not last_words().contains("highest") and not last_words().contains("slip")
 

@@ -1,17 +1,9 @@
-import ./app { App, ListName }
-import ./grades
-import ./samples { Batch, batch, one_strict, sheet_of }
-import ./sheet
-import ./study { Study }
-
-fn app_of(batches: [Batch], third_rows: Str = "") -> App {
-  scores = sheet_of(batches)
-  thirds = sheet.parse_thirds("e,m,Points\n{third_rows}", scores)
-  App.new(Study.new(scores, 5), grades.parse("fail,0\npass,30"), thirds: thirds)
-}
+import ./app { ListName }
+import ./samples { Batch, app_of, batch, one_strict, pass_at_30, sheet_of }
 
 fn awards_of(batches: [Batch], third_rows: Str = "") -> List<Award?> {
-  (app_of(batches, third_rows).outcomes() else panic("there are grades")).map(each => each.award)
+  app = app_of(sheet_of(batches), pass_at_30, "e,m,Points\n{third_rows}")
+  (app.outcomes() else panic("there are grades")).map(each => each.award)
 }
 
 test "an essay has its own mark, waits for a third reading, or has its final mark" {
@@ -39,7 +31,7 @@ test "an essay that stands out still waits, if it's due" {
 }
 
 test "the outcomes are the same wherever she is" {
-  var app = app_of(one_strict(), "4,C,32")
+  var app = app_of(sheet_of(one_strict()), pass_at_30, "e,m,Points\n4,C,32")
   before = app.outcomes()
   for list in [ListName.third_readings, :markers] {
     app.switch_to(list)
@@ -50,5 +42,5 @@ test "the outcomes are the same wherever she is" {
 }
 
 test "there are no outcomes without grades" {
-  expect App.new(Study.new(sheet_of(one_strict()), 5)).outcomes() is none
+  expect app_of(sheet_of(one_strict())).outcomes() is none
 }

@@ -1,6 +1,26 @@
-// Sheets for the tests of several modules.
+// Sheets and grades for the tests of several modules.
+import ./app { App }
+import ./borderline { Nearness }
+import ./grades
 import ./score { Points }
-import ./sheet { Marker, Measure, Sheet }
+import ./sheet { Marker, Measure, Sheet, Thirds }
+import ./study { Study }
+import ./verdict { Minimum }
+
+pub const pass_at_30 = "fail,0\npass,30"
+
+// Returns the program as it opens with these files and options.
+pub fn app_of(
+  scores: Sheet,
+  grades_file: [u8]? = none,
+  thirds_file: [u8]? = none,
+  minimum: Minimum = 5,
+  nearness: Nearness = 1,
+) -> App {
+  scale = grades_file.map(file => grades.parse(file))
+  thirds = thirds_file.map(file => sheet.parse_thirds(file, scores)) else Thirds.empty()
+  App.new(Study.new(scores, minimum), scale, nearness, thirds)
+}
 
 // So many essays, to which each of two markers gave these points.
 pub data Batch { count: Size, first: (Text, Int), second: (Text, Int) }

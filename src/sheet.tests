@@ -1,6 +1,5 @@
+import ./example
 import ./score { Amount }
-
-const example_scores: [u8] = embed "../examples/scores.csv"
 
 fn problems_in(text: Str) -> List<Text> {
   _ = parse(text) catch e { return e.problems.map(each => "{each.line}: {each.message}") }
@@ -189,10 +188,8 @@ test "a damaged file is refused, or all of its rows are kept" (at: u8, byte: u8)
   expect sheet.essays.all(essay => essay.first.marker != essay.second.marker)
 }
 
-const example_headings = "Essay,Marker,Content,Structure,Language,Style"
-
 // Returns each third reading's essay, reader, line and scores, or else the file's problems.
-fn read_as_thirds(file: [u8], scores_file: [u8] = example_scores) -> List<Text> {
+fn read_as_thirds(file: [u8], scores_file: [u8] = example.scores) -> List<Text> {
   scores = parse(scores_file) catch _ { panic("the scores are right") }
   thirds = parse_thirds(file, scores) catch e {
     return e.problems.map(each => "{each.line}: {each.message}")
@@ -206,7 +203,7 @@ fn read_as_thirds(file: [u8], scores_file: [u8] = example_scores) -> List<Text> 
 
 test "a third reader may be anyone who hasn't read the essay, and is spelled as at first" {
   body = "E109,sanna,10,10,10,10.5\nE001,Rehtori,5,5,5,15\n\nE002,REHTORI,1,2,3,04\n"
-  expect read_as_thirds("{example_headings}\n{body}") == [
+  expect read_as_thirds("{example.headings}\n{body}") == [
     "E109 Sanna (line 2) 10 10 10 10.5",
     "E001 Rehtori (line 3) 5 5 5 15",
     "E002 Rehtori (line 5) 1 2 3 04",
@@ -222,12 +219,12 @@ test "third readings may have semicolons, headings in capitals and Latin-1" {
 }
 
 test "third readings aren't searched for a column of totals" {
-  expect read_as_thirds("{example_headings}\nE001,Rehtori,5,5,5,15")
+  expect read_as_thirds("{example.headings}\nE001,Rehtori,5,5,5,15")
     == ["E001 Rehtori (line 2) 5 5 5 15"]
 }
 
 test "headings alone are fine, whatever their separator and their punctuation" {
-  expect read_as_thirds(example_headings.replace(",", each(",", ";", "\t", "|"))).is_empty()
+  expect read_as_thirds(example.headings.replace(",", each(",", ";", "\t", "|"))).is_empty()
   for (separator, name) in [(";", "a, b, c, d"), (",", "a; b; c; d")] {
     headings = ["e", "m", name].join(separator)
     scores_file = headings + "\n1,A,4\n1,B,5\n".replace(",", separator)
@@ -250,7 +247,7 @@ test "every wrong third reading is named, with its reason" {
     E034,,9,9,9,9
     E048,Rehtori,9,9,9,9,36
     """
-  expect read_as_thirds("{example_headings}\n{body}") == [
+  expect read_as_thirds("{example.headings}\n{body}") == [
     "2: essay E999 isn't in the scores",
     "3: Mikko has already read essay E003",
     "5: essay E018 already has a row, on line 4",
@@ -267,7 +264,7 @@ test "third readings with other criteria, or no headings, are told the right one
   file = each(
     "Essay,Marker,Content,Structure,Style,Language\nE003,Juha,9,9,9,9",
     "Essay,Marker,Content,Structure,Language\nE003,Juha,9,9,9",
-    "{example_headings},Total\nE003,Juha,9,9,9,9,36",
+    "{example.headings},Total\nE003,Juha,9,9,9,9,36",
     "E003,Juha,9,9,9,9",
     "",
   )

@@ -1,16 +1,12 @@
 // A Session runs the view with no terminal.
-import ./grades
-import ./samples { Batch, batch, erratic_link, one_strict, sheet_of }
+import ./example
+import ./samples { app_of, batch, erratic_link, one_strict, pass_at_30, sheet_of }
 import ./sheet
-import ./study { Study }
 
-const example_scores: [u8] = embed "../examples/scores.csv"
-const example_grades: [u8] = embed "../examples/grades.csv"
-const example_thirds: [u8] = embed "../examples/third.csv"
 const down = "\x1b[B"
 
-fn example() -> App {
-  App.new(Study.new(sheet.parse(example_scores), 5), grades.parse(example_grades))
+fn example_app(grades_file: [u8]? = example.grades, thirds_file: [u8]? = none) -> App {
+  app_of(sheet.parse(example.scores), grades_file, thirds_file)
 }
 
 fn render(edit session: ui.Session, edit app: App) -> tui.Frame {
@@ -18,7 +14,7 @@ fn render(edit session: ui.Session, edit app: App) -> tui.Frame {
 }
 
 // Returns the screen after these keys, with one space between its words.
-fn screen_after(keys: Str, take app: App = example(), rows: Size = 24) -> Text {
+fn screen_after(keys: Str, take app: App = example_app(), rows: Size = 24) -> Text {
   var session = ui.Session.new((80, rows))
   session.send_keys(keys, uses_alt: false)
   render(edit session, edit app).text().words().list().join(" ")
@@ -46,14 +42,14 @@ test "each of the example's markers has their lean and their verdict" {
     ("Linnea", "-2.12", "strict"),
     ("Stig", "+2.12", "generous"),
   )
-  var app = example(), session = ui.Session.new((80, 24))
+  var app = example_app(), session = ui.Session.new((80, 24))
   screen = render(edit session, edit app).text()
   row = screen.lines().first_where(line => line.contains(name)) else panic("{name} has no row")
   expect row.contains(" {lean} ±") and row.trim().ends_with(verdict)
 }
 
 test "an erratic colleague who links two teams gets nobody a verdict, and holds up no essay" {
-  app = App.new(Study.new(sheet_of(erratic_link()), 5), grades.parse(example_grades))
+  app = app_of(sheet_of(erratic_link()), example.grades)
   findings = app.study.standings().map(each => (each.estimate().lean, each.finding.verdict))
   expect app.study.sheet.markers == ["A", "B", "C", "D", "Z"]
   expect findings == [(-2, :unclear), (-2, :unclear), (2, :unclear), (2, :unclear), (0, :unclear)]
@@ -106,9 +102,8 @@ test "a colleague whom no chain reaches leads nowhere" {
 test "scores are shown as they were written" {
   scores = sheet.parse("essay;marker;Ideas\nx;A;04,50\nx;B;7\n")
   to_pairs = "\r" + down + "\r\r"
-  expect screen_after(to_pairs, App.new(Study.new(scores, 5))).contains("x A 04,50 B 7 -2.5")
-  expect screen_after(to_pairs + "\r", App.new(Study.new(scores, 5)))
-    .contains("Ideas 04,50 7 -1.25")
+  expect screen_after(to_pairs, app_of(scores)).contains("x A 04,50 B 7 -2.5")
+  expect screen_after(to_pairs + "\r", app_of(scores)).contains("Ideas 04,50 7 -1.25")
 }
 
 test "the borderline list shows the original totals beside the estimate" {
@@ -141,20 +136,19 @@ test "each list keeps its place while the other is shown" {
 
 test "a first grade with no mark isn't passed over without a word" {
   row = each("L,", "L,-", "L,viisi")
-  app = App.new(Study.new(sheet.parse(example_scores), 5), grades.parse("{row}\nE,39\nM,32\n"))
+  app = example_app("{row}\nE,39\nM,32\n")
   expect screen_after("b", app).contains("Line 1 of the grades (L")
 }
 
 test "the grades' headings are named, if there are any" {
   expect screen_after("b").contains("Line 1 of the grades (Grade, From) was read as headings.")
-  app = App.new(Study.new(sheet.parse(example_scores), 5), grades.parse("E,39\nM,32\n"))
+  app = example_app("E,39\nM,32\n")
   expect not screen_after("b", app).contains("headings")
 }
 
 // In the example, Sanna's first score is typed as 77.
-fn example_with_slip(grades_file: [u8] = example_grades) -> App {
-  scores = sheet.parse(example_scores.replace("E001,Sanna,7,", "E001,Sanna,77,"))
-  App.new(Study.new(scores, 5), grades.parse(grades_file))
+fn example_with_slip(grades_file: [u8] = example.grades) -> App {
+  app_of(sheet.parse(example.with_first_score(77)), grades_file)
 }
 
 const slip_warning = "The totals of essay E001 are far apart: 100 (line 2) and 31 (line 3). It may be a slip, which can hide verdicts. No other essay stands out."
@@ -177,14 +171,10 @@ test "the example as it comes has no warning" {
   expect not screen_after(each("", "b")).contains("slip")
 }
 
-fn app_of(batches: [Batch]) -> App {
-  App.new(Study.new(sheet_of(batches), 5), grades.parse("fail,0\npass,30"))
-}
-
 test "an essay stands out only if its gap is more than five times the mean" {
   (keys, gap) = (each("", "b"), each(9, 10))
-  screen =
-    screen_after(keys, app_of([batch(9, "A", 30, "B", 31), batch(1, "A", 30, "B", 30 - gap)]))
+  scores = sheet_of([batch(9, "A", 30, "B", 31), batch(1, "A", 30, "B", 30 - gap)])
+  screen = screen_after(keys, app_of(scores, pass_at_30))
   expect screen.contains("slip") == (gap == 10)
   expect screen.contains("essay 10 are far apart: 30 (line 20) and 20 (line 21).") == (gap == 10)
 }
@@ -192,59 +182,53 @@ test "an essay stands out only if its gap is more than five times the mean" {
 test "of the widest gaps the first in the file is named, and the others are counted" {
   var text = "essay,marker,Points\nnarrower,A,0\nnarrower,B,8\nZ,A,9\nY,A,0\nY,B,9\nZ,B,0\n"
   for id in 0..20 { text.add("{id},A,5\n{id},B,5\n") }
-  expect screen_after("", App.new(Study.new(sheet.parse(text), 5))).contains(
+  expect screen_after("", app_of(sheet.parse(text))).contains(
     "essay Z are far apart: 9 (line 4) and 0 (line 7). It may be a slip, which can hide verdicts. "
       + "2 other essays stand out."
   )
 }
 
-const swapped_grades = "From,Grade\n0,4\n18,5\n25,6\n32,7\n39,8\n46,9\n53,10\n"
 const swap_warning = "138 of 138 essays reach the highest boundary, grade 53 from 10. Check that the grade comes first in the file, and then its lowest mark."
 
 test "grades with their columns swapped don't pass for an empty list" {
-  app = App.new(Study.new(sheet.parse(example_scores), 5), grades.parse(swapped_grades))
+  app = example_app(example.swapped_grades)
   screen = screen_after(each("b", "b+"), app)
   expect screen.starts_with("Borderline essays 0 essays drew")
   expect screen.contains("(From, Grade) was read as headings. {swap_warning}")
 }
 
 test "a single boundary that everyone reaches gets no warning, and nor do the example's grades" {
-  app = App.new(Study.new(sheet.parse(example_scores), 5), grades.parse("fail,0\npass,10\n"))
-  expect not screen_after("b", each(app, example())).contains("highest")
+  app = example_app("fail,0\npass,10\n")
+  expect not screen_after("b", each(app, example_app())).contains("highest")
 }
 
 test "it takes nine essays in ten at the highest boundary" {
   below = each(10, 11)
   scores = sheet_of([batch(100 - below, "A", 29, "B", 31), batch(below, "A", 29, "B", 30)])
-  screen = screen_after("b", App.new(Study.new(scores, 5), grades.parse("good,30\npass,20")))
+  screen = screen_after("b", app_of(scores, "good,30\npass,20"))
   expect screen.contains("highest") == (below == 10)
   expect screen.contains("90 of 100 essays reach the highest boundary, grade good from 30.")
     == (below == 10)
 }
 
 test "both warnings are shown in full together, with the note and the table" {
-  screen = screen_after("b", example_with_slip(swapped_grades))
+  screen = screen_after("b", example_with_slip(example.swapped_grades))
   expect screen.starts_with("Borderline essays 0 essays drew")
   expect screen.contains("was read as headings. {swap_warning} {slip_warning}")
   expect screen.contains("Essay First Second Mark") and screen.ends_with("q quit")
 }
 
 test "without grades, the borderline list says how to give them" {
-  app = App.new(Study.new(sheet.parse(example_scores), 5))
+  app = example_app(grades_file: none)
   expect screen_after("b\r+", app).contains("--grades FILE")
 }
 
 test "an empty borderline list has nothing to open" {
-  app = App.new(Study.new(sheet.parse(example_scores), 500), grades.parse(example_grades))
+  app = app_of(sheet.parse(example.scores), example.grades, minimum: 500)
   expect screen_after("b\r", app).starts_with("Borderline essays 0 essays drew")
 }
 
-const example_headings = "Essay,Marker,Content,Structure,Language,Style"
-
-fn with_thirds(file: [u8] = example_thirds) -> App {
-  scores = sheet.parse(example_scores)
-  App.new(Study.new(scores, 5), grades.parse(example_grades), 1, sheet.parse_thirds(file, scores))
-}
+fn with_thirds(file: [u8] = example.thirds) -> App { example_app(thirds_file: file) }
 
 // Returns each waiting essay with its proposed reader, from a window that has room for them all.
 fn waiting_after(keys: Str, take app: App) -> List<Text> {
@@ -264,8 +248,8 @@ const example_proposals: List<Text> = [
 ]
 
 test "t shows the due essays with their proposed readers, whatever counts as near" {
-  not_near = App.new(Study.new(sheet.parse(example_scores), 5), grades.parse(example_grades), 0)
-  (keys, app) = (each("t", "b+t"), each(example(), with_thirds(example_headings), not_near))
+  not_near = app_of(sheet.parse(example.scores), example.grades, nearness: 0)
+  (keys, app) = (each("t", "b+t"), each(example_app(), with_thirds(example.headings), not_near))
   expect waiting_after(keys, app) == example_proposals
   expect screen_after(keys, app).starts_with(
     "Third readings Essays: 18 waiting, 0 read, 0 changed grade, 0 to check. Line 1 of the grades"
@@ -290,14 +274,14 @@ test "third readings change neither of the other lists" {
 }
 
 test "a final mark is shown exactly" {
-  file = "{example_headings.upper_ascii().replace(",", ";")}\nE109;Sanna;10;10;10;10,49"
+  file = "{example.headings.upper_ascii().replace(",", ";")}\nE109;Sanna;10;10;10;10,49"
   expect screen_after("t", with_thirds(file), rows: 40).contains("7 Sanna 40.49 38.995 7 E110")
 }
 
 test "a third total that's far off says check, and isn't taken for a slip" {
   (near, far) = (
-    with_thirds("{example_headings}\nE018,Juha,13,13,13,14"),
-    with_thirds("{example_headings}\nE018,Juha,13,13,14,14"),
+    with_thirds("{example.headings}\nE018,Juha,13,13,13,14"),
+    with_thirds("{example.headings}\nE018,Juha,13,13,14,14"),
   )
   expect screen_after("t", near).contains("1 read, 1 changed grade, 0 to check.")
   expect screen_after("t", near, rows: 40).contains("39.5 8 Juha 53 46.25 9 E020")
@@ -332,17 +316,18 @@ test "an essay's page has its third reading, however it's reached" {
 
 test "a third reading is shown as it was written, even without grades" {
   scores = sheet.parse("essay;marker;Ideas\nx;A;4\nx;B;7\n")
-  app = App.new(Study.new(scores, 5), thirds: sheet.parse_thirds("e;m;ideas\nx;C;05,50", scores))
+  app = app_of(scores, thirds_file: "e;m;ideas\nx;C;05,50")
   expect screen_after("\r\r\r\r", app).contains("Ideas 4 7 05,50 -1.50")
 }
 
 test "an essay with no candidate waits for nobody" {
-  expect waiting_after("t", app_of(one_strict())) == List.filled_by(10, at => "{2 + 2 * at} nobody")
+  app = app_of(sheet_of(one_strict()), pass_at_30)
+  expect waiting_after("t", app) == List.filled_by(10, at => "{2 + 2 * at} nobody")
 }
 
 test "both warnings are on the page of third readings too" {
   expect screen_after("t", example_with_slip()).contains("was read as headings. {slip_warning}")
-  screen = screen_after("t\r", example_with_slip(swapped_grades))
+  screen = screen_after("t\r", example_with_slip(example.swapped_grades))
   expect screen.starts_with("Third readings Essays: 0 waiting")
   expect screen.contains("was read as headings. {swap_warning} {slip_warning}")
 }
@@ -357,7 +342,7 @@ test "t opens the table from any page, and b and m lead back" {
 }
 
 test "without grades, the third readings ask for them" {
-  screen = screen_after("t\r", App.new(Study.new(sheet.parse(example_scores), 5)))
+  screen = screen_after("t\r", example_app(grades_file: none))
   expect screen.starts_with(
     "Third readings To see this list, start the program with --grades FILE."
   )
@@ -370,25 +355,24 @@ test "every page lists all of its keys at 80 columns" {
 
 test "long names are shortened in the middle, and numbers never are" {
   text = "essay,marker,Ideas\n1,Aino-Maija Hämäläinen-Virtanen,123456\n1,B,7\n"
-  screen = screen_after("", App.new(Study.new(sheet.parse(text), 5)))
+  screen = screen_after("", app_of(sheet.parse(text)))
   expect screen.contains("anen 1 123456.00 7.00 0.00 +61724.50 too few")
     and screen.contains("1 Aino")
 }
 
 test "the borderline list fits 80 columns with grades that are words" {
-  scale = grades.parse("hylätty;0\nhyväksytty;39\n")
-  screen = screen_after("b", App.new(Study.new(sheet.parse(example_scores), 5), scale))
+  screen = screen_after("b", example_app("hylätty;0\nhyväksytty;39\n"))
   expect screen.contains("E018 40 39 39.5 hyvä") and screen.contains("36.34 → hylätty")
 }
 
 test "the borderline list is shown when no grade would change" {
-  app = App.new(Study.new(sheet.parse(example_scores), 5), grades.parse("pass,18\n"))
+  app = example_app("pass,18\n")
   expect screen_after("b", app).contains("E061 17 18 17.5 none 18 both generous 14.34")
 }
 
 test "a name of wide letters keeps its end" {
   text = "essay,marker,Ideas\n1,{"田中".repeat(12)}X,4\n1,B,7\n"
-  expect screen_after("", App.new(Study.new(sheet.parse(text), 5))).contains("田中X 1 4.00")
+  expect screen_after("", app_of(sheet.parse(text))).contains("田中X 1 4.00")
 }
 
 data Padding { style: u8, copies: Copies }
@@ -415,11 +399,9 @@ test "every page has its table at 80 columns, however long the file's names are"
     }
   }
 
-  scale = grades.parse("{grade.text()}F,0\n{grade.text()}P,20\n")
-  loaded = sheet.parse(scores)
+  grades_file = "{grade.text()}F,0\n{grade.text()}P,20\n"
   third_file = "e,m,{criterion.text()}C\n{essay.text()}E0-0,{marker.text()}R,20.01"
-  thirds = sheet.parse_thirds(third_file, loaded)
-  var app = App.new(Study.new(loaded, 5), scale, 1, thirds), session = ui.Session.new((80, 30))
+  var app = app_of(sheet.parse(scores), grades_file, third_file), session = ui.Session.new((80, 30))
   for (keys, column) in [
     ("", "Verdict"),
     ("\r", "Verdict"),
@@ -436,7 +418,7 @@ test "every page has its table at 80 columns, however long the file's names are"
 }
 
 test "a window that's too narrow for the numbers shows none of them" {
-  var app = example(), session = ui.Session.new((50, 24))
+  var app = example_app(), session = ui.Session.new((50, 24))
   screen = render(edit session, edit app).text()
   expect screen.contains("Widen the window") and not screen.contains("Shared")
 }

@@ -1,6 +1,5 @@
 // A right verdict is no use if its words are wrong, so these give each sentence in full.
-import ./app { App }
-import ./samples { Batch, batch, marker, sheet_of, two_teams }
+import ./samples { Batch, app_of, batch, marker, sheet_of, two_teams }
 import ./sheet { Measure }
 
 test "each verdict has its own words" {
@@ -101,7 +100,7 @@ test "a borderline essay is told the grade that average readers would give" {
     batch(1, "S1", 19, "S2", 19),
     batch(1, "S1", 20, "S2", 20),
   ])
-  var state = App.new(Study.new(scores, 5), grades.parse("fail,0\npass,20"))
+  var state = app_of(scores, "fail,0\npass,20")
   state.switch_to(:borderline)
   :borderline(shortlist) = state.level.page else panic("there are grades")
   expect shortlist.cases.map(case => explain_case(scores, state.listed_grading(), case)) == [
@@ -118,7 +117,7 @@ test "a borderline essay is told the grade that average readers would give" {
 test "essays that a thin chain leaves unjudged aren't blamed on too few essays" {
   scores =
     sheet_of([batch(30, "A", 9, "B", 9), batch(1, "B", 1, "C", 17), batch(30, "C", 9, "D", 9)])
-  var state = App.new(Study.new(scores, 5), grades.parse("pass,9"))
+  var state = app_of(scores, "pass,9")
   state.switch_to(:borderline)
   :borderline(shortlist) = state.level.page else panic("there are grades")
   expect explain_shortlist(shortlist).ends_with(
