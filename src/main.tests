@@ -29,18 +29,26 @@ fn last_screen() -> Text {
   screen.frame(0).text()
 }
 
+fn last_words() -> Text { last_screen().words().list().join(" ") }
+
+// Runs main. If that opens the screen, it presses these keys, and then quits.
+fn run(arguments: Str, keys: Str = "") -> u8 {
+  Env.arguments = arguments.words().map(word => Text(word))
+  Stdout.out.clear()
+  if not keys.is_empty() { Stdin.after(500ms, keys) }
+  Stdin.after(1s, "q")
+  main()
+}
+
 test "q quits, and the terminal is put back" {
-  // If the q were lost, the program would rightly keep running.
-  run_as_written()
-  Stdin.after(2s, "q")
-  expect main() == 0 and Terminal.mode is :normal
+  run_as_written()  // If the q were lost, the program would rightly keep running.
+  expect run("scores.csv") == 0 and Terminal.mode is :normal
   expect Stdout.out.contains("too few")
 }
 
 test "Ctrl-C isn't a success" {
   run_as_written()
-  Stdin.after(1s, "\x03")
-  expect main() == 130
+  expect run("scores.csv", keys: "\x03") == 130
 }
 
 test "the terminal is put back after SIGTERM" {
@@ -53,20 +61,17 @@ test "the terminal is put back after SIGTERM" {
 test "it says so if there's no terminal" {
   run_as_written()
   Terminal.attached = false
-  expect main() == 1 and Log.lines.any(line => line.contains("can't use the terminal"))
+  expect run("scores.csv") == 1 and Log.lines.any(line => line.contains("can't use the terminal"))
 }
 
 test "--min-shared sets how many essays a verdict takes" {
   run_as_written()
-  Env.arguments = ["scores.csv", "--min-shared", "2"]
-  Stdin.after(1s, "q")
-  expect main() == 0 and Stdout.out.contains("generous")
+  expect run("scores.csv --min-shared 2") == 0 and Stdout.out.contains("generous")
 }
 
 test "one essay is never enough" {
   run_as_written()
-  Env.arguments = ["scores.csv", "--min-shared", "1"]
-  expect main() == 2
+  expect run("scores.csv --min-shared 1") == 2
 }
 
 test "--help names the scores and every option" {
@@ -103,7 +108,7 @@ test "essays' names have to match in case" {
 test "a file's problems are listed, and the screen isn't opened" {
   run_as_written()
   Fs.files["scores.csv"] = copy "essay,marker,Ideas\n1,Aino,\n1,Eero,5\n2,Aino,6\n".bytes
-  expect main() == 1 and Stdout.out.is_empty()
+  expect run("scores.csv") == 1 and Stdout.out.is_empty()
   expect Log.lines == [
     "strict-markers: scores.csv, line 2: the score for Ideas is missing",
     "strict-markers: scores.csv, line 4: essay 2 has 1 reading, but needs two",
@@ -126,8 +131,7 @@ test "a column of totals is refused, whatever its heading" {
   run_as_written()
   name = each("Pisteet yhteensä", "Yhteispisteet", "Kokonaispisteet", "Total points", "Total (60)")
   Fs.files["scores.csv"] = example_with_totals(name).into_bytes()
-  Stdin.after(1s, "q")  // If the file did load, the test would otherwise never end.
-  expect main() == 1 and Stdout.out.is_empty()
+  expect run("scores.csv") == 1 and Stdout.out.is_empty()
   expect Log.lines == [
     "strict-markers: scores.csv, line 1: remove the column {name}, since totals are added up for you",
   ]
@@ -135,24 +139,21 @@ test "a column of totals is refused, whatever its heading" {
 
 test "a missing file is named" {
   run_as_written()
-  Env.arguments = ["other.csv"]
-  expect main() == 1 and Log.lines == ["strict-markers: other.csv: no such file or folder"]
+  expect run("other.csv") == 1
+    and Log.lines == ["strict-markers: other.csv: no such file or folder"]
 }
 
 test "--grades and --near reach the borderline list" {
   run_as_written()
   Fs.files["grades.csv"] = copy "pass,5\n".bytes
-  Env.arguments = ["scores.csv", "--grades", "grades.csv", "--near", "2.75"]
-  Stdin.after(1s, "b")
-  Stdin.after(2s, "q")
-  expect main() == 0 and last_screen().contains("within 2.75 of")
+  expect run("scores.csv --grades grades.csv --near 2.75", keys: "b") == 0
+    and last_screen().contains("within 2.75 of")
 }
 
 test "a problem in the grades names that file" {
   run_as_written()
   Fs.files["grades.csv"] = copy "pass,5\ngood\n".bytes
-  Env.arguments = ["scores.csv", "--grades", "grades.csv"]
-  expect main() == 1
+  expect run("scores.csv --grades grades.csv") == 1
   expect Log.lines == ["strict-markers: grades.csv, line 2: expected a grade and its lowest mark"]
 }
 
@@ -160,11 +161,8 @@ test "--third reaches the page of third readings" {
   run_as_written()
   Fs.files["grades.csv"] = copy "pass,5\n".bytes
   Fs.files["third.csv"] = copy "essay;marker;IDEAS\n1;Rehtori;6,5\n".bytes
-  Env.arguments = ["scores.csv", "--grades", "grades.csv", "--third", "third.csv"]
-  Stdin.after(1s, "t")
-  Stdin.after(2s, "q")
-  expect main() == 0
-  expect last_screen().words().list().join(" ").contains("1 3 5 4 none Rehtori 6.5 5.25 pass")
+  expect run("scores.csv --grades grades.csv --third third.csv", keys: "t") == 0
+  expect last_words().contains("1 3 5 4 none Rehtori 6.5 5.25 pass")
 }
 
 test "wrong third readings are named by their own file, with or without grades" {
@@ -179,10 +177,8 @@ test "wrong third readings are named by their own file, with or without grades" 
     E018,Eero,9,9,9,9
     E022,Juha,9,,9,9
     """.bytes
-  Env.arguments = ["scores.csv", "--third", "third.csv"]
-  if each(false, true) { Env.arguments.append(["--grades", "grades.csv"]) }
-  Stdin.after(1s, "q")  // If the file did load, the test would otherwise never end.
-  expect main() == 1 and Stdout.out.is_empty()
+  expect run("scores.csv --third third.csv" + each("", " --grades grades.csv")) == 1
+    and Stdout.out.is_empty()
   expect Log.lines == [
     "strict-markers: third.csv, line 2: essay E999 isn't in the scores",
     "strict-markers: third.csv, line 3: Mikko has already read essay E003",
@@ -199,14 +195,6 @@ fn put_example(thirds: [u8] = example.thirds) {
 
 const without_thirds = "scores.csv --grades grades.csv --save final.csv"
 const with_thirds = "scores.csv --grades grades.csv --third third.csv --save final.csv"
-
-// Runs main, and quits if it opens the screen.
-fn run(arguments: Str) -> u8 {
-  Env.arguments = arguments.words().map(word => Text(word))
-  Stdout.out.clear()
-  Stdin.after(1s, "q")
-  main()
-}
 
 // Returns the headings and the rows, having checked how the file begins and how its lines end.
 fn saved_lines() -> List<Text> {
@@ -341,16 +329,16 @@ test "the markers' page says what was saved, and is otherwise the same at 80 by 
   (arguments, score, waiting) = each((with_thirds, 7, 15), (without_thirds, 77, 20))
   Fs.files["scores.csv"] = example.with_first_score(score)
   expect run(arguments.trim_suffix(" --save final.csv")) == 0 and not Fs.files.has("final.csv")
-  usual = last_screen()
+  (usual, usual_words) = (last_screen(), last_words())
   expect run(arguments) == 0
   screen = last_screen()
 
   // The title and the note take the first four lines.
   expect screen.lines()[4..] == usual.lines()[4..]
-  expect screen.words().list().join(" ") == usual.words()
-    .list()
-    .join(" ")
-    .replace("Markers 138 essays.", "Markers Saved 138 essays, {waiting} of them waiting.")
+  expect last_words() == usual_words.replace(
+    "Markers 138 essays.",
+    "Markers Saved 138 essays, {waiting} of them waiting.",
+  )
   expect screen.contains("Saved") and not usual.contains("Saved")
   expect screen.contains("The totals of essay E001 are far apart") == (score == 77)
 }
@@ -500,8 +488,7 @@ test "a mistyped reader's essay is saved as unjudged, and is counted, but doesn'
   expect saved_lines().has("E018,40,39,,39.5,8,unjudged") and count_noted("unjudged") == 1
   expect last_screen().contains("Saved 138 essays, 17 of them waiting and 1 unjudged.")
 
-  Stdin.after(500ms, "t")
-  expect run(without_thirds) == 0
+  expect run(without_thirds, keys: "t") == 0
   expect last_screen().contains("E020") and not last_screen().contains("E018")
 }
 
@@ -531,8 +518,6 @@ test "when one essay between two teams takes away their verdicts, their essays a
   expect lines.size == 1 + 277 and count_noted("waiting") == 0 and count_noted("unjudged") == 40
   expect lines.has("E018,40,39,,39.5,8,unjudged") and lines.has("E121,35,35,,35,7,unjudged")
 }
-
-fn last_words() -> Text { last_screen().words().list().join(" ") }
 
 test "grades with their columns swapped are saved, but the markers' page then warns of them" {
   run_as_written()
