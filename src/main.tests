@@ -14,7 +14,7 @@ fn disk_with_scores() -> FakeDisk {
   disk
 }
 
-with Env = FakeEnv { vars: Map(), arguments: ["scores.csv"] },
+with Env = FakeEnv { vars: Map(), arguments: [] },
   Fs, Disk, FileInfo, FileControl = disk_with_scores(),
   Log = FakeLog.new(),
   Signals = FakeSignals.new(),
@@ -40,6 +40,17 @@ fn run(arguments: Str, keys: Str = "") -> u8 {
   main()
 }
 
+fn put_example(thirds: [u8] = example.thirds) {
+  Fs.files["scores.csv"] = copy example.scores
+  Fs.files["grades.csv"] = copy example.grades
+  Fs.files["third.csv"] = copy thirds
+}
+
+const without_thirds = "scores.csv --grades grades.csv --save final.csv"
+const with_thirds = "scores.csv --grades grades.csv --third third.csv --save final.csv"
+
+// The terminal
+
 test "q quits, and the terminal is put back" {
   run_as_written()  // If the q were lost, the program would rightly keep running.
   expect run("scores.csv") == 0 and Terminal.mode is :normal
@@ -53,8 +64,9 @@ test "Ctrl-C isn't a success" {
 
 test "the terminal is put back after SIGTERM" {
   run_as_written()  // If the signal were lost, the program would rightly keep running.
+  Env.arguments = ["scores.csv"]
   Signals.after(1s, :term)
-  _ = main()
+  _ = main()  // The q that `run` presses would hide a signal that didn't stop it.
   expect Terminal.mode is :normal and Signals.exit_signal == :term
 }
 
@@ -64,15 +76,7 @@ test "it says so if there's no terminal" {
   expect run("scores.csv") == 1 and Log.lines.any(line => line.contains("can't use the terminal"))
 }
 
-test "--min-shared sets how many essays a verdict takes" {
-  run_as_written()
-  expect run("scores.csv --min-shared 2") == 0 and Stdout.out.contains("generous")
-}
-
-test "one essay is never enough" {
-  run_as_written()
-  expect run("scores.csv --min-shared 1") == 2
-}
+// The command line
 
 test "--help names the scores and every option" {
   run_as_written()
@@ -89,20 +93,71 @@ test "the scores have to be given" {
   expect run("") == 2
 }
 
+test "--min-shared sets how many essays a verdict takes" {
+  run_as_written()
+  expect run("scores.csv --min-shared 2") == 0 and Stdout.out.contains("generous")
+}
+
+test "one essay is never enough" {
+  run_as_written()
+  expect run("scores.csv --min-shared 1") == 2
+}
+
+test "--grades and --near reach the borderline list" {
+  run_as_written()
+  Fs.files["grades.csv"] = copy "pass,5\n".bytes
+  expect run("scores.csv --grades grades.csv --near 2.75", keys: "b") == 0
+    and last_screen().contains("within 2.75 of")
+}
+
 test "--near can't be negative, or finer than a score" {
   run_as_written()
   expect run("scores.csv --near {each("-1", "0.125")}") == 2
   expect Log.lines[0].contains("--near")
 }
 
-test "essays' names have to match in case" {
+test "--third reaches the page of third readings" {
   run_as_written()
-  Fs.files["scores.csv"] = example.scores.replace("E001,Eero", "e001,Eero")
-  expect run("scores.csv") == 1 and Stdout.out.is_empty()
-  expect Log.lines == [
-    "strict-markers: scores.csv, line 2: essay E001 has 1 reading, but needs two",
-    "strict-markers: scores.csv, line 3: essay e001 has 1 reading, but needs two",
-  ]
+  Fs.files["grades.csv"] = copy "pass,5\n".bytes
+  Fs.files["third.csv"] = copy "essay;marker;IDEAS\n1;Rehtori;6,5\n".bytes
+  expect run("scores.csv --grades grades.csv --third third.csv", keys: "t") == 0
+  expect last_words().contains("1 3 5 4 none Rehtori 6.5 5.25 pass")
+}
+
+test "any option that's given twice is named, even with the same value" {
+  run_as_written()
+  put_example()
+  (option, value) = each(
+    ("--grades", "grades.csv"),
+    ("--third", "third.csv"),
+    ("--save", "final.csv"),
+    ("--near", "1"),
+    ("--min-shared", "5"),
+  )
+  expect run("{with_thirds} --near 1 --min-shared 5 {option}{each(" ", "=")}{value}") == 2
+  expect Log.lines.any(line => line.contains("{option} was given twice"))
+  expect Stdout.out.is_empty() and not Fs.files.has("final.csv")
+}
+
+test "a second --third is refused, so that the first file is neither dropped nor saved over" {
+  run_as_written()
+  put_example()
+  first = "{example.headings}\nE066,Juha,7,7,7,7\n"
+  Fs.files["first.csv"] = copy first.bytes
+  Fs.files["second.csv"] = copy "{example.headings}\nE018,Juha,9,9,9,9\n".bytes
+  target = each("final.csv", "first.csv")
+  expect run("scores.csv --grades grades.csv --third first.csv --third second.csv --save {target}")
+    == 2
+  expect Log.lines.any(line => line.contains("--third was given twice"))
+  expect not Fs.files.has("final.csv") and Fs.files["first.csv"] == first.bytes
+}
+
+// Files that are refused
+
+test "a missing file is named" {
+  run_as_written()
+  expect run("other.csv") == 1
+    and Log.lines == ["strict-markers: other.csv: no such file or folder"]
 }
 
 test "a file's problems are listed, and the screen isn't opened" {
@@ -112,6 +167,16 @@ test "a file's problems are listed, and the screen isn't opened" {
   expect Log.lines == [
     "strict-markers: scores.csv, line 2: the score for Ideas is missing",
     "strict-markers: scores.csv, line 4: essay 2 has 1 reading, but needs two",
+  ]
+}
+
+test "essays' names have to match in case" {
+  run_as_written()
+  Fs.files["scores.csv"] = example.scores.replace("E001,Eero", "e001,Eero")
+  expect run("scores.csv") == 1 and Stdout.out.is_empty()
+  expect Log.lines == [
+    "strict-markers: scores.csv, line 2: essay E001 has 1 reading, but needs two",
+    "strict-markers: scores.csv, line 3: essay e001 has 1 reading, but needs two",
   ]
 }
 
@@ -137,32 +202,11 @@ test "a column of totals is refused, whatever its heading" {
   ]
 }
 
-test "a missing file is named" {
-  run_as_written()
-  expect run("other.csv") == 1
-    and Log.lines == ["strict-markers: other.csv: no such file or folder"]
-}
-
-test "--grades and --near reach the borderline list" {
-  run_as_written()
-  Fs.files["grades.csv"] = copy "pass,5\n".bytes
-  expect run("scores.csv --grades grades.csv --near 2.75", keys: "b") == 0
-    and last_screen().contains("within 2.75 of")
-}
-
 test "a problem in the grades names that file" {
   run_as_written()
   Fs.files["grades.csv"] = copy "pass,5\ngood\n".bytes
   expect run("scores.csv --grades grades.csv") == 1
   expect Log.lines == ["strict-markers: grades.csv, line 2: expected a grade and its lowest mark"]
-}
-
-test "--third reaches the page of third readings" {
-  run_as_written()
-  Fs.files["grades.csv"] = copy "pass,5\n".bytes
-  Fs.files["third.csv"] = copy "essay;marker;IDEAS\n1;Rehtori;6,5\n".bytes
-  expect run("scores.csv --grades grades.csv --third third.csv", keys: "t") == 0
-  expect last_words().contains("1 3 5 4 none Rehtori 6.5 5.25 pass")
 }
 
 test "wrong third readings are named by their own file, with or without grades" {
@@ -187,14 +231,9 @@ test "wrong third readings are named by their own file, with or without grades" 
   ]
 }
 
-fn put_example(thirds: [u8] = example.thirds) {
-  Fs.files["scores.csv"] = copy example.scores
-  Fs.files["grades.csv"] = copy example.grades
-  Fs.files["third.csv"] = copy thirds
-}
+// Saving: what the file holds
 
-const without_thirds = "scores.csv --grades grades.csv --save final.csv"
-const with_thirds = "scores.csv --grades grades.csv --third third.csv --save final.csv"
+const saved_headings = "Essay,First,Second,Third,Final,Grade,Note"
 
 // Returns the headings and the rows, having checked how the file begins and how its lines end.
 fn saved_lines() -> List<Text> {
@@ -227,15 +266,6 @@ test "--save writes a row for every essay" {
     == [2, 9, 25, 45, 36, 6]
 }
 
-test "saving again replaces the file" {
-  run_as_written()
-  put_example()
-  expect run(with_thirds) == 0 and run(without_thirds) == 0
-  lines = saved_lines()
-  expect lines.size == 1 + 138 and count_noted("waiting") == 18
-  expect lines.has("E001,30,31,,30.5,6,") and lines.has("E003,42,39,,,,waiting")
-}
-
 test "the saved file has semicolons if the scores do, whatever the other files have" {
   run_as_written()
   put_example("{example.headings}\nE109,Sanna,10,10,10,10.49\n")
@@ -244,22 +274,6 @@ test "the saved file has semicolons if the scores do, whatever the other files h
   lines = saved_lines()
   expect lines[0] == "Essay;First;Second;Third;Final;Grade;Note"
   expect lines.has("E001;30;31;;30,5;6;") and lines.has("E109;38;37;40,49;38,995;7;")
-}
-
-test "a third total that's far off is saved with check" {
-  run_as_written()
-  put_example("{example.headings}\nE018,Juha,13,13,14,14\n")
-  expect run(with_thirds) == 0
-  expect saved_lines().has("E018,40,39,54,46.75,9,check") and count_noted("waiting") == 17
-}
-
-test "a possible slip is saved with check" {
-  run_as_written()
-  put_example()
-  Fs.files["scores.csv"] = example.with_first_score(77)
-  expect run(without_thirds) == 0
-  expect saved_lines()[1] == "E001,100,31,,65.5,10,check"
-  expect count_noted("check") == 1 and count_noted("waiting") == 20
 }
 
 test "names are saved in UTF-8, and quoted where they need it" {
@@ -277,98 +291,12 @@ test "names are saved in UTF-8, and quoted where they need it" {
     == [`"7B, 12",30,31,,30.5,hyväksytty,`, `"the ""long"" one",20.5,20,,20.25,none,`]
 }
 
-test "nothing is saved without grades, or if a file is refused" {
+test "what counts as near has no part in the saved file" {
   run_as_written()
   put_example()
-  expect run(with_thirds) == 0
-  before = copy Fs.files["final.csv"]
-
-  expect run("scores.csv --third third.csv --save final.csv") == 2
-  expect Log.lines.any(line => line.contains("--save needs the grades, so give --grades FILE too"))
-  Fs.files["third.csv"] = copy "{example.headings}\nE999,Juha,9,9,9,9\n".bytes
-  expect run(with_thirds) == 1
-  expect Fs.files["final.csv"] == before
-}
-
-test "a file that can't be written is named, and the screen isn't opened" {
-  run_as_written()
-  put_example()
-  expect run("scores.csv --grades grades.csv --save missing/final.csv") == 1
-  expect Log.lines == ["strict-markers: can't save missing/final.csv: no such file or folder"]
-  expect Stdout.out.is_empty() and not io.exists("missing")
-}
-
-test "a full disk leaves the file as it was last saved" {
-  run_as_written()
-  put_example()
-  expect run(without_thirds) == 0
-  before = copy Fs.files["final.csv"]
-  Fs.free_bytes = 100
-  expect run(with_thirds) == 1 and Stdout.out.is_empty()
-  expect Log.lines.size == 1 and Log.lines[0].contains("can't save final.csv: ")
-  expect Fs.files["final.csv"] == before
-}
-
-test "a file that was loaded is never saved over, under any name" {
-  run_as_written()
-  put_example()
-  input = each("scores.csv", "grades.csv", "third.csv")
-  file_details.make_symlink_below(io.Folder.open_to_edit("."), "link.csv", input)
-  name = each(Text(input), "./{input}", "link.csv")
-  expect run(with_thirds.replace("final.csv", name)) == 1 and Stdout.out.is_empty()
-  expect Log.lines
-    == ["strict-markers: can't save {name}: it was loaded, and your files are never changed"]
-  expect Fs.files["scores.csv"] == example.scores and Fs.files["grades.csv"] == example.grades
-  expect Fs.files["third.csv"] == example.thirds
-}
-
-test "the markers' page says what was saved, and is otherwise the same at 80 by 24" {
-  run_as_written()
-  put_example()
-  Fs.files["grades.csv"] = example.grades.replace("Grade,From\n", "")  // Headings would be quoted.
-  (arguments, score, waiting) = each((with_thirds, 7, 15), (without_thirds, 77, 20))
-  Fs.files["scores.csv"] = example.with_first_score(score)
-  expect run(arguments.trim_suffix(" --save final.csv")) == 0 and not Fs.files.has("final.csv")
-  (usual, usual_words) = (last_screen(), last_words())
-  expect run(arguments) == 0
-  screen = last_screen()
-
-  // The title and the note take the first four lines.
-  expect screen.lines()[4..] == usual.lines()[4..]
-  expect last_words() == usual_words.replace(
-    "Markers 138 essays.",
-    "Markers Saved 138 essays, {waiting} of them waiting.",
-  )
-  expect screen.contains("Saved") and not usual.contains("Saved")
-  expect screen.contains("The totals of essay E001 are far apart") == (score == 77)
-}
-
-test "a second --third is refused, so that the first file is neither dropped nor saved over" {
-  run_as_written()
-  put_example()
-  first = "{example.headings}\nE066,Juha,7,7,7,7\n"
-  Fs.files["first.csv"] = copy first.bytes
-  Fs.files["second.csv"] = copy "{example.headings}\nE018,Juha,9,9,9,9\n".bytes
-  target = each("final.csv", "first.csv")
-  expect run("scores.csv --grades grades.csv --third first.csv --third second.csv --save {target}")
-    == 2
-  expect Log.lines.any(line => line.contains("--third was given twice"))
-  expect not Fs.files.has("final.csv") and Fs.files["first.csv"] == first.bytes
-}
-
-test "any option that's given twice is named, even with the same value" {
-  run_as_written()
-  put_example()
-  (option, value) = each(
-    ("--grades", "grades.csv"),
-    ("--third", "third.csv"),
-    ("--save", "final.csv"),
-    ("--near", "1"),
-    ("--min-shared", "5"),
-  )
-  expect run("{with_thirds} --near 1 --min-shared 5 {option}{each(" ", "=")}{value}") == 2
-  expect Log.lines.any(line => line.contains("{option} was given twice"))
-  expect Stdout.out.is_empty() and not Fs.files.has("final.csv")
+  expect run("scores.csv --grades grades.csv --near 0 --save narrow.csv") == 0
+  expect run("scores.csv --grades grades.csv --near 9 --save wide.csv") == 0
+  expect Fs.files["narrow.csv"] == Fs.files["wide.csv"]
 }
 
 test "two batches of third readings both count when they're in one file" {
@@ -378,93 +306,44 @@ test "two batches of third readings both count when they're in one file" {
   expect saved_lines().has("E066,32,32,28,30,6,") and saved_lines().has("E018,40,39,36,37.75,7,")
 }
 
-const saved_headings = "Essay,First,Second,Third,Final,Grade,Note"
-
-test "a file that doesn't hold saved grades is named and left whole, even through a link" {
-  run_as_written()
-  put_example(each(copy example.thirds, copy "{saved_headings},Pupil\nE001,,,,,,,Aino\n".bytes))
-  before = copy Fs.files["third.csv"]
-  file_details.make_symlink_below(io.Folder.open_to_edit("."), "link.csv", "third.csv")
-  name = each("third.csv", "link.csv")
-  expect run(without_thirds.replace("final.csv", name)) == 1 and Stdout.out.is_empty()
-  expect Log.lines == [
-    "strict-markers: can't save {name}: it won't be replaced, since its first line isn't the "
-      + "headings of saved grades",
-  ]
-  expect Fs.files["third.csv"] == before
-}
-
-test "an empty file is replaced, and so are grades that a spreadsheet has saved again" {
+test "the file is saved even if there's no terminal" {
   run_as_written()
   put_example()
-  Fs.files["final.csv"] = copy each("", "Essay;First;Second;Third;Final;Grade;Note\r\nE1\r\n").bytes
-  expect run(without_thirds) == 0 and saved_lines().size == 1 + 138
+  Terminal.attached = false
+  expect run(without_thirds) == 1 and Log.lines.any(line => line.contains("can't use the terminal"))
+  expect saved_lines().size == 1 + 138 and count_noted("waiting") == 18
 }
 
-test "a file that can't be read isn't replaced" {
+// Saving: the notes
+
+test "a third total that's far off is saved with check" {
+  run_as_written()
+  put_example("{example.headings}\nE018,Juha,13,13,14,14\n")
+  expect run(with_thirds) == 0
+  expect saved_lines().has("E018,40,39,54,46.75,9,check") and count_noted("waiting") == 17
+}
+
+test "a possible slip is saved with check" {
   run_as_written()
   put_example()
-  Fs.files["final.csv"] = copy saved_headings.bytes
-  file_details.chmod("final.csv", 0x80)  // It may be written, but not read.
-  expect run(without_thirds) == 1 and Stdout.out.is_empty()
-  expect Log.lines == [
-    "strict-markers: can't save final.csv: access is denied, and what can't be read won't be replaced",
-  ]
-  expect Fs.files["final.csv"] == saved_headings.bytes
+  Fs.files["scores.csv"] = example.with_first_score(77)
+  expect run(without_thirds) == 0
+  expect saved_lines()[1] == "E001,100,31,,65.5,10,check"
+  expect count_noted("check") == 1 and count_noted("waiting") == 20
 }
 
-test "a folder or a pipe is named, without waiting for anything to be written to it" {
+test "while a large slip hides the verdicts, essays that would wait are saved with their own grades" {
   run_as_written()
   put_example()
-  if each(true, false) {
-    io.make_folders("final.csv")
-  } else {
-    file_details.make_pipe("final.csv", 0x180)
-  }
+  Fs.files["scores.csv"] = example.with_first_score(777)
+  expect run(without_thirds) == 0
+  expect last_words().contains("Saved 138 essays, 0 of them waiting and 3 unjudged.")
+  expect last_words().contains("The totals of essay E001 are far apart")
 
-  expect run(without_thirds) == 1 and Stdout.out.is_empty()
-  expect Log.lines.size == 1 and Log.lines[0].contains("can't save final.csv: ")
-  expect Log.lines[0].ends_with("what can't be read won't be replaced")
-}
-
-test "a loaded file is refused as such, even if it begins as saved grades do" {
-  run_as_written()
-  Fs.files["scores.csv"] = copy "{saved_headings}\n1,A,1,1,1,1,1\n1,B,2,2,2,2,2\n".bytes
-  Fs.files["grades.csv"] = copy example.grades
-  expect run("scores.csv --grades grades.csv --save scores.csv") == 1
-  expect Log.lines
-    == ["strict-markers: can't save scores.csv: it was loaded, and your files are never changed"]
-}
-
-// So many bytes at this place in a file give way to these.
-data Damage { at: u8, removed: Few, inserted: List<u8> }
-type Few = Int where 0 <= it <= 2
-
-test "a file is replaced exactly when it's empty or its first line is just the headings" (
-  has_mark: Bool,
-  has_semicolons: Bool,
-  damage: Damage?,
-  rest: List<u8>,
-) {
-  run_as_written()
-  Fs.files["grades.csv"] = copy "pass,5\n".bytes
-  line = saved_headings.replace(",", if has_semicolons { ";" } else { "," })
-  var before = concat([if has_mark { "\u{feff}" } else { "" }, line, each("", "\n", "\r\n", "\r")])
-  before.extend(rest)
-  if damage is some(done) {
-    at = done.at % (before.size + 1)
-    before = concat([before[..at], done.inserted, before[min(at + done.removed, before.size)..]])
-  }
-
-  first_line = before.utf8_lossy().cut('\n').0.cut('\r').0.trim_prefix("\u{feff}")
-  Fs.files["final.csv"] = copy before
-  if before.is_empty()
-      or first_line == saved_headings
-      or first_line == saved_headings.replace(",", ";") {
-    expect run(without_thirds) == 0 and saved_lines().size == 1 + 2
-  } else {
-    expect run(without_thirds) == 1 and Fs.files["final.csv"] == before
-  }
+  lines = saved_lines()
+  expect lines.filter(line => line.ends_with(",unjudged")).map(line => Text(line[..4]))
+    == ["E011", "E029", "E033"]
+  expect lines.has("E001,800,31,,415.5,10,check") and lines.has("E018,40,39,,39.5,8,")
 }
 
 // Puts the example's files on the disk, with this in place of Mikko's row for E018.
@@ -519,24 +398,182 @@ test "when one essay between two teams takes away their verdicts, their essays a
   expect lines.has("E018,40,39,,39.5,8,unjudged") and lines.has("E121,35,35,,35,7,unjudged")
 }
 
-test "grades with their columns swapped are saved, but the markers' page then warns of them" {
+// Saving: which files are replaced
+
+test "saving again replaces the file" {
   run_as_written()
   put_example()
-  Fs.files["grades.csv"] = copy example.swapped_grades.bytes
-  expect run("scores.csv --grades grades.csv") == 0
-  expect not last_words().contains("highest") and not last_words().contains("headings")
-
-  expect run(without_thirds) == 0 and saved_lines()[1] == "E001,30,31,,30.5,53,"
-  expect last_words().contains("Saved 138 essays, 0 of them waiting.")
-  expect last_words().contains("138 of 138 essays reach the highest boundary, grade 53 from 10.")
+  expect run(with_thirds) == 0 and run(without_thirds) == 0
+  lines = saved_lines()
+  expect lines.size == 1 + 138 and count_noted("waiting") == 18
+  expect lines.has("E001,30,31,,30.5,6,") and lines.has("E003,42,39,,,,waiting")
 }
 
-test "after a save, the markers' page quotes a top grade that was read as headings" {
+test "an empty file is replaced, and so are grades that a spreadsheet has saved again" {
   run_as_written()
   put_example()
-  Fs.files["grades.csv"] = copy "E,\nM,39\nC,32\nB,25\nA,18\nI,0\n".bytes
+  Fs.files["final.csv"] = copy each("", "Essay;First;Second;Third;Final;Grade;Note\r\nE1\r\n").bytes
+  expect run(without_thirds) == 0 and saved_lines().size == 1 + 138
+}
+
+test "a file that doesn't hold saved grades is named and left whole, even through a link" {
+  run_as_written()
+  put_example(each(copy example.thirds, copy "{saved_headings},Pupil\nE001,,,,,,,Aino\n".bytes))
+  before = copy Fs.files["third.csv"]
+  file_details.make_symlink_below(io.Folder.open_to_edit("."), "link.csv", "third.csv")
+  name = each("third.csv", "link.csv")
+  expect run(without_thirds.replace("final.csv", name)) == 1 and Stdout.out.is_empty()
+  expect Log.lines == [
+    "strict-markers: can't save {name}: it won't be replaced, since its first line isn't the "
+      + "headings of saved grades",
+  ]
+  expect Fs.files["third.csv"] == before
+}
+
+test "a blank line isn't an empty file, and headings in lower case or quotes aren't the saved ones" {
+  run_as_written()
+  put_example()
+  quoted = "\"{saved_headings.replace(",", "\",\"")}\""
+  before = each("", saved_headings.lower_ascii(), quoted) + "\n"
+  Fs.files["final.csv"] = copy before.bytes
+  expect run(without_thirds) == 1 and Fs.files["final.csv"] == before.bytes
+  expect Log.lines.size == 1 and Log.lines[0].contains("can't save final.csv: it won't be replaced")
+}
+
+// So many bytes at this place in a file give way to these.
+data Damage { at: u8, removed: Few, inserted: List<u8> }
+type Few = Int where 0 <= it <= 2
+
+test "a file is replaced exactly when it's empty or its first line is just the headings" (
+  has_mark: Bool,
+  has_semicolons: Bool,
+  damage: Damage?,
+  rest: List<u8>,
+) {
+  run_as_written()
+  Fs.files["grades.csv"] = copy "pass,5\n".bytes
+  line = saved_headings.replace(",", if has_semicolons { ";" } else { "," })
+  var before = concat([if has_mark { "\u{feff}" } else { "" }, line, each("", "\n", "\r\n", "\r")])
+  before.extend(rest)
+  if damage is some(done) {
+    at = done.at % (before.size + 1)
+    before = concat([before[..at], done.inserted, before[min(at + done.removed, before.size)..]])
+  }
+
+  first_line = before.utf8_lossy().cut('\n').0.cut('\r').0.trim_prefix("\u{feff}")
+  Fs.files["final.csv"] = copy before
+  if before.is_empty()
+      or first_line == saved_headings
+      or first_line == saved_headings.replace(",", ";") {
+    expect run(without_thirds) == 0 and saved_lines().size == 1 + 2
+  } else {
+    expect run(without_thirds) == 1 and Fs.files["final.csv"] == before
+  }
+}
+
+test "a file that can't be read isn't replaced" {
+  run_as_written()
+  put_example()
+  Fs.files["final.csv"] = copy saved_headings.bytes
+  file_details.chmod("final.csv", 0x80)  // It may be written, but not read.
+  expect run(without_thirds) == 1 and Stdout.out.is_empty()
+  expect Log.lines == [
+    "strict-markers: can't save final.csv: access is denied, and what can't be read won't be replaced",
+  ]
+  expect Fs.files["final.csv"] == saved_headings.bytes
+}
+
+test "a folder or a pipe is named, without waiting for anything to be written to it" {
+  run_as_written()
+  put_example()
+  if each(true, false) {
+    io.make_folders("final.csv")
+  } else {
+    file_details.make_pipe("final.csv", 0x180)
+  }
+
+  expect run(without_thirds) == 1 and Stdout.out.is_empty()
+  expect Log.lines.size == 1 and Log.lines[0].contains("can't save final.csv: ")
+  expect Log.lines[0].ends_with("what can't be read won't be replaced")
+}
+
+test "a file that was loaded is never saved over, under any name" {
+  run_as_written()
+  put_example()
+  input = each("scores.csv", "grades.csv", "third.csv")
+  file_details.make_symlink_below(io.Folder.open_to_edit("."), "link.csv", input)
+  name = each(Text(input), "./{input}", "link.csv")
+  expect run(with_thirds.replace("final.csv", name)) == 1 and Stdout.out.is_empty()
+  expect Log.lines
+    == ["strict-markers: can't save {name}: it was loaded, and your files are never changed"]
+  expect Fs.files["scores.csv"] == example.scores and Fs.files["grades.csv"] == example.grades
+  expect Fs.files["third.csv"] == example.thirds
+}
+
+test "a loaded file is refused as such, even if it begins as saved grades do" {
+  run_as_written()
+  Fs.files["scores.csv"] = copy "{saved_headings}\n1,A,1,1,1,1,1\n1,B,2,2,2,2,2\n".bytes
+  Fs.files["grades.csv"] = copy example.grades
+  expect run("scores.csv --grades grades.csv --save scores.csv") == 1
+  expect Log.lines
+    == ["strict-markers: can't save scores.csv: it was loaded, and your files are never changed"]
+}
+
+// Saving: when it fails
+
+test "nothing is saved without grades, or if a file is refused" {
+  run_as_written()
+  put_example()
+  expect run(with_thirds) == 0
+  before = copy Fs.files["final.csv"]
+
+  expect run("scores.csv --third third.csv --save final.csv") == 2
+  expect Log.lines.any(line => line.contains("--save needs the grades, so give --grades FILE too"))
+  Fs.files["third.csv"] = copy "{example.headings}\nE999,Juha,9,9,9,9\n".bytes
+  expect run(with_thirds) == 1
+  expect Fs.files["final.csv"] == before
+}
+
+test "a file that can't be written is named, and the screen isn't opened" {
+  run_as_written()
+  put_example()
+  expect run("scores.csv --grades grades.csv --save missing/final.csv") == 1
+  expect Log.lines == ["strict-markers: can't save missing/final.csv: no such file or folder"]
+  expect Stdout.out.is_empty() and not io.exists("missing")
+}
+
+test "a full disk leaves the file as it was last saved" {
+  run_as_written()
+  put_example()
   expect run(without_thirds) == 0
-  expect last_words().contains("Line 1 of the grades (E) was read as headings.")
+  before = copy Fs.files["final.csv"]
+  Fs.free_bytes = 100
+  expect run(with_thirds) == 1 and Stdout.out.is_empty()
+  expect Log.lines.size == 1 and Log.lines[0].contains("can't save final.csv: ")
+  expect Fs.files["final.csv"] == before
+}
+
+// Saving: what the markers' page then says
+
+test "the markers' page says what was saved, and is otherwise the same at 80 by 24" {
+  run_as_written()
+  put_example()
+  Fs.files["grades.csv"] = example.grades.replace("Grade,From\n", "")  // Headings would be quoted.
+  (arguments, score, waiting) = each((with_thirds, 7, 15), (without_thirds, 77, 20))
+  Fs.files["scores.csv"] = example.with_first_score(score)
+  expect run(arguments.trim_suffix(" --save final.csv")) == 0 and not Fs.files.has("final.csv")
+  (usual, usual_words) = (last_screen(), last_words())
+  expect run(arguments) == 0
+  screen = last_screen()
+
+  // The title and the note take the first four lines.
+  expect screen.lines()[4..] == usual.lines()[4..]
+  expect last_words() == usual_words.replace(
+    "Markers 138 essays.",
+    "Markers Saved 138 essays, {waiting} of them waiting.",
+  )
+  expect screen.contains("Saved") and not usual.contains("Saved")
+  expect screen.contains("The totals of essay E001 are far apart") == (score == 77)
 }
 
 test "the example's headings are quoted after a save, and any slip is still warned of, at 80 by 24" {
@@ -555,44 +592,24 @@ test "the example's headings are quoted after a save, and any slip is still warn
   expect screen.contains("2 Stig 12") == (score == 7)
 }
 
-test "the file is saved even if there's no terminal" {
+test "after a save, the markers' page quotes a top grade that was read as headings" {
   run_as_written()
   put_example()
-  Terminal.attached = false
-  expect run(without_thirds) == 1 and Log.lines.any(line => line.contains("can't use the terminal"))
-  expect saved_lines().size == 1 + 138 and count_noted("waiting") == 18
-}
-
-test "a blank line isn't an empty file, and headings in lower case or quotes aren't the saved ones" {
-  run_as_written()
-  put_example()
-  quoted = "\"{saved_headings.replace(",", "\",\"")}\""
-  before = each("", saved_headings.lower_ascii(), quoted) + "\n"
-  Fs.files["final.csv"] = copy before.bytes
-  expect run(without_thirds) == 1 and Fs.files["final.csv"] == before.bytes
-  expect Log.lines.size == 1 and Log.lines[0].contains("can't save final.csv: it won't be replaced")
-}
-
-test "what counts as near has no part in the saved file" {
-  run_as_written()
-  put_example()
-  expect run("scores.csv --grades grades.csv --near 0 --save narrow.csv") == 0
-  expect run("scores.csv --grades grades.csv --near 9 --save wide.csv") == 0
-  expect Fs.files["narrow.csv"] == Fs.files["wide.csv"]
-}
-
-test "while a large slip hides the verdicts, essays that would wait are saved with their own grades" {
-  run_as_written()
-  put_example()
-  Fs.files["scores.csv"] = example.with_first_score(777)
+  Fs.files["grades.csv"] = copy "E,\nM,39\nC,32\nB,25\nA,18\nI,0\n".bytes
   expect run(without_thirds) == 0
-  expect last_words().contains("Saved 138 essays, 0 of them waiting and 3 unjudged.")
-  expect last_words().contains("The totals of essay E001 are far apart")
+  expect last_words().contains("Line 1 of the grades (E) was read as headings.")
+}
 
-  lines = saved_lines()
-  expect lines.filter(line => line.ends_with(",unjudged")).map(line => Text(line[..4]))
-    == ["E011", "E029", "E033"]
-  expect lines.has("E001,800,31,,415.5,10,check") and lines.has("E018,40,39,,39.5,8,")
+test "grades with their columns swapped are saved, but the markers' page then warns of them" {
+  run_as_written()
+  put_example()
+  Fs.files["grades.csv"] = copy example.swapped_grades.bytes
+  expect run("scores.csv --grades grades.csv") == 0
+  expect not last_words().contains("highest") and not last_words().contains("headings")
+
+  expect run(without_thirds) == 0 and saved_lines()[1] == "E001,30,31,,30.5,53,"
+  expect last_words().contains("Saved 138 essays, 0 of them waiting.")
+  expect last_words().contains("138 of 138 essays reach the highest boundary, grade 53 from 10.")
 }
 
 test "numbered grades that don't rise with their marks are saved with no warning" {
