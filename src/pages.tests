@@ -71,6 +71,17 @@ fn estimate_of(finding: Finding) -> Text {
   }
 }
 
+fn gap_of(paper: Paper) -> Int {
+  (paper.first.scores.sum() - paper.second.scores.sum()).units.abs()
+}
+
+// The scale has a grade, named by its mark, every `step` points from 0 to 200.
+fn grade_at(thousandths: Int, step: Int) -> Text {
+  "G{(thousandths.floor_div(1000 * step) * step).clamp(0, 200 / step * step)}"
+}
+
+// The markers, and the pages below them
+
 fn standing_row(standing: Standing, shared: Size) -> Text {
   "{shared} {standing.gave} {standing.others_gave} {sign(standing.work)}{standing.work} "
     + "{estimate_of(standing.finding)} {wording.standing_label(standing)}"
@@ -207,10 +218,28 @@ test "a colleague who's further away leads to all the scores on each link of a c
   }
 }
 
-// The scale has a grade, named by its mark, every `step` points from 0 to 200.
-fn grade_at(thousandths: Int, step: Int) -> Text {
-  "G{(thousandths.floor_div(1000 * step) * step).clamp(0, 200 / step * step)}"
+test "a score isn't cut when the list scrolls to wider ones" {
+  papers = List.filled_by(60, at => Paper {
+    id: "E{at}",
+    first: Marking { name: "A", scores: [Points(if at < 45 { 1 } else { 987_654 })] },
+    second: Marking { name: "B", scores: [Points(if at < 45 { 9 } else { 987_654 })] },
+  })
+
+  var visit = Visit(Study.new(load(papers) else panic("one criterion is no total"), 5))
+  visit.session = ui.Session.new((80, 24))
+  for name in ["A", "C0", "B"] { _ = visit.open(name) }
+  expected = pair_rows(papers, "A", "B", :criterion(0))
+  key = each("\x1b[B", "\x1b[6~", "\x1b[F")
+  var rows = List<Text>()
+  for _ in 0..60 {
+    rows = visit.press(key).rows.map(row => row.words().list()[..6].join(" "))
+    expect rows.all(row => expected.has(row))
+  }
+
+  expect rows.last() == expected.last()
 }
+
+// The borderline list
 
 // Returns the essay's row in the borderline list, or none if it shouldn't be there.
 fn borderline_row(study: Study, paper: Paper, step: Int) -> Text? {
@@ -278,103 +307,7 @@ test "the borderline list has the right essays, with their own totals, marks and
   expect visit.open(paper.id).rows == essay_rows(study, paper.first, paper.second)
 }
 
-fn gap_of(paper: Paper) -> Int {
-  (paper.first.scores.sum() - paper.second.scores.sum()).units.abs()
-}
-
-// Returns what should be said of the essays that stand out, or none if there aren't any.
-fn slip_warning(papers: [Paper]) -> Text? {
-  all_gaps = papers.sum(paper => gap_of(paper))
-  far_apart = papers.filter(paper => gap_of(paper) * papers.size > 5 * all_gaps)
-  widest = try far_apart.sorted_by(paper => -gap_of(paper)).first()
-  line = 2 + 2 * (papers.find(widest) else panic("it's one of them"))
-  others = match far_apart.size {
-    1 => Text("No other essay stands")
-    2 => Text("1 other essay stands")
-    else => "{far_apart.size - 1} other essays stand"
-  }
-
-  "The totals of essay {widest.id} are far apart: {original(widest.first, :total)} (line {line}) "
-    + "and {original(widest.second, :total)} (line {line + 1}). It may be a slip, which can hide "
-    + "verdicts. {others} out."
-}
-
-test "each list warns of a slip exactly when an essay stands out" (
-  school: School,
-  slips: [(u8, i8); 3],
-) {
-  // The readers mostly agree, so that it takes little to stand out.
-  var steady = school
-  steady.drawn.push(Drawn { a: 0, b: 1, worth: [9; 4], slips: [0; 4], copies: 5 })
-  for edit each in steady.drawn {
-    for edit slip in each.slips { slip %= 4 }
-  }
-
-  var papers = steady.papers()
-  for (at, points) in slips {
-    papers[at % papers.size].first.scores[at % school.width] += Points(Int(points))
-  }
-
-  var visit = Visit(Study.new(load(papers) else return, 3), grades.parse("pass,20"))
-  for keys in ["", "b", "t"] {
-    note = visit.press(keys).note
-    if slip_warning(papers) is some(warning) {
-      expect note.ends_with(warning)
-    } else {
-      expect not note.contains("slip")
-    }
-  }
-}
-
-test "the grades are queried exactly when nine essays in ten reach the highest of several" (
-  school: School,
-  starts: [Given; 3],
-) {
-  // The grades are in any order, and one that starts from 0 has no boundary.
-  papers = school.papers()
-  marks = Set.of(starts).keys()
-  boundaries = marks.filter(mark => mark > 0)
-  highest = boundaries.max() else return
-  scale = grades.parse(marks.map(mark => "G{mark},{mark}").join("\n"))
-  reaching =
-    papers.count(paper => (paper.first.scores + paper.second.scores).sum() >= Points(2 * highest))
-
-  var visit = Visit(Study.new(load(papers) else return, 3), scale)
-  expect not visit.press("").note.contains("highest")
-  note = visit.press(each("b", "t")).note
-  if boundaries.size >= 2 and F64(reaching) / F64(papers.size) >= 0.9 {
-    counted = if papers.size == 1 { "essay reaches" } else { "essays reach" }
-    expect note.contains(
-      " {reaching} of {papers.size} {counted} the highest boundary, grade G{highest} from "
-        + "{highest}. Check that the grade comes first in the file"
-    )
-  } else {
-    expect not note.contains("highest")
-  }
-}
-
-test "after a save, the markers' page has every doubt that the borderline list has" (
-  school: School,
-  starts: [Given; 3],
-) {
-  marks = Set.of(starts).keys()
-  if marks == [0] { return }  // Such a file is refused, as it has no boundary.
-
-  top_row = each("", "Grade,From\n", "Top,\n")
-  scale = grades.parse(top_row + marks.map(mark => "G{mark},{mark}").join("\n"))
-  var visit = Visit(Study.new(load(school.papers()) else return, 3), scale)
-  before = visit.press("").note
-  expect not before.contains("headings") and not before.contains("highest")
-
-  visit.app.saved = outcomes.count(visit.app.outcomes() else panic("there are grades"))
-
-  // The borderline list opens with its own counts, and the markers' page with its own note.
-  doubts = visit.press("b").note.cut_text("average readers.").1 else panic("it has its count")
-  expected = (doubts.cut_text("a thin chain.").1 else doubts).trim()
-  note = visit.press(each("m", "+m", "\rm", "tm")).note
-  own = note.cut_text("from the group's average.").1 else panic("it has its note")
-  expect (own.cut_text("across them.").1 else own).trim() == expected
-}
+// Third readings and saving
 
 // Someone who hasn't read the essay gives it about what its first reader did, or else far from it.
 data DrawnThird { essay: u8, reader: u8, slips: [i8; 4], is_far: Bool }
@@ -508,23 +441,98 @@ test "the saved file has each essay once, as its scores and the third readings' 
   expect saved_file.text(all, study.sheet.separator) == expected
 }
 
-test "a score isn't cut when the list scrolls to wider ones" {
-  papers = List.filled_by(60, at => Paper {
-    id: "E{at}",
-    first: Marking { name: "A", scores: [Points(if at < 45 { 1 } else { 987_654 })] },
-    second: Marking { name: "B", scores: [Points(if at < 45 { 9 } else { 987_654 })] },
-  })
+// Warnings
 
-  var visit = Visit(Study.new(load(papers) else panic("one criterion is no total"), 5))
-  visit.session = ui.Session.new((80, 24))
-  for name in ["A", "C0", "B"] { _ = visit.open(name) }
-  expected = pair_rows(papers, "A", "B", :criterion(0))
-  key = each("\x1b[B", "\x1b[6~", "\x1b[F")
-  var rows = List<Text>()
-  for _ in 0..60 {
-    rows = visit.press(key).rows.map(row => row.words().list()[..6].join(" "))
-    expect rows.all(row => expected.has(row))
+// Returns what should be said of the essays that stand out, or none if there aren't any.
+fn slip_warning(papers: [Paper]) -> Text? {
+  all_gaps = papers.sum(paper => gap_of(paper))
+  far_apart = papers.filter(paper => gap_of(paper) * papers.size > 5 * all_gaps)
+  widest = try far_apart.sorted_by(paper => -gap_of(paper)).first()
+  line = 2 + 2 * (papers.find(widest) else panic("it's one of them"))
+  others = match far_apart.size {
+    1 => Text("No other essay stands")
+    2 => Text("1 other essay stands")
+    else => "{far_apart.size - 1} other essays stand"
   }
 
-  expect rows.last() == expected.last()
+  "The totals of essay {widest.id} are far apart: {original(widest.first, :total)} (line {line}) "
+    + "and {original(widest.second, :total)} (line {line + 1}). It may be a slip, which can hide "
+    + "verdicts. {others} out."
+}
+
+test "each list warns of a slip exactly when an essay stands out" (
+  school: School,
+  slips: [(u8, i8); 3],
+) {
+  // The readers mostly agree, so that it takes little to stand out.
+  var steady = school
+  steady.drawn.push(Drawn { a: 0, b: 1, worth: [9; 4], slips: [0; 4], copies: 5 })
+  for edit each in steady.drawn {
+    for edit slip in each.slips { slip %= 4 }
+  }
+
+  var papers = steady.papers()
+  for (at, points) in slips {
+    papers[at % papers.size].first.scores[at % school.width] += Points(Int(points))
+  }
+
+  var visit = Visit(Study.new(load(papers) else return, 3), grades.parse("pass,20"))
+  for keys in ["", "b", "t"] {
+    note = visit.press(keys).note
+    if slip_warning(papers) is some(warning) {
+      expect note.ends_with(warning)
+    } else {
+      expect not note.contains("slip")
+    }
+  }
+}
+
+test "the grades are queried exactly when nine essays in ten reach the highest of several" (
+  school: School,
+  starts: [Given; 3],
+) {
+  // The grades are in any order, and one that starts from 0 has no boundary.
+  papers = school.papers()
+  marks = Set.of(starts).keys()
+  boundaries = marks.filter(mark => mark > 0)
+  highest = boundaries.max() else return
+  scale = grades.parse(marks.map(mark => "G{mark},{mark}").join("\n"))
+  reaching =
+    papers.count(paper => (paper.first.scores + paper.second.scores).sum() >= Points(2 * highest))
+
+  var visit = Visit(Study.new(load(papers) else return, 3), scale)
+  expect not visit.press("").note.contains("highest")
+  note = visit.press(each("b", "t")).note
+  if boundaries.size >= 2 and F64(reaching) / F64(papers.size) >= 0.9 {
+    counted = if papers.size == 1 { "essay reaches" } else { "essays reach" }
+    expect note.contains(
+      " {reaching} of {papers.size} {counted} the highest boundary, grade G{highest} from "
+        + "{highest}. Check that the grade comes first in the file"
+    )
+  } else {
+    expect not note.contains("highest")
+  }
+}
+
+test "after a save, the markers' page has every doubt that the borderline list has" (
+  school: School,
+  starts: [Given; 3],
+) {
+  marks = Set.of(starts).keys()
+  if marks == [0] { return }  // Such a file is refused, as it has no boundary.
+
+  top_row = each("", "Grade,From\n", "Top,\n")
+  scale = grades.parse(top_row + marks.map(mark => "G{mark},{mark}").join("\n"))
+  var visit = Visit(Study.new(load(school.papers()) else return, 3), scale)
+  before = visit.press("").note
+  expect not before.contains("headings") and not before.contains("highest")
+
+  visit.app.saved = outcomes.count(visit.app.outcomes() else panic("there are grades"))
+
+  // The borderline list opens with its own counts, and the markers' page with its own note.
+  doubts = visit.press("b").note.cut_text("average readers.").1 else panic("it has its count")
+  expected = (doubts.cut_text("a thin chain.").1 else doubts).trim()
+  note = visit.press(each("m", "+m", "\rm", "tm")).note
+  own = note.cut_text("from the group's average.").1 else panic("it has its note")
+  expect (own.cut_text("across them.").1 else own).trim() == expected
 }

@@ -9,6 +9,8 @@ fn example_app(grades_file: [u8]? = example.grades, thirds_file: [u8]? = none) -
   app_of(sheet.parse(example.scores), grades_file, thirds_file)
 }
 
+fn with_thirds(file: [u8] = example.thirds) -> App { example_app(thirds_file: file) }
+
 fn render(edit session: ui.Session, edit app: App) -> tui.Frame {
   session.render((edit provider) => with ui.View = edit provider { show(edit app) })
 }
@@ -19,6 +21,8 @@ fn screen_after(keys: Str, take app: App = example_app(), rows: Size = 24) -> Te
   session.send_keys(keys, uses_alt: false)
   render(edit session, edit app).text().words().list().join(" ")
 }
+
+// The markers, and the pages below them
 
 test "markers are listed by group, with their own averages beside the estimates" {
   screen = screen_after("")
@@ -63,10 +67,6 @@ test "Enter opens a marker's criteria" {
   expect screen.contains("Language 35")
 }
 
-test "going back returns to the row that was opened" {
-  expect screen_after(down + "\r" + down + each("\x1b", "\x1b[D", "\x7f")) == screen_after(down)
-}
-
 test "a criterion leads to the colleagues, each with the count of shared essays" {
   screen = screen_after(down + "\r" + down.repeat(3) + "\r")
   expect screen.starts_with("Markers › Aino › Language")
@@ -106,6 +106,8 @@ test "scores are shown as they were written" {
   expect screen_after(to_pairs + "\r", app_of(scores)).contains("Ideas 04,50 7 -1.25")
 }
 
+// The borderline list
+
 test "the borderline list shows the original totals beside the estimate" {
   screen = screen_after("b", rows: 25)  // This is tall enough to need no scrollbar.
   expect screen.contains("13 essays drew") and screen.contains("1 more near one can't be judged")
@@ -113,6 +115,11 @@ test "the borderline list shows the original totals beside the estimate" {
   expect screen.contains("E066 32 32 32 7 32 both strict 34.79 E005")
   expect screen.contains("Mikko gave 40 (lean +3.40, 28 shared essays)")
   expect screen_after("b\r").contains("Total 40 39 +3.40 generous +2.92 generous")
+}
+
+test "the borderline list is shown when no grade would change" {
+  app = example_app("pass,18\n")
+  expect screen_after("b", app).contains("E061 17 18 17.5 none 18 both generous 14.34")
 }
 
 test "+ and - change what's near, which stops at zero" {
@@ -129,93 +136,9 @@ test "a wider borderline list starts at its first row again, and stays wider" {
   expect screen_after(keys + "mb") == screen
 }
 
-test "each list keeps its place while the other is shown" {
-  expect screen_after(down + "\rb\rm") == screen_after(down + "\r")
-  expect screen_after("b" + down + "mb") == screen_after("b" + down)
-}
-
-test "a first grade with no mark isn't passed over without a word" {
-  row = each("L,", "L,-", "L,viisi")
-  app = example_app("{row}\nE,39\nM,32\n")
-  expect screen_after("b", app).contains("Line 1 of the grades (L")
-}
-
-test "the grades' headings are named, if there are any" {
-  expect screen_after("b").contains("Line 1 of the grades (Grade, From) was read as headings.")
-  app = example_app("E,39\nM,32\n")
-  expect not screen_after("b", app).contains("headings")
-}
-
-// In the example, Sanna's first score is typed as 77.
-fn example_with_slip(grades_file: [u8] = example.grades) -> App {
-  app_of(sheet.parse(example.with_first_score(77)), grades_file)
-}
-
-const slip_warning = "The totals of essay E001 are far apart: 100 (line 2) and 31 (line 3). It may be a slip, which can hide verdicts. No other essay stands out."
-
-test "a mistyped score is named on the markers' page, which keeps its note and all its rows" {
-  screen = screen_after("", example_with_slip())
-  expect screen.contains("so don't compare across them. {slip_warning}")
-  expect screen.contains("Verdict 1 Venla") and screen.contains("2 Stig 12")
-  expect screen.contains("and they have 3. enter open")
-}
-
-test "a mistyped score is named in the borderline list, which keeps its note and its essays" {
-  screen = screen_after("b", example_with_slip())
-  expect screen.contains("was read as headings. {slip_warning}")
-  expect screen.starts_with("Borderline essays 9 essays drew") and screen.count(" both ") == 9
-  expect screen.contains("With average readers, the grade of")
-}
-
-test "the example as it comes has no warning" {
-  expect not screen_after(each("", "b")).contains("slip")
-}
-
-test "an essay stands out only if its gap is more than five times the mean" {
-  (keys, gap) = (each("", "b"), each(9, 10))
-  scores = sheet_of([batch(9, "A", 30, "B", 31), batch(1, "A", 30, "B", 30 - gap)])
-  screen = screen_after(keys, app_of(scores, pass_at_30))
-  expect screen.contains("slip") == (gap == 10)
-  expect screen.contains("essay 10 are far apart: 30 (line 20) and 20 (line 21).") == (gap == 10)
-}
-
-test "of the widest gaps the first in the file is named, and the others are counted" {
-  var text = "essay,marker,Points\nnarrower,A,0\nnarrower,B,8\nZ,A,9\nY,A,0\nY,B,9\nZ,B,0\n"
-  for id in 0..20 { text.add("{id},A,5\n{id},B,5\n") }
-  expect screen_after("", app_of(sheet.parse(text))).contains(
-    "essay Z are far apart: 9 (line 4) and 0 (line 7). It may be a slip, which can hide verdicts. "
-      + "2 other essays stand out."
-  )
-}
-
-const swap_warning = "138 of 138 essays reach the highest boundary, grade 53 from 10. Check that the grade comes first in the file, and then its lowest mark."
-
-test "grades with their columns swapped don't pass for an empty list" {
-  app = example_app(example.swapped_grades)
-  screen = screen_after(each("b", "b+"), app)
-  expect screen.starts_with("Borderline essays 0 essays drew")
-  expect screen.contains("(From, Grade) was read as headings. {swap_warning}")
-}
-
-test "a single boundary that everyone reaches gets no warning, and nor do the example's grades" {
-  app = example_app("fail,0\npass,10\n")
-  expect not screen_after("b", each(app, example_app())).contains("highest")
-}
-
-test "it takes nine essays in ten at the highest boundary" {
-  below = each(10, 11)
-  scores = sheet_of([batch(100 - below, "A", 29, "B", 31), batch(below, "A", 29, "B", 30)])
-  screen = screen_after("b", app_of(scores, "good,30\npass,20"))
-  expect screen.contains("highest") == (below == 10)
-  expect screen.contains("90 of 100 essays reach the highest boundary, grade good from 30.")
-    == (below == 10)
-}
-
-test "both warnings are shown in full together, with the note and the table" {
-  screen = screen_after("b", example_with_slip(example.swapped_grades))
-  expect screen.starts_with("Borderline essays 0 essays drew")
-  expect screen.contains("was read as headings. {swap_warning} {slip_warning}")
-  expect screen.contains("Essay First Second Mark") and screen.ends_with("q quit")
+test "an empty borderline list has nothing to open" {
+  app = app_of(sheet.parse(example.scores), example.grades, minimum: 500)
+  expect screen_after("b\r", app).starts_with("Borderline essays 0 essays drew")
 }
 
 test "without grades, the borderline list says how to give them" {
@@ -223,12 +146,7 @@ test "without grades, the borderline list says how to give them" {
   expect screen_after("b\r+", app).contains("--grades FILE")
 }
 
-test "an empty borderline list has nothing to open" {
-  app = app_of(sheet.parse(example.scores), example.grades, minimum: 500)
-  expect screen_after("b\r", app).starts_with("Borderline essays 0 essays drew")
-}
-
-fn with_thirds(file: [u8] = example.thirds) -> App { example_app(thirds_file: file) }
+// Third readings
 
 // Returns each waiting essay with its proposed reader, from a window that has room for them all.
 fn waiting_after(keys: Str, take app: App) -> List<Text> {
@@ -256,6 +174,11 @@ test "t shows the due essays with their proposed readers, whatever counts as nea
   )
 }
 
+test "an essay with no candidate waits for nobody" {
+  app = app_of(sheet_of(one_strict()), pass_at_30)
+  expect waiting_after("t", app) == List.filled_by(10, at => "{2 + 2 * at} nobody")
+}
+
 test "an essay that has been read shows its reader and final mark, and the others keep theirs" {
   screen = screen_after("t", with_thirds(), rows: 40)
   expect screen.contains("15 waiting, 4 read, 2 changed grade, 0 to check.")
@@ -266,11 +189,6 @@ test "an essay that has been read shows its reader and final mark, and the other
   expect screen.contains("E109 38 37 37.5 7 Sanna 40.5 39 8 E110")
   expect waiting_after("t", with_thirds())
     == example_proposals.filter(each => each[..4] is not "E003" | "E015" | "E109")
-}
-
-test "third readings change neither of the other lists" {
-  keys = each("", "b")
-  expect screen_after(keys, with_thirds(), rows: 40) == screen_after(keys, rows: 40)
 }
 
 test "a final mark is shown exactly" {
@@ -320,16 +238,27 @@ test "a third reading is shown as it was written, even without grades" {
   expect screen_after("\r\r\r\r", app).contains("Ideas 4 7 05,50 -1.50")
 }
 
-test "an essay with no candidate waits for nobody" {
-  app = app_of(sheet_of(one_strict()), pass_at_30)
-  expect waiting_after("t", app) == List.filled_by(10, at => "{2 + 2 * at} nobody")
+test "third readings change neither of the other lists" {
+  keys = each("", "b")
+  expect screen_after(keys, with_thirds(), rows: 40) == screen_after(keys, rows: 40)
 }
 
-test "both warnings are on the page of third readings too" {
-  expect screen_after("t", example_with_slip()).contains("was read as headings. {slip_warning}")
-  screen = screen_after("t\r", example_with_slip(example.swapped_grades))
-  expect screen.starts_with("Third readings Essays: 0 waiting")
-  expect screen.contains("was read as headings. {swap_warning} {slip_warning}")
+test "without grades, the third readings ask for them" {
+  screen = screen_after("t\r", example_app(grades_file: none))
+  expect screen.starts_with(
+    "Third readings To see this list, start the program with --grades FILE."
+  )
+}
+
+// Moving between pages
+
+test "going back returns to the row that was opened" {
+  expect screen_after(down + "\r" + down + each("\x1b", "\x1b[D", "\x7f")) == screen_after(down)
+}
+
+test "each list keeps its place while the other is shown" {
+  expect screen_after(down + "\rb\rm") == screen_after(down + "\r")
+  expect screen_after("b" + down + "mb") == screen_after("b" + down)
 }
 
 test "t opens the table from any page, and b and m lead back" {
@@ -341,12 +270,111 @@ test "t opens the table from any page, and b and m lead back" {
   expect screen_after("t" + down + each("\rt", "\rmt", "bt", "t")) == screen_after("t" + down)
 }
 
-test "without grades, the third readings ask for them" {
-  screen = screen_after("t\r", example_app(grades_file: none))
-  expect screen.starts_with(
-    "Third readings To see this list, start the program with --grades FILE."
+test "no keys or window size cause a panic" (choices: List<u8>, columns: u8, rows: u8) {
+  set_time_limit(120s)
+  var app = with_thirds(), session = ui.Session.new((Int(columns), Int(rows) / 4))
+  _ = render(edit session, edit app)
+  for choice in choices {
+    events = session.active_events()
+    session.send_event(events[choice % events.size])
+    _ = render(edit session, edit app)
+  }
+}
+
+// Quoted headings and warnings
+
+test "a first grade with no mark isn't passed over without a word" {
+  row = each("L,", "L,-", "L,viisi")
+  app = example_app("{row}\nE,39\nM,32\n")
+  expect screen_after("b", app).contains("Line 1 of the grades (L")
+}
+
+test "the grades' headings are named, if there are any" {
+  expect screen_after("b").contains("Line 1 of the grades (Grade, From) was read as headings.")
+  app = example_app("E,39\nM,32\n")
+  expect not screen_after("b", app).contains("headings")
+}
+
+// In the example, Sanna's first score is typed as 77.
+fn example_with_slip(grades_file: [u8] = example.grades) -> App {
+  app_of(sheet.parse(example.with_first_score(77)), grades_file)
+}
+
+const slip_warning = "The totals of essay E001 are far apart: 100 (line 2) and 31 (line 3). It may be a slip, which can hide verdicts. No other essay stands out."
+
+const swap_warning = "138 of 138 essays reach the highest boundary, grade 53 from 10. Check that the grade comes first in the file, and then its lowest mark."
+
+test "the example as it comes has no warning" {
+  expect not screen_after(each("", "b")).contains("slip")
+}
+
+test "a mistyped score is named on the markers' page, which keeps its note and all its rows" {
+  screen = screen_after("", example_with_slip())
+  expect screen.contains("so don't compare across them. {slip_warning}")
+  expect screen.contains("Verdict 1 Venla") and screen.contains("2 Stig 12")
+  expect screen.contains("and they have 3. enter open")
+}
+
+test "a mistyped score is named in the borderline list, which keeps its note and its essays" {
+  screen = screen_after("b", example_with_slip())
+  expect screen.contains("was read as headings. {slip_warning}")
+  expect screen.starts_with("Borderline essays 9 essays drew") and screen.count(" both ") == 9
+  expect screen.contains("With average readers, the grade of")
+}
+
+test "an essay stands out only if its gap is more than five times the mean" {
+  (keys, gap) = (each("", "b"), each(9, 10))
+  scores = sheet_of([batch(9, "A", 30, "B", 31), batch(1, "A", 30, "B", 30 - gap)])
+  screen = screen_after(keys, app_of(scores, pass_at_30))
+  expect screen.contains("slip") == (gap == 10)
+  expect screen.contains("essay 10 are far apart: 30 (line 20) and 20 (line 21).") == (gap == 10)
+}
+
+test "of the widest gaps the first in the file is named, and the others are counted" {
+  var text = "essay,marker,Points\nnarrower,A,0\nnarrower,B,8\nZ,A,9\nY,A,0\nY,B,9\nZ,B,0\n"
+  for id in 0..20 { text.add("{id},A,5\n{id},B,5\n") }
+  expect screen_after("", app_of(sheet.parse(text))).contains(
+    "essay Z are far apart: 9 (line 4) and 0 (line 7). It may be a slip, which can hide verdicts. "
+      + "2 other essays stand out."
   )
 }
+
+test "grades with their columns swapped don't pass for an empty list" {
+  app = example_app(example.swapped_grades)
+  screen = screen_after(each("b", "b+"), app)
+  expect screen.starts_with("Borderline essays 0 essays drew")
+  expect screen.contains("(From, Grade) was read as headings. {swap_warning}")
+}
+
+test "a single boundary that everyone reaches gets no warning, and nor do the example's grades" {
+  app = example_app("fail,0\npass,10\n")
+  expect not screen_after("b", each(app, example_app())).contains("highest")
+}
+
+test "it takes nine essays in ten at the highest boundary" {
+  below = each(10, 11)
+  scores = sheet_of([batch(100 - below, "A", 29, "B", 31), batch(below, "A", 29, "B", 30)])
+  screen = screen_after("b", app_of(scores, "good,30\npass,20"))
+  expect screen.contains("highest") == (below == 10)
+  expect screen.contains("90 of 100 essays reach the highest boundary, grade good from 30.")
+    == (below == 10)
+}
+
+test "both warnings are shown in full together, with the note and the table" {
+  screen = screen_after("b", example_with_slip(example.swapped_grades))
+  expect screen.starts_with("Borderline essays 0 essays drew")
+  expect screen.contains("was read as headings. {swap_warning} {slip_warning}")
+  expect screen.contains("Essay First Second Mark") and screen.ends_with("q quit")
+}
+
+test "both warnings are on the page of third readings too" {
+  expect screen_after("t", example_with_slip()).contains("was read as headings. {slip_warning}")
+  screen = screen_after("t\r", example_with_slip(example.swapped_grades))
+  expect screen.starts_with("Third readings Essays: 0 waiting")
+  expect screen.contains("was read as headings. {swap_warning} {slip_warning}")
+}
+
+// Fitting the window
 
 test "every page lists all of its keys at 80 columns" {
   keys = each("", "b", "t") + each("", "\r", "\r\r", "\r\r\r\r")
@@ -360,19 +388,14 @@ test "long names are shortened in the middle, and numbers never are" {
     and screen.contains("1 Aino")
 }
 
-test "the borderline list fits 80 columns with grades that are words" {
-  screen = screen_after("b", example_app("hylätty;0\nhyväksytty;39\n"))
-  expect screen.contains("E018 40 39 39.5 hyvä") and screen.contains("36.34 → hylätty")
-}
-
-test "the borderline list is shown when no grade would change" {
-  app = example_app("pass,18\n")
-  expect screen_after("b", app).contains("E061 17 18 17.5 none 18 both generous 14.34")
-}
-
 test "a name of wide letters keeps its end" {
   text = "essay,marker,Ideas\n1,{"田中".repeat(12)}X,4\n1,B,7\n"
   expect screen_after("", app_of(sheet.parse(text))).contains("田中X 1 4.00")
+}
+
+test "the borderline list fits 80 columns with grades that are words" {
+  screen = screen_after("b", example_app("hylätty;0\nhyväksytty;39\n"))
+  expect screen.contains("E018 40 39 39.5 hyvä") and screen.contains("36.34 → hylätty")
 }
 
 data Padding { style: u8, copies: Copies }
@@ -423,16 +446,7 @@ test "a window that's too narrow for the numbers shows none of them" {
   expect screen.contains("Widen the window") and not screen.contains("Shared")
 }
 
-test "no keys or window size cause a panic" (choices: List<u8>, columns: u8, rows: u8) {
-  set_time_limit(120s)
-  var app = with_thirds(), session = ui.Session.new((Int(columns), Int(rows) / 4))
-  _ = render(edit session, edit app)
-  for choice in choices {
-    events = session.active_events()
-    session.send_event(events[choice % events.size])
-    _ = render(edit session, edit app)
-  }
-}
+// The help
 
 test "? explains the words, with the minimum that's in use" {
   expect screen_after("?").contains("too few No verdict, as there are fewer than 5 shared essays.")
