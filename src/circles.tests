@@ -20,7 +20,7 @@ test "a marker with a few essays from each of many colleagues is alone" {
   expect find(4, pairs_of([(0, 1, 3), (0, 2, 3), (0, 3, 3)]), 5) == [[0], [1], [2], [3]]
 }
 
-type Seat = Int where 0 <= it < 7
+type MarkerOfSeven = Int where 0 <= it < 7
 type Count = Int where 1 <= it <= 4
 type SmallMinimum = Int where 2 <= it <= 6
 
@@ -38,7 +38,7 @@ fn always_reached(links: [(Size, Size, Size)], marker: Size, spare: Int, from: S
 }
 
 test "circles agree with taking essays away in every way" (
-  drawn: [(Seat, Seat, Count); 11],
+  drawn: [(MarkerOfSeven, MarkerOfSeven, Count); 11],
   minimum: SmallMinimum,
 ) {
   links =

@@ -1,6 +1,8 @@
 import ./borderline
 import ./example
-import ./samples { Batch, School, Seat, batch, load, one_strict, pass_at_30, sheet_of, two_of_each }
+import ./samples {
+  Batch, School, Spacing, batch, load, one_strict, pass_at_30, sheet_of, two_of_each,
+}
 import ./sheet { Sheet }
 import ./study { Study }
 
@@ -96,7 +98,10 @@ fn listed_slowly(scores: Sheet, scale: Scale) -> Text {
   lines.join(", ")
 }
 
-test "the due essays and their readers are those of a slow model" (school: School, spacing: Seat) {
+test "the due essays and their readers are those of a slow model" (
+  school: School,
+  spacing: Spacing,
+) {
   scores = load(school.with_verdicts().papers()) else return
   grades_file = samples.grades_every(2 + spacing)
   expect listed(scores, grades_file) == listed_slowly(scores, grades.parse(grades_file))

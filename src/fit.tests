@@ -31,10 +31,10 @@ test "critical values match the printed table" {
   expect (critical_value(degrees) - printed).abs() < 0.001
 }
 
-type Seat = Int where 0 <= it < 5
+type MarkerOfFive = Int where 0 <= it < 5
 
 // Returns the drawn essays, after four that connect all five markers.
-fn connected(drawn: [(Seat, Seat, i8)]) -> List<(Size, Size, Int)> {
+fn connected(drawn: [(MarkerOfFive, MarkerOfFive, i8)]) -> List<(Size, Size, Int)> {
   var essays: List<(Size, Size, Int)> = [(0, 1, 2), (1, 2, -3), (2, 3, 0), (3, 4, 5)]
   for (a, b, gap) in drawn {
     if a != b { essays.push((a, b, gap)) }
@@ -43,7 +43,9 @@ fn connected(drawn: [(Seat, Seat, i8)]) -> List<(Size, Size, Int)> {
   essays
 }
 
-test "leans agree with taking turns to average essays and markers" (drawn: List<(Seat, Seat, i8)>) {
+test "leans agree with taking turns to average essays and markers" (
+  drawn: List<(MarkerOfFive, MarkerOfFive, i8)>,
+) {
   essays = connected(drawn)
 
   // In the model, the first reader gave `gap` points and the second gave none.
@@ -107,9 +109,9 @@ fn margin_of(essays: [(Size, Size, Int)], say: [F64], spread: F64) -> F64 {
 }
 
 test "support and margin follow from each essay's say" (
-  drawn: List<(Seat, Seat, i8)>,
-  marker: Seat,
-  colleague: Seat,
+  drawn: List<(MarkerOfFive, MarkerOfFive, i8)>,
+  marker: MarkerOfFive,
+  colleague: MarkerOfFive,
 ) {
   essays = connected(drawn + [(0, 2, 1)])
   (network, fit) = fitted(5, essays)
@@ -138,8 +140,8 @@ fn lean_from(readers: [Size], leans: [F64], marker: Size) -> F64 {
 }
 
 test "with zero moved to some markers' readings, the lean and its margin follow from each say" (
-  drawn: List<(Seat, Seat, i8)>,
-  marker: Seat,
+  drawn: List<(MarkerOfFive, MarkerOfFive, i8)>,
+  marker: MarkerOfFive,
   is_member: [Bool; 5],
 ) {
   essays = connected(drawn + [(0, 2, 1)])
@@ -179,9 +181,9 @@ test "margins cover the true lean about 95 times in 100" {
 }
 
 test "no margin is narrower than the scatter of the essays, each by its say in the estimate" (
-  drawn: List<(Seat, Seat, i8)>,
-  marker: Seat,
-  colleague: Seat,
+  drawn: List<(MarkerOfFive, MarkerOfFive, i8)>,
+  marker: MarkerOfFive,
+  colleague: MarkerOfFive,
 ) {
   essays = connected(drawn + [(0, 2, 1)])
   (network, fit) = fitted(5, essays)
@@ -204,7 +206,7 @@ test "no margin is narrower than the scatter of the essays, each by its say in t
 }
 
 // Whose essays scatter four times as much as the others'.
-type Erratic = marker(Seat) | pair(Seat)
+type Erratic = marker(MarkerOfFive) | pair(MarkerOfFive)
 
 test "margins cover the true lean 92 times in 100, whichever marker or pair is erratic" {
   // The markers stand in a line, and the links in its middle have the fewest essays.

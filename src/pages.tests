@@ -3,7 +3,9 @@
 import ./due
 import ./grades
 import ./outcomes
-import ./samples { Drawn, Given, Marking, Paper, School, Seat, load, marker, markings_by, written }
+import ./samples {
+  Drawn, Given, Marking, Paper, School, Spacing, load, marker, markings_by, written,
+}
 import ./saved_file
 import ./score { Points }
 import ./sheet
@@ -268,25 +270,18 @@ fn borderline_row(study: Study, paper: Paper, step: Int) -> Text? {
 
 test "the borderline list has the right essays, with their own totals, marks and grades" (
   school: School,
-  spacing: Seat,
+  spacing: Spacing,
 ) {
-  // Few verdicts come by chance, so M0 and M1 are made strict and M2 and M3 generous.
-  var leaning = school
+  // M0 and M1 are made strict, and M2 and M3 generous.
+  var leaning = school.with_verdicts(copies: 2, slip_limit: 4)
   for at in 0..4 {
     leaning.leans[at][0] = if at < 2 { -3 } else { 3 }
-    for b in 0..at {
-      leaning.drawn.push(Drawn { a: at, b, worth: [9; 4], slips: [0; 4], copies: 2 })
-    }
-  }
-
-  for edit each in leaning.drawn {
-    for edit slip in each.slips { slip %= 4 }
   }
 
   papers = leaning.papers()
   study = Study.new(load(papers) else return, 3)
   step = 2 + 3 * spacing
-  scale = grades.parse(List.filled_by(200 / step + 1, at => "G{at * step},{at * step}").join("\n"))
+  scale = grades.parse(samples.grades_every(step))
 
   var visit = Visit(study, scale)
   screen = visit.press("b")
@@ -342,7 +337,7 @@ fn third_file(markings: Map<Text, Marking>, width: Size) -> Text {
 // due.tests checks the proposals themselves.
 test "the third readings have each essay that's due or read, with its own numbers" (
   school: School,
-  spacing: Seat,
+  spacing: Spacing,
   drawn: List<DrawnThird>,
 ) {
   papers = school.with_verdicts().papers()
@@ -404,7 +399,7 @@ fn is_unjudged(study: Study, paper: Paper, step: Int) -> Bool {
 
 test "the saved file has each essay once, as its scores and the third readings' page have it" (
   school: School,
-  spacing: Seat,
+  spacing: Spacing,
   drawn: List<DrawnThird>,
   mistyped: List<u8>,
   misnamed: List<u8>,
@@ -467,11 +462,7 @@ test "each list warns of a slip exactly when an essay stands out" (
   // The readers mostly agree, so that it takes little to stand out.
   var steady = school
   steady.drawn.push(Drawn { a: 0, b: 1, worth: [9; 4], slips: [0; 4], copies: 5 })
-  for edit each in steady.drawn {
-    for edit slip in each.slips { slip %= 4 }
-  }
-
-  var papers = steady.papers()
+  var papers = steady.with_slips_under(4).papers()
   for (at, points) in slips {
     papers[at % papers.size].first.scores[at % school.width] += Points(Int(points))
   }

@@ -75,14 +75,15 @@ pub fn markings_by(papers: [Paper], name: Str) -> List<(Marking, Marking)> {
 }
 
 // With so few markers, generated essays often have the same readers.
-pub type Seat = Int where 0 <= it < 6
+pub type MarkerOfSix = Int where 0 <= it < 6
+pub type Copies = Int where 0 <= it <= 5
 pub type Given = Int where 0 <= it <= 20
 pub type Lean = Int where -3 <= it <= 3
 pub type Width = Int where 1 <= it <= 4
 
 // Each reader gives an essay its worth plus their lean, and the second slips by some quarter
-// points.
-pub data Drawn { a: Seat, b: Seat, worth: [Given; 4], slips: [i8; 4], copies: Seat }
+// points. The essay is followed by so many copies of it.
+pub data Drawn { a: MarkerOfSix, b: MarkerOfSix, worth: [Given; 4], slips: [i8; 4], copies: Copies }
 
 // `width` is the number of criteria, and each marker has a lean on each.
 pub data School { width: Width, leans: [[Lean; 4]; 6], drawn: List<Drawn> }
@@ -109,21 +110,30 @@ pub fn School.papers(self) -> List<Paper> {
   papers
 }
 
-// Few verdicts come by chance, so here M0 to M3 all share essays, and nobody slips by much.
-pub fn School.with_verdicts(self) -> School {
+// Returns the school with every slip under so many quarter points.
+pub fn School.with_slips_under(self, limit: i8) -> School {
   var school = self
-  for a in 0..4 {
-    for b in 0..a {
-      school.drawn.push(Drawn { a, b, worth: [9; 4], slips: [0; 4], copies: 3 })
-    }
-  }
-
   for edit each in school.drawn {
-    for edit slip in each.slips { slip %= 6 }
+    for edit slip in each.slips { slip %= limit }
   }
 
   school
 }
+
+// Few verdicts come by chance, so here M0 to M3 all share essays, and nobody slips by much.
+pub fn School.with_verdicts(self, copies: Copies = 3, slip_limit: i8 = 6) -> School {
+  var school = self
+  for a in 0..4 {
+    for b in 0..a {
+      school.drawn.push(Drawn { a, b, worth: [9; 4], slips: [0; 4], copies })
+    }
+  }
+
+  school.with_slips_under(slip_limit)
+}
+
+// A test works out how far apart its grades are from this.
+pub type Spacing = Int where 0 <= it <= 5
 
 // Returns a file with a grade, named by its mark, every `step` points from 0 to 200.
 pub fn grades_every(step: Int) -> Text {

@@ -1,8 +1,8 @@
 import math
 import random
 import ./samples {
-  Batch, Drawn, Given, Paper, School, Seat, agreeing, batch, load, marker, markings_by, sheet_of,
-  two_teams,
+  Batch, Drawn, Given, MarkerOfSix, Paper, School, agreeing, batch, load, marker, markings_by,
+  sheet_of, two_teams,
 }
 
 fn standing_of(name: Str, batches: [Batch]) -> Standing {
@@ -204,7 +204,7 @@ test "making any essays weaker, on any criteria, changes no estimate or verdict"
 }
 
 // So many essays that two markers read. The second may be a seventh, who's drawn less often.
-data Pairing { a: Seat, b: Seat, count: Given }
+data Pairing { a: MarkerOfSix, b: MarkerOfSix, count: Given }
 
 fn Pairing.batch(self, count: Size, gave: Int) -> Batch {
   batch(count, "M{@a}", gave, "M{if @b == @a { 6 } else { @b }}", 7)
@@ -231,7 +231,7 @@ type SmallMinimum = Int where 2 <= it <= 8
 test "where each team agrees, too few essays between the teams brand nobody, whatever their scores" (
   minimum: SmallMinimum,
   extra: [Given; 4],
-  between: List<(Seat, Seat)>,
+  between: List<(MarkerOfSix, MarkerOfSix)>,
   gap: i8,
 ) {
   // The teams are M0 to M2, and M3 to M5.
@@ -389,6 +389,8 @@ fn circle_of(papers: [Paper], names: [Text], minimum: Int) -> List<Text> {
   circle
 }
 
+type EssaysBetween = Int where 0 <= it <= 5
+
 // Two teams of three, with so many essays between them. The readers slip little, so that there are
 // many verdicts.
 fn teams_of(school: School, between: Size) -> List<Paper> {
@@ -401,17 +403,13 @@ fn teams_of(school: School, between: Size) -> List<Paper> {
   })
 
   across = List.filled(between, Drawn { a: 2, b: 3, worth: [9; 4], slips: [0; 4], copies: 0 })
-  var teams = School { ..school, drawn: within + across + school.drawn.first_items(3) }
-  for edit each in teams.drawn {
-    for edit slip in each.slips { slip %= 2 }
-  }
-
-  teams.papers()
+  teams = School { ..school, drawn: within + across + school.drawn.first_items(3) }
+  teams.with_slips_under(2).papers()
 }
 
 test "whoever is strict or generous in their group is so in their circle too, on each measure" (
   school: School,
-  between: Seat,
+  between: EssaysBetween,
   minimum: SmallMinimum,
 ) {
   papers = teams_of(school, between)
@@ -463,7 +461,7 @@ fn model_verdict(study: Study, papers: [Paper], ours: Marker, measure: Measure) 
 
 test "a verdict is withheld just when it's within the margin of the circle's average" (
   school: School,
-  between: Seat,
+  between: EssaysBetween,
   minimum: SmallMinimum,
 ) {
   papers = teams_of(school, between)
