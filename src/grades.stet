@@ -86,7 +86,7 @@ fn parse_boundary(row: Row) -> Boundary? {
 
   // If the separator was guessed wrongly, "pass;l8,5" would be the grade "pass;l8" from 5.
   name = row.cells[0]
-  if name.has(';') or name.has('\t') or name.has('|') { return none }
+  if rows.has_rare_separator(name) { return none }
   Boundary { grade: name, from: try score.parse_amount(row.cells[1]) }
 }
 

@@ -1,4 +1,6 @@
 // Reads a CSV file as a spreadsheet saves it, which in Finland means semicolons, and often Latin-1.
+part separators
+
 import csv
 import unicode
 import ./score
@@ -29,42 +31,6 @@ fn decode(bytes: [u8]) -> Text {
   fail refusal(1, "this isn't text that can be read, so save it as CSV UTF-8")
 }
 
-// How one row comes out when it's split at some separator.
-data Shape { width: Size, ends_in_number: Bool }
-
-// Returns the shapes of the first few rows that have anything in them, or none if they aren't CSV.
-fn first_shapes(text: Str, separator: csv.Separator) -> List<Shape>? {
-  var reader = csv.reader(text, separator), shapes = List<Shape>()
-  while shapes.size < 20 and (reader.next() catch _ { return none }) {
-    last = reader.row.find_last_where(cell => not cell.is_blank()) else continue
-    ends_in_number = last > 0 and score.parse_amount(reader.row[last].trim()) is not none
-    shapes.push(Shape { width: reader.row.size, ends_in_number })
-  }
-
-  shapes
-}
-
-// A row with a mistyped number counts neither way, and nor does a title.
-fn is_split_at(text: Str, separator: csv.Separator) -> Bool {
-  shapes = first_shapes(text, separator) else return false
-  shapes.size > 0
-    and shapes.count(each => each.ends_in_number) > shapes[1..].count(each => each.width == 1)
-}
-
-// Decimal commas end a row in a number too, so this takes a table with no fault in it.
-fn has_commas(text: Str) -> Bool {
-  shapes = first_shapes(text, ',') else return false
-  shapes.size > 1 and shapes[1..].all(each => each.ends_in_number and each.width == shapes[0].width)
-}
-
-// The library's guess comes last, since punctuation in the headings can mislead it.
-fn separator_of(text: Str) -> csv.Separator {
-  rarer: List<csv.Separator> = [';', '\t', '|']
-  if rarer.first_where(each => is_split_at(text, each)) is some(found) { return found }
-  if has_commas(text) { return ',' }
-  csv.guess_separator(text)
-}
-
 // Returns the reader's next row that has anything in it, with its cells trimmed.
 fn next_row(edit reader: csv.Reader) -> Row? {
   loop {
@@ -85,20 +51,12 @@ fn split(text: Str, separator: csv.Separator) -> List<Row> {
 // Returns the rows that have anything in them, with their cells trimmed.
 pub fn parse(bytes: [u8]) -> Table {
   text = decode(bytes)
-  separator = separator_of(text)
+  separator = separator_by_rows(text)
   Table { separator, rows: split(text, separator) }
 }
 
-// Returns the rows of a file whose headings are known. Those show the separator where the rows
-// can't, as when there are none.
+// Returns the rows of a file whose headings are known.
 pub fn parse_with_headings(bytes: [u8], are_headings: fn([Text]) -> Bool) -> List<Row> {
   text = decode(bytes)
-  separators: List<csv.Separator> = [';', '\t', '|', ',']
-  for separator in separators {
-    var reader = csv.reader(text, separator)
-    top = next_row(edit reader) catch _ { continue }
-    if top is some(row) and are_headings(row.cells) { return split(text, separator) }
-  }
-
-  split(text, separator_of(text))
+  split(text, separator_by_headings(text, are_headings) else separator_by_rows(text))
 }
