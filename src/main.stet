@@ -1,6 +1,7 @@
 // strict-markers SCORES --grades FILE --third FILE --save FILE
 //
-// Loads the scores of double-marked essays, and shows them on the terminal until the user quits.
+// Loads the scores of double-marked essays, saves every essay's grade if it's asked to, and then
+// shows the markers and the essays on the terminal until the user quits.
 import cli
 import io
 import screen_io { ScreenIo }
@@ -41,10 +42,10 @@ Options is cli.Cli {
 claim before io.save(_, _, _) { load_app returned _ }
 claim never uses files except [files.read, io.save]
 
-// It's either new, or has been read and holds nothing but saved grades.
+// It's either new, or has been read and is empty or begins with the headings of saved grades.
 claim before io.save(path, _, _) {
   io.stat(path) returned none or every contents: List<u8> {
-    if io.holds(path.display(), contents) { saved_file.holds_only_grades(contents) }
+    if io.holds(path.display(), contents) { saved_file.is_empty_or_has_saved_headings(contents) }
   }
 }
 

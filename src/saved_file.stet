@@ -12,7 +12,7 @@ spec fn has_first_line(contents: [u8], line: [u8]) -> Bool {
 }
 
 // The file is empty, or its first line is the headings and nothing else.
-pub spec fn holds_only_grades(contents: [u8]) -> Bool {
+pub spec fn is_empty_or_has_saved_headings(contents: [u8]) -> Bool {
   contents.is_empty()
     or has_first_line(contents, "Essay,First,Second,Third,Final,Grade,Note")
     or has_first_line(contents, "Essay;First;Second;Third;Final;Grade;Note")
@@ -28,7 +28,7 @@ const semicolon_headings = headings.join(";")
 
 // `start` is the file's first `bytes_to_check` bytes, or all of a shorter one.
 pub fn may_be_replaced(start: [u8]) -> Bool {
-  claim result == holds_only_grades(start)
+  claim result == is_empty_or_has_saved_headings(start)
 
   rest = start.strip_prefix(byte_order_mark) else start
   after = rest.strip_prefix(comma_headings)

@@ -163,7 +163,7 @@ pub fn warn_of_swap(scores: Sheet, sign: Swap) -> Text {
     + "lowest mark."
 }
 
-// At 80 columns this takes two lines, which is all that the example's markers leave free.
+// This is kept to two lines at 80 columns, since a warning takes its lines from the table.
 pub fn warn_of_slip(scores: Sheet, slip: Slip) -> Text {
   essay = scores.essays[slip.essay]
   totals =
