@@ -42,14 +42,9 @@ pub type Center {
   influence: List<F64>,
 }
 
-// How far the essays stray from the leans. It's all scaled to a 95% margin.
-type Scatter {
-  // The margin that one essay of each marker's would have by itself.
-  spreads: List<F64>,
-  // How far each of a pair's gaps is from what all the other essays predict, added up as the root
-  // of the sum of their squares.
-  surprises: Map<Pair, F64>,
-}
+// How far the essays stray from the leans, scaled to 95%. An estimate's margin is the wider of its
+// spread margin and its jackknife margin, and this has what each is made from.
+type Scatter { spreads: List<F64>, surprises: Map<Pair, F64> }
 
 // The result for one criterion, or for the total.
 pub type Fit { pub readonly leans: List<F64>, scatter: Scatter? }
@@ -105,6 +100,34 @@ fn critical_value(degrees_of_freedom: Int) -> F64 {
   1.959964 + 2.372272 / n + 2.822499 / n.powi(2) + 2.555850 / n.powi(3)
 }
 
+// Returns the margin that one essay of each marker's would have by itself. A marker's own scatter
+// counts if it's more than the group's.
+fn Network.spreads(self, misses: [F64], degrees_of_freedom: Int) -> List<F64> {
+  var all_squares = 0.0, own_squares = List.filled(@shares.size, 0.0)
+  for at, (a, b) in @pairs {
+    square = misses[at].powi(2)
+    all_squares += square
+    own_squares[a] += square
+    own_squares[b] += square
+  }
+
+  scale = critical_value(degrees_of_freedom)
+  pooled = all_squares / F64(degrees_of_freedom)
+  List.filled_by(@shares.size, marker => {
+    count = @essay_counts[marker]
+    own = if count > 1 { own_squares[marker] / F64(count - 1) } else { pooled }
+    scale * max(own, pooled).sqrt()
+  })
+}
+
+// Takes every essay to scatter as much as those of the compared markers do, by the widest of their
+// spreads. `variance` is the estimate's, in units of one essay's.
+fn Scatter.spread_margin(self, compared: [Size], variance: F64) -> F64 {
+  var widest = 0.0
+  for marker in compared { widest = max(widest, @spreads[marker]) }
+  widest * variance.sqrt()
+}
+
 // Returns how far an essay's gap is from what a fit without that essay would predict. `miss` is how
 // far it is from the fit that has it.
 fn Network.surprise(self, a: Size, b: Size, gap: F64, miss: F64) -> F64 {
@@ -114,31 +137,45 @@ fn Network.surprise(self, a: Size, b: Size, gap: F64, miss: F64) -> F64 {
   if others_say * F64(@shares.size) < 0.5 { gap.abs() } else { miss.abs() / others_say }
 }
 
+// Returns the root of the sum of the squares of each pair's surprises. A pair's essays have the
+// same say in any estimate, so they can be added up once, ahead of all the jackknife margins.
+fn Network.surprises(self, gaps: [F64], misses: [F64], degrees_of_freedom: Int) -> Map<Pair, F64> {
+  scale = critical_value(degrees_of_freedom)
+  var by_pair = Map<Pair, F64>()
+  for at, (a, b) in @pairs {
+    edit root_of_squares = by_pair.get_or_insert((a, b), 0.0)
+    root_of_squares = root_of_squares.hypot(scale * @surprise(a, b, gaps[at], misses[at]))
+  }
+
+  by_pair
+}
+
+// Goes by how far the estimate would move if each essay's gap were what the others predict, since
+// other people's essays may carry it. This is at least about twice any one move, so one mistyped
+// score can't earn a verdict.
+fn Scatter.jackknife_margin(self, influence: [F64]) -> F64 {
+  var squares = 0.0
+  for (a, b), surprise in @surprises {
+    squares += (surprise * (influence[a] - influence[b])).powi(2)
+  }
+
+  squares.sqrt()
+}
+
+fn Scatter.margin(self, compared: [Size], variance: F64, influence: [F64]) -> Points {
+  rounded(max(@spread_margin(compared, variance), @jackknife_margin(influence)))
+}
+
 fn Network.scatter(self, gaps: [F64], leans: [F64]) -> Scatter? {
   degrees_of_freedom = @pairs.size - (leans.size - 1)
   if degrees_of_freedom == 0 { return none }
 
-  scale = critical_value(degrees_of_freedom)
-  var all_squares = 0.0, own_squares = List.filled(leans.size, 0.0), surprises = Map<Pair, F64>()
-  for at, (a, b) in @pairs {
-    miss = gaps[at] - (leans[a] - leans[b])
-    square = miss.powi(2)
-    all_squares += square
-    own_squares[a] += square
-    own_squares[b] += square
-    edit so_far = surprises.get_or_insert((a, b), 0.0)
-    so_far = so_far.hypot(scale * @surprise(a, b, gaps[at], miss))
+  var misses = copy gaps
+  for at, (a, b) in @pairs { misses[at] -= leans[a] - leans[b] }
+  Scatter {
+    spreads: @spreads(misses, degrees_of_freedom),
+    surprises: @surprises(gaps, misses, degrees_of_freedom),
   }
-
-  // A marker's own scatter counts if it's more than the group's.
-  pooled = all_squares / F64(degrees_of_freedom)
-  spreads = List.filled_by(leans.size, marker => {
-    count = @essay_counts[marker]
-    own = if count > 1 { own_squares[marker] / F64(count - 1) } else { pooled }
-    scale * max(own, pooled).sqrt()
-  })
-
-  Scatter { spreads, surprises }
 }
 
 // `differences` has the first reader's points less the second's, for each pair.
@@ -173,28 +210,13 @@ fn Network.support(self, influence: [F64]) -> Support {
   Support.from_float(1.0 / heaviest, :half_even) else panic("some essay has a weight")
 }
 
-// `usual` is the margin by the marker's or the group's scatter. Other people's essays may carry
-// the estimate, so it's widened to the margin that follows from how far each essay moves it, as in
-// a jackknife. That's at least about twice any one move, so one mistyped score can't earn a
-// verdict.
-fn Scatter.margin(self, usual: F64, influence: [F64]) -> Points {
-  var squares = 0.0
-  for (a, b), surprise in @surprises {
-    squares += (surprise * (influence[a] - influence[b])).powi(2)
-  }
-
-  rounded(max(usual, squares.sqrt()))
-}
-
 // Puts a margin and a support to a marker's lean from an average reading.
 fn Network.against(self, fit: Fit, marker: Size, lean: F64, center: Center) -> Estimate {
   influence = List.filled_by(@shares.size, at => @inverse[marker][at] - center.influence[at])
-
-  // This is in units of one essay's variance.
   variance = influence[marker] - math.dot(influence, center.shares)
   Estimate {
     lean: rounded(lean),
-    margin: fit.scatter.map(each => each.margin(each.spreads[marker] * variance.sqrt(), influence)),
+    margin: fit.scatter.map(each => each.margin([marker], variance, influence)),
 
     // The marker's own part of the average is no evidence, so this leaves it out.
     support: @support(influence.map(each => each / (1.0 - center.shares[marker]))),
@@ -233,9 +255,7 @@ pub fn Network.between(self, fit: Fit, a: Size, b: Size) -> Estimate {
   variance = influence[a] - influence[b]
   Estimate {
     lean: rounded(fit.leans[a] - fit.leans[b]),
-    margin: fit.scatter.map(
-      each => each.margin(max(each.spreads[a], each.spreads[b]) * variance.sqrt(), influence)
-    ),
+    margin: fit.scatter.map(each => each.margin([a, b], variance, influence)),
     support: @support(influence),
   }
 }
