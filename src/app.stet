@@ -186,8 +186,9 @@ fn borderline_page(study: Study, graded: Grading, nearness: Nearness) -> Page {
   essays = study.sheet.essays
   cases = borderline.find(essays, graded.standings, graded.scale, nearness)
     .sorted_by(case => (not case.changes_grade(), (case.mark - case.boundary.mark()).abs()))
-  unknown_count = borderline.count_near_unjudged(essays, graded.standings, graded.scale, nearness)
-  :borderline(Shortlist { nearness, cases, near_unjudged_count: unknown_count })
+  near_unjudged_count =
+    borderline.count_near_unjudged(essays, graded.standings, graded.scale, nearness)
+  :borderline(Shortlist { nearness, cases, near_unjudged_count })
 }
 
 pub fn App.new(
@@ -281,6 +282,8 @@ pub fn App.grading_if_saved(self) -> read Grading? {
 
 // The grading behind the borderline list and the third readings.
 pub fn App.listed_grading(self) -> read Grading {
+  claim @grading is some(graded) and identical(result, graded.value)
+
   graded = @grading else panic("without grades, :no_grades stands in for those lists")
   graded.value
 }
