@@ -7,7 +7,7 @@ None.
 1. The scores that teachers gave are shown as they gave them, beside any estimate.
 2. My files are never changed. `--save` only replaces a file that is empty or holds saved grades, going by its first line. It never replaces the scores, the grades or the third readings of that run, under any name or link, whatever they hold. A save that fails leaves the old file whole.
 3. No row or column of my file is dropped without my being told, and none is guessed at. If a row is wrong, I'm told which.
-4. A column of the scores that adds up two or more others, and is the sum of them all in nine rows out of ten, is never counted as a criterion, whatever it's called.
+4. A column of the scores that adds up my other columns is never counted as a criterion, whatever it's called. That holds where there are two or more other scores, and it's the sum of them all in nine rows out of ten.
 5. Two markers are compared only if a chain of shared essays connects them, and every comparison says exactly how many shared essays it has.
 6. Nobody is called strict or generous on too few essays. So a verdict against the group also has to hold within the marker's circle, if that has anyone else in it.
 7. Nobody is called strict just because they were given weaker essays.
@@ -26,7 +26,7 @@ None.
 - Markers' names match whatever their case, but essays' names have to match exactly. Spaces around a cell are dropped. A third reader's name is shown as it's first spelled in the scores, or else in the third readings.
 - A score has at most two decimal places, and is within a million of zero. It may be negative. A blank one is refused, and isn't read as 0. A total is the plain, unweighted sum of the criteria.
 - An essay without two different readers in the scores is named by its first row, and the file is refused. If it has three readings, the message mentions --third.
-- A total that's found by its heading is refused at once. One that's found by its numbers is reported only when no row is wrong, and is the rightmost if several qualify. Both refusals name the headings' line. Scores that are all 0 have no total. A real criterion that happens to be the sum of the others is refused too, with no override.
+- A total that's found by its heading is refused at once. One that's found by its numbers is reported only when no row is wrong, and is the rightmost if several qualify. If every score is 0, none is found that way. Both refusals name the headings' line. A real criterion that happens to be the sum of the others is refused too, with no override.
 - The third readings may be just their headings, and aren't searched for a total. Each wrong row is named once, with the first reason that's found. An essay's later rows are wrong even if its first is too. If the headings are wrong or missing, only their line is named.
 - A lowest grade that starts from 0 has no boundary. Without one, a mark below every boundary has the grade "none".
 
